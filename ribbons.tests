@@ -1,0 +1,40 @@
+import math { tau }
+import vectors { vec2 }
+
+fn is_near(a: Vec, b: Vec, tolerance: F64) -> Bool { (a - b).length() <= tolerance }
+
+test "with no whirlpools, the flow is the breeze" {
+  var scene = Scene()
+  scene.set_breeze(vec2(3.0, -4.0))
+  expect scene.flow_at(vec2(70.0, 9.0)) == vec2(3.0, -4.0)
+}
+
+test "a whirlpool turns the air by its sign, and is still at its center" {
+  strength = each(500, -500)
+  var scene = Scene(Settings { strength_unit: tau })
+  scene.add_whirlpool(Whirlpool { position: vec2(10.0, 20.0), strength, radius: 3.0 })
+  speed = F64(strength) * 4.0 / 25.0
+  expect is_near(scene.flow_at(vec2(14.0, 20.0)), vec2(0.0, speed), 1e-9)
+  expect is_near(scene.flow_at(vec2(10.0, 24.0)), vec2(-speed, 0.0), 1e-9)
+  expect scene.flow_at(vec2(10.0, 20.0)) == vec2(0.0, 0.0)
+}
+
+test "a bad position, breeze or size is refused, and changes nothing" {
+  bad = each(F64.nan(), F64.infinity(), -2e9)
+  var scene = Scene()
+  expect Scene(Settings { strength_unit: bad }) fails :bad_strength_unit
+  expect scene.set_breeze(vec2(0.0, bad)) fails :bad_breeze
+  expect scene.flow_at(vec2(bad, 0.0)) fails :bad_position
+  expect scene.add_whirlpool(Whirlpool {
+    position: vec2(bad, 0.0),
+    strength: 1,
+  }) fails :bad_position
+
+  expect scene.add_whirlpool(Whirlpool {
+    position: Vec.zero(),
+    strength: 1,
+    radius: bad,
+  }) fails :bad_radius
+
+  expect scene == Scene()
+}
