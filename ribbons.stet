@@ -6,39 +6,40 @@ pub module
 
 import ./core/flow { Flow }
 import ./core/plane { is_in_range, is_size }
-import ./core/whirlpools
+import ./core/whirlpools { Whirlpools, negative_total, positive_total }
 
 pub type Vec = plane.Vec
 pub type Whirlpool = whirlpools.Whirlpool
 
 pub data Settings {
+  // Whirlpools are merged to keep them to this many.
+  max_whirlpools: Int = 200,
   // The circulation of a whirlpool of strength 1. Well outside its radius, a whirlpool moves the
   // air at strength * strength_unit / (2 * pi * distance).
   strength_unit: F64 = 1.0,
 }
 
 // A call that fails changes nothing.
-pub table Problem   | message: Str {
-  bad_position      | "a position must be within 1e9 of 0 on each axis"
-  bad_breeze        | "the breeze must be within 1e9 of 0 on each axis"
-  bad_radius        | "a radius must be from 1e-9 to 1e9"
-  bad_strength_unit | "strength_unit must be from 1e-9 to 1e9"
+pub table Problem    | message: Str {
+  bad_max_whirlpools | "max_whirlpools must be at least 2, one for each spin"
+  too_strong         | "the whirlpools of one spin would add up to more than an Int holds"
+  bad_position       | "a position must be within 1e9 of 0 on each axis"
+  bad_breeze         | "the breeze must be within 1e9 of 0 on each axis"
+  bad_radius         | "a radius must be from 1e-9 to 1e9"
+  bad_strength_unit  | "strength_unit must be from 1e-9 to 1e9"
 }
 
 Problem is Shown {
   fn text(self) -> Text { @message }
 }
 
-pub type Scene {
-  pub readonly settings: Settings,
-  pub readonly breeze: Vec,
-  whirlpools: List<Whirlpool>,
-}
+pub type Scene { pub readonly settings: Settings, pub readonly breeze: Vec, pools: Whirlpools }
 
 // Makes a scene of still, clear air.
 pub fn Scene.new(settings: Settings = Settings {}) -> Scene fails Problem {
   if not is_size(settings.strength_unit) { fail :bad_strength_unit }
-  Scene { settings, breeze: Vec.zero(), whirlpools: [] }
+  if settings.max_whirlpools < 2 { fail :bad_max_whirlpools }
+  Scene { settings, breeze: Vec.zero(), pools: Whirlpools(settings.max_whirlpools) }
 }
 
 // Sets the velocity that the air has far from any whirlpool or obstacle.
@@ -47,11 +48,23 @@ pub fn Scene.set_breeze(edit self, velocity: Vec) fails Problem {
   @breeze = velocity
 }
 
+pub fn Scene.whirlpools(self) -> [Whirlpool] { @pools.list }
+
+// Adds a whirlpool. If that goes over the budget, two that spin the same way are merged.
 pub fn Scene.add_whirlpool(edit self, whirlpool: Whirlpool) fails Problem {
+  spec added = if succeeds { whirlpool.strength } else { 0 }
+
+  claim positive_total(@whirlpools()) == positive_total((old self).whirlpools()) + max(added, 0)
+  claim negative_total(@whirlpools()) == negative_total((old self).whirlpools()) + min(added, 0)
+
   if not is_in_range(whirlpool.position) { fail :bad_position }
   if not is_size(whirlpool.radius) { fail :bad_radius }
-  @whirlpools.push(whirlpool)
+  if not @pools.has_room_for(whirlpool.strength) { fail :too_strong }
+  @pools.add(whirlpool)
 }
+
+// Removes the whirlpools for which `keep` returns false, such as those that have left the picture.
+pub fn Scene.retain_whirlpools(edit self, keep: fn(Whirlpool) -> Bool) { @pools.retain(keep) }
 
 // Returns the air's velocity at a position, as for moving a leaf or a spark.
 pub fn Scene.flow_at(self, position: Vec) -> Vec fails Problem { @flow_at_each([position])[0] }
@@ -59,5 +72,5 @@ pub fn Scene.flow_at(self, position: Vec) -> Vec fails Problem { @flow_at_each([
 // Does the same for many positions, and is much faster than asking for each by itself.
 pub fn Scene.flow_at_each(self, positions: [Vec]) -> List<Vec> fails Problem {
   if not positions.all(is_in_range) { fail :bad_position }
-  Flow(@breeze, @whirlpools, @settings.strength_unit).velocities(positions)
+  Flow(@breeze, @pools.list, @settings.strength_unit).velocities(positions)
 }

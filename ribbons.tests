@@ -38,3 +38,28 @@ test "a bad position, breeze or size is refused, and changes nothing" {
 
   expect scene == Scene()
 }
+
+fn strengths(scene: Scene) -> List<Int> { scene.whirlpools().map(each => each.strength) }
+
+test "whirlpools merge to meet the budget, and can be removed" {
+  expect Scene(Settings { max_whirlpools: 1 }) fails :bad_max_whirlpools
+  var scene = Scene(Settings { max_whirlpools: 2 })
+  for strength in [3, -4, 5, -6] {
+    scene.add_whirlpool(Whirlpool { position: Vec.zero(), strength })
+  }
+
+  expect strengths(scene) == [8, -10]
+  scene.retain_whirlpools(each => each.strength < 0)
+  expect strengths(scene) == [-10]
+}
+
+test "a strength that could overflow in a merge is refused" {
+  (extreme, one) = each((Int.max_value(), 1), (Int.min_value(), -1))
+  var scene = Scene(Settings { max_whirlpools: 2 })
+  for strength in [extreme - one, -one, one] {
+    scene.add_whirlpool(Whirlpool { position: Vec.zero(), strength })
+  }
+
+  expect scene.add_whirlpool(Whirlpool { position: Vec.zero(), strength: one }) fails :too_strong
+  expect strengths(scene) == [extreme, -one]
+}

@@ -1,4 +1,4 @@
-// Whirlpools, which have a whole-number strength.
+// Whirlpools, and merging them to stay within a budget.
 import ./plane { Vec }
 
 pub data Whirlpool {
@@ -7,4 +7,85 @@ pub data Whirlpool {
   strength: Int,
   // The air is fastest at this distance from the center, and slows to a stop inside it.
   radius: F64 = 12.0,
+}
+
+// Opposite spins are never merged, so each needs a place.
+pub type WhirlpoolBudget = Int where it >= 2
+
+pub type Whirlpools {
+  pub readonly budget: WhirlpoolBudget,
+  pub readonly list: List<Whirlpool> = [],
+}
+  claim @list.size <= @budget
+  claim every whirlpool in @list { whirlpool.strength != 0 }
+
+pub spec fn positive_total(list: [Whirlpool]) -> Int { list.sum(each => max(each.strength, 0)) }
+pub spec fn negative_total(list: [Whirlpool]) -> Int { list.sum(each => min(each.strength, 0)) }
+
+pub fn Whirlpools.new(budget: WhirlpoolBudget) -> Whirlpools { Whirlpools { budget } }
+
+// Whether this strength and all the others of its sign would fit in an Int, if they were merged.
+pub fn Whirlpools.has_room_for(self, strength: Int) -> Bool {
+  others = @list.filter(each => (each.strength > 0) == (strength > 0))
+  Int.of(others.sum(each => i128(each.strength)) + strength) is not none
+}
+
+// Adds a whirlpool, and merges two if that would go over the budget.
+pub fn Whirlpools.add(edit self, whirlpool: Whirlpool) {
+  // If opposite spins were merged, they would cancel, and both totals would shrink.
+  claim positive_total(@list) == positive_total(old @list) + max(whirlpool.strength, 0)
+  claim negative_total(@list) == negative_total(old @list) + min(whirlpool.strength, 0)
+  claim @budget == old @budget
+  claim if whirlpool.strength != 0 and old @list.size < @budget {
+    identical(@list, old @list + [whirlpool])
+  }
+
+  if whirlpool.strength == 0 { return }
+  @list.push(whirlpool)
+  if @list.size <= @budget { return }
+
+  (first, second) = cheapest_merge(@list)
+  @list[first] = merged(@list[first], @list[second])
+  @list.remove(second)
+}
+
+pub fn Whirlpools.retain(edit self, keep: fn(Whirlpool) -> Bool) { @list.retain(keep) }
+
+spec fn spin_alike(a: Whirlpool, b: Whirlpool) -> Bool { (a.strength > 0) == (b.strength > 0) }
+
+// Finds the two of one spin whose merging would change the flow least. Seen from a distance, the
+// change is proportional to their gap squared, over the sum of their strengths' reciprocals.
+fn cheapest_merge(list: [Whirlpool]) -> (Int, Int) {
+  require list.size >= 3
+
+  claim 0 <= result.0 < result.1 < list.size and spin_alike(list[result.0], list[result.1])
+
+  lightness = list.map(each => 1.0 / F64(each.strength).abs())
+  var best: (Int, Int)? = none, best_cost = F64.infinity()
+  for second, b in list {
+    for first, a in list[..second] {
+      if (a.strength > 0) != (b.strength > 0) { continue }
+      cost = (a.position - b.position).length_squared() / (lightness[first] + lightness[second])
+      if best is none or cost < best_cost { (best, best_cost) = ((first, second), cost) }
+    }
+  }
+
+  best else panic("of any three whirlpools, two spin the same way")
+}
+
+// The result lies at the two's center of strength, and is as spread out as they were. If it kept
+// a small radius, each merge would make it spin faster.
+fn merged(a: Whirlpool, b: Whirlpool) -> Whirlpool {
+  proved require a.strength != 0 and b.strength != 0 and spin_alike(a, b)
+
+  claim result.strength == a.strength + b.strength
+
+  strength = a.strength + b.strength
+  (share_a, share_b) = (F64(a.strength) / F64(strength), F64(b.strength) / F64(strength))
+  spread = share_a * share_b * (a.position - b.position).length_squared()
+  Whirlpool {
+    position: a.position.mix(b.position, share_b),
+    strength,
+    radius: (share_a * a.radius * a.radius + share_b * b.radius * b.radius + spread).sqrt(),
+  }
 }

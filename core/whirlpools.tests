@@ -1,0 +1,39 @@
+import vectors { vec2 }
+
+fn at(x: F64, strength: Int) -> Whirlpool {
+  Whirlpool { position: vec2(x, 0.0), strength, radius: 1.0 }
+}
+
+fn after_adding(budget: WhirlpoolBudget, added: [Whirlpool]) -> List<Whirlpool> {
+  var whirlpools = Whirlpools(budget)
+  for whirlpool in added { whirlpools.add(whirlpool) }
+  whirlpools.list
+}
+
+test "a merged whirlpool is at the center of strength, and covers both" {
+  expect after_adding(2, [at(0.0, -30), at(500.0, 7), at(4.0, -10)])
+    == [Whirlpool { position: vec2(1.0, 0.0), strength: -40, radius: 2.0 }, at(500.0, 7)]
+}
+
+test "opposite spins stay apart even if they touch, and a distant pair merges instead" {
+  list = after_adding(2, [at(0.0, 5), at(0.0, -5), at(9000.0, 1)])
+  expect list.map(each => each.strength) == [6, -5]
+}
+
+test "of equal pairs the closer merges, and of equally close pairs the weaker" {
+  closer = after_adding(3, [at(0.0, 1), at(9.0, 1), at(100.0, -1), at(102.0, -1)])
+  expect closer.map(each => each.strength) == [1, 1, -2]
+  weaker = after_adding(3, [at(0.0, 1), at(9.0, 1), at(100.0, -50), at(109.0, -50)])
+  expect weaker.map(each => each.strength) == [2, -50, -50]
+}
+
+test "a whirlpool of no strength takes no place" {
+  expect after_adding(2, [at(0.0, 1), at(5.0, 1), at(9.0, 0)]) == [at(0.0, 1), at(5.0, 1)]
+}
+
+test "merging keeps the center of strength" (added: List<(i8, i8)>) {
+  whirlpools = added.map(((x, strength)) => at(F64(x), strength))
+  before = whirlpools.sum(each => each.position.x * F64(each.strength))
+  after = after_adding(3, whirlpools).sum(each => each.position.x * F64(each.strength))
+  expect after.is_near(before, 1e-6)
+}
