@@ -5,7 +5,8 @@
 pub module
 
 import ./core/flow { Flow }
-import ./core/plane { is_in_range, is_size }
+import ./core/motion { Motion, longest_accurate_seconds }
+import ./core/plane { is_amount, is_in_range, is_size }
 import ./core/whirlpools { Whirlpools, negative_total, positive_total }
 
 pub type Vec = plane.Vec
@@ -17,12 +18,18 @@ pub data Settings {
   // The circulation of a whirlpool of strength 1. Well outside its radius, a whirlpool moves the
   // air at strength * strength_unit / (2 * pi * distance).
   strength_unit: F64 = 1.0,
+  // A step is cut into substeps of at most this many seconds.
+  longest_substep: F64 = 0.02,
+  // A whirlpool that spins fast needs shorter ones. This limits what that can cost.
+  shortest_substep: F64 = 0.002,
 }
 
 // A call that fails changes nothing.
 pub table Problem    | message: Str {
   bad_max_whirlpools | "max_whirlpools must be at least 2, one for each spin"
   too_strong         | "the whirlpools of one spin would add up to more than an Int holds"
+  bad_substep        | "a substep must be from 1e-9 to 1e9 seconds, and the shortest at most the longest"
+  bad_seconds        | "a step must be from 0 to 1e9 seconds"
   bad_position       | "a position must be within 1e9 of 0 on each axis"
   bad_breeze         | "the breeze must be within 1e9 of 0 on each axis"
   bad_radius         | "a radius must be from 1e-9 to 1e9"
@@ -33,12 +40,18 @@ Problem is Shown {
   fn text(self) -> Text { @message }
 }
 
+fn Settings.check(self) fails Problem {
+  if @max_whirlpools < 2 { fail :bad_max_whirlpools }
+  if not is_size(@strength_unit) { fail :bad_strength_unit }
+  if not is_size(@shortest_substep) or not is_size(@longest_substep) { fail :bad_substep }
+  if @shortest_substep > @longest_substep { fail :bad_substep }
+}
+
 pub type Scene { pub readonly settings: Settings, pub readonly breeze: Vec, pools: Whirlpools }
 
 // Makes a scene of still, clear air.
 pub fn Scene.new(settings: Settings = Settings {}) -> Scene fails Problem {
-  if not is_size(settings.strength_unit) { fail :bad_strength_unit }
-  if settings.max_whirlpools < 2 { fail :bad_max_whirlpools }
+  settings.check()
   Scene { settings, breeze: Vec.zero(), pools: Whirlpools(settings.max_whirlpools) }
 }
 
@@ -65,6 +78,25 @@ pub fn Scene.add_whirlpool(edit self, whirlpool: Whirlpool) fails Problem {
 
 // Removes the whirlpools for which `keep` returns false, such as those that have left the picture.
 pub fn Scene.retain_whirlpools(edit self, keep: fn(Whirlpool) -> Bool) { @pools.retain(keep) }
+
+// Moves everything on by some seconds. The work is in proportion to them.
+pub fn Scene.step(edit self, seconds: F64) fails Problem {
+  if not is_amount(seconds) { fail :bad_seconds }
+
+  count = @substep_count(seconds)
+  for _ in 0..count { @substep(seconds / F64(count)) }
+}
+
+fn Scene.substep_count(self, seconds: F64) -> Int {
+  accurate = longest_accurate_seconds(@pools.list, @settings.strength_unit)
+  longest = accurate.clamp(@settings.shortest_substep, @settings.longest_substep)
+  (seconds / longest).ceil().to_int() else panic("the ranges allow at most 1e18 substeps")
+}
+
+fn Scene.substep(edit self, seconds: F64) {
+  motion = Motion(@breeze, @pools.list, @settings.strength_unit, seconds)
+  @pools.move_to(motion.carry(@pools.positions()))
+}
 
 // Returns the air's velocity at a position, as for moving a leaf or a spark.
 pub fn Scene.flow_at(self, position: Vec) -> Vec fails Problem { @flow_at_each([position])[0] }

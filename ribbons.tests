@@ -63,3 +63,49 @@ test "a strength that could overflow in a merge is refused" {
   expect scene.add_whirlpool(Whirlpool { position: Vec.zero(), strength: one }) fails :too_strong
   expect strengths(scene) == [extreme, -one]
 }
+
+// Makes a scene in which a whirlpool's speed at a distance d is strength * d / (d^2 + 1).
+fn scene_of(whirlpools: [(F64, Int)]) -> Scene {
+  var scene = Scene(Settings { strength_unit: tau })
+  for (x, strength) in whirlpools {
+    scene.add_whirlpool(Whirlpool { position: vec2(x, 0.0), strength, radius: 1.0 })
+  }
+
+  scene
+}
+
+test "a lone whirlpool drifts with the breeze" {
+  var scene = scene_of([(0.0, 50)])
+  scene.set_breeze(vec2(3.0, 4.0))
+  scene.step(2.0)
+  expect is_near(scene.whirlpools()[0].position, vec2(6.0, 8.0), 1e-9)
+}
+
+test "opposite whirlpools travel side by side" {
+  var scene = scene_of([(0.0, 10), (3.0, -10)])
+  scene.step(2.0)
+  expect is_near(scene.whirlpools()[0].position, vec2(0.0, 6.0), 1e-9)
+  expect is_near(scene.whirlpools()[1].position, vec2(3.0, 6.0), 1e-9)
+}
+
+test "like whirlpools circle each other, at any frame rate" {
+  frames = each(1, 7, 200)
+  var scene = scene_of([(-1.5, 5), (1.5, 5)])  // They turn by a radian each second.
+  for _ in 0..frames { scene.step(tau / 4.0 / F64(frames)) }
+  expect is_near(scene.whirlpools()[1].position, vec2(0.0, 1.5), 1e-3)
+}
+
+test "a fast pair gets shorter substeps, and doesn't fly apart" {
+  var scene = scene_of([(-1.5, 100), (1.5, 100)])
+  scene.step(1.0)
+  expect scene.whirlpools()[1].position.length().is_near(1.5, 0.01)
+}
+
+test "a bad time is refused" {
+  bad = each(F64.nan(), F64.infinity(), -0.1)
+  var scene = Scene()
+  expect scene.step(bad) fails :bad_seconds
+  expect Scene(Settings { longest_substep: bad }) fails :bad_substep
+  expect Scene(Settings { shortest_substep: bad }) fails :bad_substep
+  expect Scene(Settings { shortest_substep: 0.2, longest_substep: 0.1 }) fails :bad_substep
+}

@@ -9,10 +9,14 @@ data Vortex { center: Vec, swirl: F64, radius_squared: F64 }
 
 pub type Flow { breeze: Vec, vortices: List<Vortex> }
 
+pub fn swirl(whirlpool: Whirlpool, strength_unit: F64) -> F64 {
+  F64(whirlpool.strength) * strength_unit / tau
+}
+
 pub fn Flow.new(breeze: Vec, whirlpools: [Whirlpool], strength_unit: F64) -> Flow {
   vortices = whirlpools.map(whirlpool => Vortex {
     center: whirlpool.position,
-    swirl: F64(whirlpool.strength) * strength_unit / tau,
+    swirl: swirl(whirlpool, strength_unit),
     radius_squared: whirlpool.radius * whirlpool.radius,
   })
 

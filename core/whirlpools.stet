@@ -19,6 +19,7 @@ pub type Whirlpools {
   claim @list.size <= @budget
   claim every whirlpool in @list { whirlpool.strength != 0 }
 
+pub spec fn strengths(list: [Whirlpool]) -> [Int] { list.map(each => each.strength) }
 pub spec fn positive_total(list: [Whirlpool]) -> Int { list.sum(each => max(each.strength, 0)) }
 pub spec fn negative_total(list: [Whirlpool]) -> Int { list.sum(each => min(each.strength, 0)) }
 
@@ -50,6 +51,17 @@ pub fn Whirlpools.add(edit self, whirlpool: Whirlpool) {
 }
 
 pub fn Whirlpools.retain(edit self, keep: fn(Whirlpool) -> Bool) { @list.retain(keep) }
+
+// Gives each whirlpool its new position.
+pub fn Whirlpools.move_to(edit self, positions: [Vec]) {
+  require positions.size == @list.size
+
+  claim strengths(@list) == strengths(old @list) and @budget == old @budget
+
+  for i, position in positions { @list[i].position = position }
+}
+
+pub fn Whirlpools.positions(self) -> List<Vec> { @list.map(each => each.position) }
 
 spec fn spin_alike(a: Whirlpool, b: Whirlpool) -> Bool { (a.strength > 0) == (b.strength > 0) }
 
