@@ -5,16 +5,26 @@
 pub module
 
 import ./core/flow { Flow }
+import ./core/lines { source_id }
 import ./core/motion { Motion, longest_accurate_seconds }
 import ./core/plane { is_amount, is_in_range, is_size }
+import ./core/smoke { Smoke }
 import ./core/whirlpools { Whirlpools, negative_total, positive_total }
 
+pub type Specks = lines.Specks
+
+pub type Point = smoke.Point
+pub type Ribbon = smoke.Ribbon
+pub type Source = smoke.Source
+pub type SourceId = lines.SourceId
 pub type Vec = plane.Vec
 pub type Whirlpool = whirlpools.Whirlpool
 
 pub data Settings {
   // Whirlpools are merged to keep them to this many.
   max_whirlpools: Int = 200,
+  // A segment of smoke is split when it grows longer than this.
+  spacing: F64 = 4.0,
   // The circulation of a whirlpool of strength 1. Well outside its radius, a whirlpool moves the
   // air at strength * strength_unit / (2 * pi * distance).
   strength_unit: F64 = 1.0,
@@ -30,6 +40,9 @@ pub table Problem    | message: Str {
   too_strong         | "the whirlpools of one spin would add up to more than an Int holds"
   bad_substep        | "a substep must be from 1e-9 to 1e9 seconds, and the shortest at most the longest"
   bad_seconds        | "a step must be from 0 to 1e9 seconds"
+  bad_spacing        | "spacing must be from 1e-9 to 1e9"
+  bad_ink            | "a source must give from 0 to 1e9 of ink, in a second and in the longest substep"
+  unknown_source     | "the scene has no such source"
   bad_position       | "a position must be within 1e9 of 0 on each axis"
   bad_breeze         | "the breeze must be within 1e9 of 0 on each axis"
   bad_radius         | "a radius must be from 1e-9 to 1e9"
@@ -42,23 +55,63 @@ Problem is Shown {
 
 fn Settings.check(self) fails Problem {
   if @max_whirlpools < 2 { fail :bad_max_whirlpools }
+  if not is_size(@spacing) { fail :bad_spacing }
   if not is_size(@strength_unit) { fail :bad_strength_unit }
   if not is_size(@shortest_substep) or not is_size(@longest_substep) { fail :bad_substep }
   if @shortest_substep > @longest_substep { fail :bad_substep }
 }
 
-pub type Scene { pub readonly settings: Settings, pub readonly breeze: Vec, pools: Whirlpools }
+pub type Scene {
+  pub readonly settings: Settings,
+  pub readonly breeze: Vec,
+  pools: Whirlpools,
+  smoke: Smoke,
+  sources: Map<SourceId, Source> = Map(),
+  sources_added: Int = 0,
+}
 
 // Makes a scene of still, clear air.
 pub fn Scene.new(settings: Settings = Settings {}) -> Scene fails Problem {
   settings.check()
-  Scene { settings, breeze: Vec.zero(), pools: Whirlpools(settings.max_whirlpools) }
+  Scene {
+    settings,
+    breeze: Vec.zero(),
+    pools: Whirlpools(settings.max_whirlpools),
+    smoke: Smoke(settings.spacing),
+  }
 }
 
 // Sets the velocity that the air has far from any whirlpool or obstacle.
 pub fn Scene.set_breeze(edit self, velocity: Vec) fails Problem {
   if not is_in_range(velocity) { fail :bad_breeze }
   @breeze = velocity
+}
+
+// Adds a source of smoke. Its id is on each of its ribbons, so that they can have their own color.
+pub fn Scene.add_source(edit self, source: Source) -> SourceId fails Problem {
+  @check_source(source)
+  id = source_id(@sources_added)
+  @sources_added += 1
+  @sources[id] = source
+  id
+}
+
+// Moves a source, or turns it up or down. If it's on, it draws its line to the new position.
+pub fn Scene.set_source(edit self, id: SourceId, source: Source) fails Problem {
+  if not @sources.has(id) { fail :unknown_source }
+  @check_source(source)
+  @sources[id] = source
+}
+
+// Removes a source. Its smoke drifts on.
+pub fn Scene.remove_source(edit self, id: SourceId) fails Problem {
+  _ = @sources.swap_remove(id) else fail :unknown_source
+}
+
+fn Scene.check_source(self, source: Source) fails Problem {
+  if not is_in_range(source.position) { fail :bad_position }
+  if not is_amount(source.ink_per_second) { fail :bad_ink }
+  if not is_amount(source.ink_per_second * @settings.longest_substep) { fail :bad_ink }
 }
 
 pub fn Scene.whirlpools(self) -> [Whirlpool] { @pools.list }
@@ -79,12 +132,14 @@ pub fn Scene.add_whirlpool(edit self, whirlpool: Whirlpool) fails Problem {
 // Removes the whirlpools for which `keep` returns false, such as those that have left the picture.
 pub fn Scene.retain_whirlpools(edit self, keep: fn(Whirlpool) -> Bool) { @pools.retain(keep) }
 
-// Moves everything on by some seconds. The work is in proportion to them.
-pub fn Scene.step(edit self, seconds: F64) fails Problem {
+// Moves everything on by some seconds, and returns the smoke. The work is in proportion to the
+// time.
+pub fn Scene.step(edit self, seconds: F64) -> ignorable List<Ribbon> fails Problem {
   if not is_amount(seconds) { fail :bad_seconds }
 
   count = @substep_count(seconds)
   for _ in 0..count { @substep(seconds / F64(count)) }
+  @smoke.ribbons()
 }
 
 fn Scene.substep_count(self, seconds: F64) -> Int {
@@ -96,6 +151,7 @@ fn Scene.substep_count(self, seconds: F64) -> Int {
 fn Scene.substep(edit self, seconds: F64) {
   motion = Motion(@breeze, @pools.list, @settings.strength_unit, seconds)
   @pools.move_to(motion.carry(@pools.positions()))
+  @smoke.advance(motion, @sources)
 }
 
 // Returns the air's velocity at a position, as for moving a leaf or a spark.

@@ -109,3 +109,85 @@ test "a bad time is refused" {
   expect Scene(Settings { shortest_substep: bad }) fails :bad_substep
   expect Scene(Settings { shortest_substep: 0.2, longest_substep: 0.1 }) fails :bad_substep
 }
+
+fn specks_in(ribbons: [Ribbon]) -> Int {
+  ribbons.sum(ribbon => ribbon.points.sum(point => point.specks))
+}
+
+fn points_in(ribbons: [Ribbon]) -> Int { ribbons.sum(ribbon => ribbon.points.size) }
+
+// A source at the origin, whose fresh smoke has a density of 1.
+fn breezy_scene(settings: Settings = Settings {}) -> (Scene, SourceId) {
+  var scene = Scene(settings)
+  scene.set_breeze(vec2(50.0, 0.0))
+  id = scene.add_source(Source { position: Vec.zero() })
+  (scene, id)
+}
+
+test "a breeze draws one even line, with the right ages, at any frame rate" {
+  frames = each(1, 120, 900)
+  var (scene, id) = breezy_scene()
+  for _ in 0..frames { scene.step(2.0 / F64(frames)) }
+  ribbons = scene.step(0.0)
+  expect ribbons.size == 1 and ribbons[0].source == id
+  points = ribbons[0].points
+  expect 26 <= points.size <= 51
+  expect is_near(points[0].position, vec2(100.0, 0.0), 1e-9)
+  expect points[points.size - 1].position == Vec.zero()
+  for point in points {
+    expect point.age.is_near(point.position.x / 50.0, 1e-9)
+    expect point.density.is_near(1.0, 1e-6)
+  }
+}
+
+test "a line that a whirlpool stretches gains points and thins, with all its ink" {
+  var (scene, id) = breezy_scene()
+  before = scene.step(2.0)
+  scene.remove_source(id)
+  scene.add_whirlpool(Whirlpool { position: vec2(50.0, 5.0), strength: 8000 })
+  after = scene.step(3.0)
+  expect specks_in(before) == 100_000_000_000 and specks_in(after) == 100_000_000_000
+  expect after.size == 1 and points_in(after) > 4 * points_in(before)
+  expect after[0].points.any(point => point.density < 0.2)
+}
+
+test "a source can be moved, paused and removed" {
+  var (scene, id) = breezy_scene()
+  other = scene.add_source(Source { position: vec2(0.0, 30.0) })
+  scene.step(1.0)
+  scene.set_source(id, Source { position: Vec.zero(), ink_per_second: 0.0 })
+  scene.remove_source(other)
+  scene.step(1.0)
+  scene.set_source(id, Source { position: vec2(0.0, 9.0) })
+  ribbons = scene.step(1.0)
+  expect ribbons.map(ribbon => ribbon.source) == [id, other, id]
+  expect specks_in(ribbons) == 150_000_000_000
+  expect ribbons[2].points.all(point => point.position.y == 9.0)
+  expect scene.remove_source(other) fails :unknown_source
+  expect scene.set_source(other, Source { position: Vec.zero() }) fails :unknown_source
+}
+
+test "in still air, smoke piles up without taking more points" {
+  var scene = Scene()
+  _ = scene.add_source(Source { position: Vec.zero() })
+  ribbons = scene.step(5.0)
+  expect points_in(ribbons) == 2 and ribbons[0].points.all(point => point.density.is_finite())
+}
+
+test "a segment that can hold no more ink is followed by a new line" {
+  var scene = Scene(Settings { longest_substep: 1.0 })
+  _ = scene.add_source(Source { position: Vec.zero(), ink_per_second: 1e9 })
+  specks = scene.step(10.0).map(ribbon => ribbon.points[1].specks)
+  expect specks == [9_000_000_000_000_000_000, 1_000_000_000_000_000_000]
+}
+
+test "a bad source or spacing is refused" {
+  bad = each(F64.nan(), F64.infinity(), -2e9)
+  var (scene, id) = breezy_scene(Settings { longest_substep: 100.0 })
+  before = copy scene
+  expect Scene(Settings { spacing: bad }) fails :bad_spacing
+  expect scene.add_source(Source { position: vec2(bad, 0.0) }) fails :bad_position
+  expect scene.set_source(id, Source { position: Vec.zero(), ink_per_second: bad }) fails :bad_ink
+  expect scene.add_source(Source { position: Vec.zero(), ink_per_second: 1e8 }) fails :bad_ink
+  expect scene == before
+}

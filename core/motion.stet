@@ -4,7 +4,7 @@ import ./plane { Vec }
 import ./whirlpools { Whirlpool }
 
 // The whirlpools move too, so the flow halfway through is not the flow at the start.
-pub type Motion { seconds: F64, at_start: Flow, halfway: Flow }
+pub type Motion { pub readonly seconds: F64, at_start: Flow, halfway: Flow }
 
 pub fn Motion.new(
   breeze: Vec,

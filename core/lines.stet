@@ -1,0 +1,76 @@
+// Lines of smoke, kept one after another in a single list of nodes, each from oldest to newest.
+import ./plane { Vec }
+
+// Ink is counted in whole specks, so that it can be divided with nothing lost.
+pub type Specks = Int where it >= 0
+
+pub const specks_per_ink = 1e9
+
+pub type SourceId { number: Int }
+
+pub SourceId is Equal
+
+pub fn source_id(number: Int) -> SourceId { SourceId { number } }
+
+pub data Node {
+  position: Vec,
+  age: F64,
+  // The ink on the segment from the node before. If it's 0, there's no segment, and a line starts.
+  specks: Specks,
+  source: SourceId,
+  // Whether this is the end of a line that its source is still drawing.
+  is_head: Bool = false,
+}
+
+pub spec fn total_specks(nodes: [Node]) -> Int { nodes.sum(node => node.specks) }
+
+// What a source gave off in one substep. The first of it has drifted from `start` to `end`.
+pub data Puff { source: SourceId, start: Vec, end: Vec, seconds: F64, specks: Specks }
+
+// Gives each node its new position.
+pub fn drift(edit nodes: [Node], positions: [Vec], seconds: F64) {
+  require positions.size == nodes.size
+
+  claim total_specks(nodes) == total_specks(old nodes)
+
+  for i, position in positions {
+    nodes[i].position = position
+    nodes[i].age += seconds
+  }
+}
+
+// A head is held at its source, and its segment takes each puff's ink. That segment stretches and
+// is split like any other, so a line gains points by its length, and not by the frame rate.
+pub fn add_puffs(edit nodes: List<Node>, puffs: [Puff]) {
+  claim total_specks(nodes) == total_specks(old nodes) + puffs.sum(puff => puff.specks)
+
+  heads = let_go_of_heads(edit nodes)
+  for puff in puffs {
+    head = Node {
+      position: puff.start,
+      age: 0.0,
+      specks: puff.specks,
+      source: puff.source,
+      is_head: true,
+    }
+
+    if heads.get(puff.source) is some(at)
+        and nodes[at].specks.checked_add(puff.specks) is some(specks) {
+      nodes[at] = Node { ..head, specks }
+    } else {
+      nodes.push(Node { position: puff.end, age: puff.seconds, specks: 0, source: puff.source })
+      nodes.push(head)
+    }
+  }
+}
+
+// Returns where each source's head was. A line whose source has stopped then drifts free.
+fn let_go_of_heads(edit nodes: [Node]) -> Map<SourceId, Int> {
+  var heads = Map<SourceId, Int>()
+  for i in 0..nodes.size {
+    if nodes[i].is_head { heads[nodes[i].source] = i }
+    nodes[i].is_head = false
+  }
+
+  heads
+}

@@ -1,0 +1,81 @@
+// All of a scene's smoke, and the ribbons that callers see of it.
+import ./lines { Node, Puff, SourceId, Specks, add_puffs, drift, specks_per_ink }
+import ./motion { Motion }
+import ./plane { Vec }
+import ./refine { refined }
+
+pub data Source {
+  position: Vec,
+  // If this equals the speed of the air there, fresh smoke has a density of 1. At 0, it's off.
+  ink_per_second: F64 = 50.0,
+}
+
+pub data Point {
+  position: Vec,
+  // Seconds since this smoke left its source.
+  age: F64,
+  // Ink for each unit of length, averaged over the segments that meet here.
+  density: F64,
+  // The ink on the segment from the point before, in billionths. A ribbon's first point has 0.
+  specks: Specks,
+}
+
+// An unbroken line of two or more points, from its oldest smoke to its newest.
+pub data Ribbon { source: SourceId, points: List<Point> }
+
+pub type Smoke { spacing: F64, nodes: List<Node> = [] }
+
+pub fn Smoke.new(spacing: F64) -> Smoke { Smoke { spacing } }
+
+pub fn Smoke.advance(edit self, motion: Motion, sources: Map<SourceId, Source>) {
+  drift(edit @nodes, motion.carry(@nodes.map(node => node.position)), motion.seconds)
+  add_puffs(edit @nodes, puffs(sources, motion))
+  @nodes = refined(@nodes, @spacing)
+}
+
+fn puffs(sources: Map<SourceId, Source>, motion: Motion) -> List<Puff> {
+  ends = motion.carry(sources.map((_, source) => source.position))
+  var out = List<Puff>()
+  for i, entry in sources.entry_list() {
+    amount = (entry.value.ink_per_second * motion.seconds * specks_per_ink).round()
+    specks = amount.to_int(0) else panic("a source's ink is checked against the longest substep")
+    if specks == 0 { continue }
+    out.push(Puff {
+      source: entry.key,
+      start: entry.value.position,
+      end: ends[i],
+      seconds: motion.seconds,
+      specks,
+    })
+  }
+
+  out
+}
+
+// Returns the density of the segment that ends at each node, or 0 if there's none.
+fn densities(nodes: [Node], spacing: F64) -> List<F64> {
+  // In still air, smoke piles up on one spot. This keeps its density finite.
+  shortest = spacing / 1000.0
+  List.filled_by(nodes.size, i => {
+    if i == 0 { return 0.0 }
+    (start, end) = (nodes[i - 1], nodes[i])
+    F64(end.specks) / specks_per_ink / max((end.position - start.position).length(), shortest)
+  })
+}
+
+pub fn Smoke.ribbons(self) -> List<Ribbon> {
+  density_to = densities(@nodes, @spacing)
+  var ribbons = List<Ribbon>(), points = List<Point>()
+  for i, node in @nodes {
+    is_last = i + 1 == @nodes.size or @nodes[i + 1].specks == 0
+    before = density_to[i]
+    after = if is_last { before } else { density_to[i + 1] }
+    density = if node.specks == 0 { after } else { (before + after) / 2.0 }
+    points.push(Point { position: node.position, age: node.age, density, specks: node.specks })
+    if is_last {
+      ribbons.push(Ribbon { source: node.source, points: points.take() })
+    }
+  }
+
+  ribbons
+}
