@@ -8,7 +8,7 @@ import ./core/flow { Flow }
 import ./core/lines { source_id }
 import ./core/motion { Motion, longest_accurate_seconds }
 import ./core/plane { is_amount, is_in_range, is_size }
-import ./core/smoke { Smoke }
+import ./core/smoke { Smoke, point_count }
 import ./core/whirlpools { Whirlpools, negative_total, positive_total }
 
 pub type Specks = lines.Specks
@@ -21,10 +21,14 @@ pub type Vec = plane.Vec
 pub type Whirlpool = whirlpools.Whirlpool
 
 pub data Settings {
+  // The faintest segments are dropped to keep the ribbons to this many points in all.
+  max_points: Int = 10_000,
   // Whirlpools are merged to keep them to this many.
   max_whirlpools: Int = 200,
   // A segment of smoke is split when it grows longer than this.
   spacing: F64 = 4.0,
+  // Smoke fades evenly with age, and is gone after this many seconds. It may be infinite.
+  lifetime: F64 = 15.0,
   // The circulation of a whirlpool of strength 1. Well outside its radius, a whirlpool moves the
   // air at strength * strength_unit / (2 * pi * distance).
   strength_unit: F64 = 1.0,
@@ -43,6 +47,8 @@ pub table Problem    | message: Str {
   bad_spacing        | "spacing must be from 1e-9 to 1e9"
   bad_ink            | "a source must give from 0 to 1e9 of ink, in a second and in the longest substep"
   unknown_source     | "the scene has no such source"
+  bad_max_points     | "max_points must be from 0 to 2^56"
+  bad_lifetime       | "lifetime must be more than 0"
   bad_position       | "a position must be within 1e9 of 0 on each axis"
   bad_breeze         | "the breeze must be within 1e9 of 0 on each axis"
   bad_radius         | "a radius must be from 1e-9 to 1e9"
@@ -54,6 +60,8 @@ Problem is Shown {
 }
 
 fn Settings.check(self) fails Problem {
+  if Size.of(@max_points) is none { fail :bad_max_points }
+  if not (@lifetime > 0.0) { fail :bad_lifetime }
   if @max_whirlpools < 2 { fail :bad_max_whirlpools }
   if not is_size(@spacing) { fail :bad_spacing }
   if not is_size(@strength_unit) { fail :bad_strength_unit }
@@ -77,7 +85,7 @@ pub fn Scene.new(settings: Settings = Settings {}) -> Scene fails Problem {
     settings,
     breeze: Vec.zero(),
     pools: Whirlpools(settings.max_whirlpools),
-    smoke: Smoke(settings.spacing),
+    smoke: Smoke(settings.max_points, settings.spacing, settings.lifetime),
   }
 }
 

@@ -117,7 +117,7 @@ fn specks_in(ribbons: [Ribbon]) -> Int {
 fn points_in(ribbons: [Ribbon]) -> Int { ribbons.sum(ribbon => ribbon.points.size) }
 
 // A source at the origin, whose fresh smoke has a density of 1.
-fn breezy_scene(settings: Settings = Settings {}) -> (Scene, SourceId) {
+fn breezy_scene(settings: Settings = Settings { lifetime: F64.infinity() }) -> (Scene, SourceId) {
   var scene = Scene(settings)
   scene.set_breeze(vec2(50.0, 0.0))
   id = scene.add_source(Source { position: Vec.zero() })
@@ -175,7 +175,7 @@ test "in still air, smoke piles up without taking more points" {
 }
 
 test "a segment that can hold no more ink is followed by a new line" {
-  var scene = Scene(Settings { longest_substep: 1.0 })
+  var scene = Scene(Settings { longest_substep: 1.0, lifetime: F64.infinity() })
   _ = scene.add_source(Source { position: Vec.zero(), ink_per_second: 1e9 })
   specks = scene.step(10.0).map(ribbon => ribbon.points[1].specks)
   expect specks == [9_000_000_000_000_000_000, 1_000_000_000_000_000_000]
@@ -190,4 +190,34 @@ test "a bad source or spacing is refused" {
   expect scene.set_source(id, Source { position: Vec.zero(), ink_per_second: bad }) fails :bad_ink
   expect scene.add_source(Source { position: Vec.zero(), ink_per_second: 1e8 }) fails :bad_ink
   expect scene == before
+}
+
+test "smoke fades with age, and is gone at the end of its lifetime" {
+  var (scene, id) = breezy_scene(Settings { lifetime: 2.0 })
+  points = scene.step(5.0)[0].points
+  expect points[0].age.is_near(2.0, 0.05)
+  expect points.all(point => point.density.is_near(1.0 - point.age / 2.0, 0.03))
+  scene.remove_source(id)
+  expect scene.step(2.0) == []
+}
+
+test "over budget, the thinner line goes first, and then the other's oldest end" {
+  var (scene, thick) = breezy_scene(Settings { max_points: 60 })
+  thin = scene.add_source(Source { position: vec2(0.0, 30.0), ink_per_second: 5.0 })
+  expect scene.step(1.0).map(ribbon => ribbon.source) == [thick, thin]
+  ribbons = scene.step(6.0)
+  expect ribbons.map(ribbon => ribbon.source) == [thick] and points_in(ribbons) == 60
+  expect ribbons[0].points[59].position == Vec.zero()
+}
+
+test "a budget too small for the sources is still kept" {
+  max_points = each(0..8)
+  var scene = Scene(Settings { max_points })
+  for n in 0..5 { _ = scene.add_source(Source { position: vec2(F64(n), 0.0) }) }
+  expect points_in(scene.step(0.1)) == max_points / 2 * 2
+}
+
+test "a bad budget or lifetime is refused" {
+  expect Scene(Settings { max_points: -1 }) fails :bad_max_points
+  expect Scene(Settings { lifetime: each(0.0, -1.0, F64.nan()) }) fails :bad_lifetime
 }

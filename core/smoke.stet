@@ -1,4 +1,5 @@
 // All of a scene's smoke, and the ribbons that callers see of it.
+import ./budget { brightest, only_kept }
 import ./lines { Node, Puff, SourceId, Specks, add_puffs, drift, specks_per_ink }
 import ./motion { Motion }
 import ./plane { Vec }
@@ -14,7 +15,7 @@ pub data Point {
   position: Vec,
   // Seconds since this smoke left its source.
   age: F64,
-  // Ink for each unit of length, averaged over the segments that meet here.
+  // Ink for each unit of length, faded by age, and averaged over the segments that meet here.
   density: F64,
   // The ink on the segment from the point before, in billionths. A ribbon's first point has 0.
   specks: Specks,
@@ -23,14 +24,20 @@ pub data Point {
 // An unbroken line of two or more points, from its oldest smoke to its newest.
 pub data Ribbon { source: SourceId, points: List<Point> }
 
-pub type Smoke { spacing: F64, nodes: List<Node> = [] }
+pub spec fn point_count(ribbons: [Ribbon]) -> Int { ribbons.sum(ribbon => ribbon.points.size) }
 
-pub fn Smoke.new(spacing: F64) -> Smoke { Smoke { spacing } }
+pub type Smoke { pub readonly budget: Size, spacing: F64, lifetime: F64, nodes: List<Node> = [] }
+  claim @nodes.size <= @budget
+
+pub fn Smoke.new(budget: Size, spacing: F64, lifetime: F64) -> Smoke {
+  Smoke { budget, spacing, lifetime }
+}
 
 pub fn Smoke.advance(edit self, motion: Motion, sources: Map<SourceId, Source>) {
   drift(edit @nodes, motion.carry(@nodes.map(node => node.position)), motion.seconds)
   add_puffs(edit @nodes, puffs(sources, motion))
-  @nodes = refined(@nodes, @spacing)
+  nodes = refined(@nodes, @spacing)
+  @nodes = only_kept(nodes, brightest(densities(nodes, @spacing, @lifetime), @budget))
 }
 
 fn puffs(sources: Map<SourceId, Source>, motion: Motion) -> List<Puff> {
@@ -53,20 +60,26 @@ fn puffs(sources: Map<SourceId, Source>, motion: Motion) -> List<Puff> {
 }
 
 // Returns the density of the segment that ends at each node, or 0 if there's none.
-fn densities(nodes: [Node], spacing: F64) -> List<F64> {
+fn densities(nodes: [Node], spacing: F64, lifetime: F64) -> List<F64> {
   // In still air, smoke piles up on one spot. This keeps its density finite.
   shortest = spacing / 1000.0
   List.filled_by(nodes.size, i => {
     if i == 0 { return 0.0 }
     (start, end) = (nodes[i - 1], nodes[i])
-    F64(end.specks) / specks_per_ink / max((end.position - start.position).length(), shortest)
+    length = max((end.position - start.position).length(), shortest)
+    freshness = max(1.0 - (start.age + end.age) / 2.0 / lifetime, 0.0)
+    F64(end.specks) / specks_per_ink / length * freshness
   })
 }
 
 pub fn Smoke.ribbons(self) -> List<Ribbon> {
-  density_to = densities(@nodes, @spacing)
+  claim point_count(result) <= @budget
+
+  density_to = densities(@nodes, @spacing, @lifetime)
   var ribbons = List<Ribbon>(), points = List<Point>()
   for i, node in @nodes {
+    invariant point_count(ribbons) + points.size == i
+
     is_last = i + 1 == @nodes.size or @nodes[i + 1].specks == 0
     before = density_to[i]
     after = if is_last { before } else { density_to[i + 1] }
