@@ -4,15 +4,17 @@
 
 pub module
 
-import ./core/flow { Flow }
+import ./core/flow { Air, Flow }
 import ./core/lines { source_id }
 import ./core/motion { Motion, longest_accurate_seconds }
+import ./core/obstacles { outside }
 import ./core/plane { is_amount, is_in_range, is_size }
 import ./core/smoke { Smoke, point_count }
 import ./core/whirlpools { Whirlpools, negative_total, positive_total }
 
 pub type Specks = lines.Specks
 
+pub type Obstacle = obstacles.Obstacle
 pub type Point = smoke.Point
 pub type Ribbon = smoke.Ribbon
 pub type Source = smoke.Source
@@ -71,7 +73,7 @@ fn Settings.check(self) fails Problem {
 
 pub type Scene {
   pub readonly settings: Settings,
-  pub readonly breeze: Vec,
+  air: Air,
   pools: Whirlpools,
   smoke: Smoke,
   sources: Map<SourceId, Source> = Map(),
@@ -83,7 +85,7 @@ pub fn Scene.new(settings: Settings = Settings {}) -> Scene fails Problem {
   settings.check()
   Scene {
     settings,
-    breeze: Vec.zero(),
+    air: Air { strength_unit: settings.strength_unit },
     pools: Whirlpools(settings.max_whirlpools),
     smoke: Smoke(settings.max_points, settings.spacing, settings.lifetime),
   }
@@ -92,7 +94,20 @@ pub fn Scene.new(settings: Settings = Settings {}) -> Scene fails Problem {
 // Sets the velocity that the air has far from any whirlpool or obstacle.
 pub fn Scene.set_breeze(edit self, velocity: Vec) fails Problem {
   if not is_in_range(velocity) { fail :bad_breeze }
-  @breeze = velocity
+  @air.breeze = velocity
+}
+
+// Replaces all the obstacles, and pushes aside any smoke and whirlpools that the new ones cover.
+pub fn Scene.set_obstacles(edit self, circles: [Obstacle]) fails Problem {
+  if not circles.all(circle => is_in_range(circle.center)) { fail :bad_position }
+  if not circles.all(circle => is_size(circle.radius)) { fail :bad_radius }
+  @air.obstacles = circles
+  @smoke.move_out_of(circles)
+  @move_whirlpools_out_of_obstacles()
+}
+
+fn Scene.move_whirlpools_out_of_obstacles(edit self) {
+  @pools.move_to(@pools.list.map(whirlpool => outside(@air.obstacles, whirlpool.position)))
 }
 
 // Adds a source of smoke. Its id is on each of its ribbons, so that they can have their own color.
@@ -135,6 +150,7 @@ pub fn Scene.add_whirlpool(edit self, whirlpool: Whirlpool) fails Problem {
   if not is_size(whirlpool.radius) { fail :bad_radius }
   if not @pools.has_room_for(whirlpool.strength) { fail :too_strong }
   @pools.add(whirlpool)
+  @move_whirlpools_out_of_obstacles()
 }
 
 // Removes the whirlpools for which `keep` returns false, such as those that have left the picture.
@@ -151,13 +167,13 @@ pub fn Scene.step(edit self, seconds: F64) -> ignorable List<Ribbon> fails Probl
 }
 
 fn Scene.substep_count(self, seconds: F64) -> Int {
-  accurate = longest_accurate_seconds(@pools.list, @settings.strength_unit)
+  accurate = longest_accurate_seconds(@air, @pools.list)
   longest = accurate.clamp(@settings.shortest_substep, @settings.longest_substep)
   (seconds / longest).ceil().to_int() else panic("the ranges allow at most 1e18 substeps")
 }
 
 fn Scene.substep(edit self, seconds: F64) {
-  motion = Motion(@breeze, @pools.list, @settings.strength_unit, seconds)
+  motion = Motion(@air, @pools.list, seconds)
   @pools.move_to(motion.carry(@pools.positions()))
   @smoke.advance(motion, @sources)
 }
@@ -168,5 +184,5 @@ pub fn Scene.flow_at(self, position: Vec) -> Vec fails Problem { @flow_at_each([
 // Does the same for many positions, and is much faster than asking for each by itself.
 pub fn Scene.flow_at_each(self, positions: [Vec]) -> List<Vec> fails Problem {
   if not positions.all(is_in_range) { fail :bad_position }
-  Flow(@breeze, @pools.list, @settings.strength_unit).velocities(positions)
+  Flow(@air, @pools.list).velocities(positions)
 }

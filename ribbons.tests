@@ -221,3 +221,69 @@ test "a bad budget or lifetime is refused" {
   expect Scene(Settings { max_points: -1 }) fails :bad_max_points
   expect Scene(Settings { lifetime: each(0.0, -1.0, F64.nan()) }) fails :bad_lifetime
 }
+
+const pillar = Obstacle { center: vec2(100.0, 2.0), radius: 20.0 }
+
+fn is_clear(obstacles: [Obstacle], position: Vec) -> Bool {
+  obstacles.all(each => (position - each.center).length() >= each.radius)
+}
+
+test "a breeze stops in front of an obstacle, and is twice as fast at its sides" {
+  var (scene, _) = breezy_scene()
+  scene.set_obstacles([pillar])
+  expect is_near(scene.flow_at(vec2(80.0, 2.0)), Vec.zero(), 1e-9)
+  expect is_near(scene.flow_at(vec2(100.0, 22.0)), vec2(100.0, 0.0), 1e-9)
+}
+
+test "no air crosses an obstacle's rim, and none circles it" (whirlpools: [(i8, i8, i8); 3]) {
+  var (scene, _) = breezy_scene()
+  scene.set_obstacles([pillar])
+  for (x, y, strength) in whirlpools {
+    position = pillar.center + vec2(F64(x), F64(y))
+    scene.add_whirlpool(Whirlpool { position, strength: Int(strength) * 50 })
+  }
+
+  normals = List.filled_by(64, i => vec2((tau * F64(i) / 64.0).cos(), (tau * F64(i) / 64.0).sin()))
+  velocities = scene.flow_at_each(normals.map(normal => pillar.center + normal * 20.000001))
+  for i, normal in normals { expect velocities[i].dot(normal).abs() < 0.01 }
+
+  // Far away, the obstacle makes no difference.
+  far = vec2(1e6, 0.0)
+  with_pillar = scene.flow_at(far)
+  scene.set_obstacles([])
+  expect is_near(with_pillar, scene.flow_at(far), 1e-6)
+}
+
+test "smoke goes round an obstacle, and a leaf inside it is never led further in" {
+  var (scene, _) = breezy_scene()
+  scene.set_obstacles([pillar, Obstacle { center: vec2(100.0, 50.0), radius: 20.0 }])
+  points = scene.step(6.0)[0].points
+  expect points[0].position.x > 200.0 and points.all(point => is_clear([pillar], point.position))
+  for n in 0..12 {
+    offset = vec2(F64(n).cos(), F64(n).sin()) * 15.0
+    expect scene.flow_at(pillar.center + offset).dot(offset) > -1e-6
+  }
+}
+
+test "what a new obstacle covers is pushed aside, as is a whirlpool that merges inside one" {
+  var (scene, _) = breezy_scene(Settings { max_whirlpools: 2 })
+  scene.step(4.0)
+  scene.add_whirlpool(Whirlpool { position: pillar.center, strength: -1 })
+  scene.set_obstacles([pillar])
+  expect scene.step(0.0)[0].points.all(point => is_clear([pillar], point.position))
+  expect is_clear([pillar], scene.whirlpools()[0].position)
+  for x in [70.0, 130.0] {
+    scene.add_whirlpool(Whirlpool { position: vec2(x, 0.0), strength: 1 })
+  }
+
+  expect strengths(scene) == [-1, 2] and is_clear([pillar], scene.whirlpools()[1].position)
+}
+
+test "a bad obstacle is refused, along with the rest" {
+  var scene = Scene()
+  expect scene.set_obstacles([pillar, Obstacle { ..pillar, radius: 0.0 }]) fails :bad_radius
+  expect scene.set_obstacles([
+    Obstacle { ..pillar, center: vec2(F64.nan(), 0.0) },
+  ]) fails :bad_position
+  expect scene == Scene()
+}

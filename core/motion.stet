@@ -1,26 +1,24 @@
 // Carries things with the air through one short stretch of time, by the midpoint method.
-import ./flow { Flow }
+import ./flow { Air, Flow }
+import ./obstacles { Obstacle, outside }
 import ./plane { Vec }
 import ./whirlpools { Whirlpool }
 
 // The whirlpools move too, so the flow halfway through is not the flow at the start.
 pub type Motion { pub readonly seconds: F64, at_start: Flow, halfway: Flow }
 
-pub fn Motion.new(
-  breeze: Vec,
-  whirlpools: [Whirlpool],
-  strength_unit: F64,
-  seconds: F64,
-) -> Motion {
-  at_start = Flow(breeze, whirlpools, strength_unit)
+pub fn Motion.new(air: Air, whirlpools: [Whirlpool], seconds: F64) -> Motion {
+  at_start = Flow(air, whirlpools)
   starts = whirlpools.map(whirlpool => whirlpool.position)
   var moved = copy whirlpools
   for i, position in advanced(starts, at_start, starts, seconds / 2.0) {
     moved[i].position = position
   }
 
-  Motion { seconds, at_start, halfway: Flow(breeze, moved, strength_unit) }
+  Motion { seconds, at_start, halfway: Flow(air, moved) }
 }
+
+pub fn Motion.obstacles(self) -> [Obstacle] { @at_start.air.obstacles }
 
 // Returns where the air takes each of these positions.
 pub fn Motion.carry(self, starts: [Vec]) -> List<Vec> {
@@ -31,17 +29,17 @@ pub fn Motion.carry(self, starts: [Vec]) -> List<Vec> {
 // Moves each start in a straight line, at the velocity that's found at its probe.
 fn advanced(starts: [Vec], flow: Flow, probes: [Vec], seconds: F64) -> List<Vec> {
   velocities = flow.velocities(probes)
-  List.filled_by(starts.size, i => starts[i] + velocities[i] * seconds)
+  List.filled_by(starts.size, i => outside(flow.air.obstacles, starts[i] + velocities[i] * seconds))
 }
 
 // A point that turns further than this in one stretch spirals out of a whirlpool's core.
 const max_radians = 0.25
 
 // The longest stretch that still follows the fastest whirlpool well. It's infinite with none.
-pub fn longest_accurate_seconds(whirlpools: [Whirlpool], strength_unit: F64) -> F64 {
+pub fn longest_accurate_seconds(air: Air, whirlpools: [Whirlpool]) -> F64 {
   var fastest = 0.0
   for whirlpool in whirlpools {
-    spin = flow.swirl(whirlpool, strength_unit).abs() / (whirlpool.radius * whirlpool.radius)
+    spin = air.swirl(whirlpool).abs() / (whirlpool.radius * whirlpool.radius)
     fastest = max(fastest, spin)
   }
 

@@ -1,8 +1,9 @@
 // Adds points to lines of smoke where they stretch.
 import ./lines { Node, Specks, total_specks }
+import ./obstacles { Obstacle, outside }
 
 // Splits each segment that's longer than `spacing` in two.
-pub fn refined(nodes: [Node], spacing: F64) -> List<Node> {
+pub fn refined(nodes: [Node], spacing: F64, obstacles: [Obstacle]) -> List<Node> {
   claim total_specks(result) == total_specks(nodes)
 
   var out = List<Node>()
@@ -16,7 +17,7 @@ pub fn refined(nodes: [Node], spacing: F64) -> List<Node> {
 
     start = nodes[i - 1]
     (first, second) = halves(end.specks)
-    position = start.position.mix(end.position, 0.5)
+    position = outside(obstacles, start.position.mix(end.position, 0.5))
     out.push(Node { position, age: (start.age + end.age) / 2.0, specks: first, source: end.source })
     out.push(Node { ..end, specks: second })
   }

@@ -2,6 +2,7 @@
 import ./budget { brightest, only_kept }
 import ./lines { Node, Puff, SourceId, Specks, add_puffs, drift, specks_per_ink }
 import ./motion { Motion }
+import ./obstacles { Obstacle, outside }
 import ./plane { Vec }
 import ./refine { refined }
 
@@ -36,12 +37,17 @@ pub fn Smoke.new(budget: Size, spacing: F64, lifetime: F64) -> Smoke {
 pub fn Smoke.advance(edit self, motion: Motion, sources: Map<SourceId, Source>) {
   drift(edit @nodes, motion.carry(@nodes.map(node => node.position)), motion.seconds)
   add_puffs(edit @nodes, puffs(sources, motion))
-  nodes = refined(@nodes, @spacing)
+  nodes = refined(@nodes, @spacing, motion.obstacles())
   @nodes = only_kept(nodes, brightest(densities(nodes, @spacing, @lifetime), @budget))
 }
 
+pub fn Smoke.move_out_of(edit self, obstacles: [Obstacle]) {
+  for edit node in @nodes { node.position = outside(obstacles, node.position) }
+}
+
 fn puffs(sources: Map<SourceId, Source>, motion: Motion) -> List<Puff> {
-  ends = motion.carry(sources.map((_, source) => source.position))
+  starts = sources.map((_, source) => outside(motion.obstacles(), source.position))
+  ends = motion.carry(starts)
   var out = List<Puff>()
   for i, entry in sources.entry_list() {
     amount = (entry.value.ink_per_second * motion.seconds * specks_per_ink).round()
@@ -49,7 +55,7 @@ fn puffs(sources: Map<SourceId, Source>, motion: Motion) -> List<Puff> {
     if specks == 0 { continue }
     out.push(Puff {
       source: entry.key,
-      start: entry.value.position,
+      start: starts[i],
       end: ends[i],
       seconds: motion.seconds,
       specks,

@@ -1,0 +1,41 @@
+// Round obstacles, and keeping things out of them. They may overlap.
+import math { tau }
+import vectors { vec2 }
+import ./plane { Vec }
+
+pub data Obstacle { center: Vec, radius: F64 }
+
+fn Obstacle.covers(self, position: Vec) -> Bool {
+  (position - @center).length_squared() < @radius * @radius
+}
+
+// Returns the position itself if it's clear of the obstacles, and otherwise a clear one close by.
+pub fn outside(obstacles: [Obstacle], position: Vec) -> Vec {
+  claim not obstacles.any(obstacle => obstacle.covers(result))
+
+  obstacle = obstacles.first_where(each => each.covers(position)) else return position
+  way_out(obstacles, obstacle, position)
+}
+
+const directions = 16
+
+// The first try is straight out through this obstacle's rim. Another may be in the way there, so
+// the search goes on in all directions, in rings that double in size.
+fn way_out(obstacles: [Obstacle], obstacle: Obstacle, position: Vec) -> Vec {
+  offset = position - obstacle.center
+  outward = offset.normalize() else vec2(1.0, 0.0)
+
+  // The margin keeps rounding from leaving the first try just inside.
+  var reach = max(obstacle.radius - offset.length(), 0.0) + obstacle.radius * 1e-9
+  for _ in 0..128 {
+    for turn in 0..directions {
+      angle = tau * F64(turn) / F64(directions)
+      candidate = position + outward.rotate(vec2(angle.cos(), angle.sin())) * reach
+      if not obstacles.any(each => each.covers(candidate)) { return candidate }
+    }
+
+    reach *= 2.0
+  }
+
+  panic("the last ring is wider than the range that obstacles may be in")
+}
