@@ -1,8 +1,15 @@
-// Adds points to lines of smoke where they stretch.
-import ./lines { Node, Specks, total_specks }
+// Adds points to lines of smoke where they stretch or curl.
+import ./lines { Node, total_specks }
 import ./obstacles { Obstacle, outside }
+import ./plane { Vec }
 
-// Splits each segment that's longer than `spacing` in two.
+// A segment that turns by more than this many radians would show as a corner.
+const max_turn = 0.5
+
+// A fold gets sharper without end, so a segment this many times shorter than the spacing stays.
+const max_crowding = 4.0
+
+// Splits in two each segment that's too long or too curved.
 pub fn refined(nodes: [Node], spacing: F64, obstacles: [Obstacle]) -> List<Node> {
   claim total_specks(result) == total_specks(nodes)
 
@@ -10,23 +17,58 @@ pub fn refined(nodes: [Node], spacing: F64, obstacles: [Obstacle]) -> List<Node>
   for i, end in nodes {
     invariant total_specks(out) == total_specks(nodes[..i])
 
-    if i == 0 or end.specks == 0 or (end.position - nodes[i - 1].position).length() <= spacing {
+    if i > 0 and end.specks > 0 and split_position(nodes, i, spacing) is some(position) {
+      (first, second) = split(nodes[i - 1], end, outside(obstacles, position))
+      out.push(first)
+      out.push(second)
+    } else {
       out.push(end)
-      continue
     }
-
-    start = nodes[i - 1]
-    (first, second) = halves(end.specks)
-    position = outside(obstacles, start.position.mix(end.position, 0.5))
-    out.push(Node { position, age: (start.age + end.age) / 2.0, specks: first, source: end.source })
-    out.push(Node { ..end, specks: second })
   }
 
   out
 }
 
-fn halves(specks: Specks) -> (Specks, Specks) {
-  claim result.0 + result.1 == specks and 0 <= result.1 - result.0 <= 1
+// Returns the two nodes that take the place of `end`.
+fn split(start: Node, end: Node, position: Vec) -> (Node, Node) {
+  claim result.0.specks + result.1.specks == end.specks
+  claim 0 <= result.1.specks - result.0.specks <= 1
 
-  (specks / 2, specks - specks / 2)
+  half = end.specks / 2
+  middle = Node { position, age: (start.age + end.age) / 2.0, specks: half, source: end.source }
+  (middle, Node { ..end, specks: end.specks - half })
+}
+
+// Returns where to split the segment that ends at node i, if it needs it. That's on the arc that
+// its neighbors suggest, since a point on the chord would leave a flat spot for the flow to
+// stretch. It's equally far from both ends, so that the halves are equally dense.
+fn split_position(nodes: [Node], i: Int, spacing: F64) -> Vec? {
+  require 0 < i < nodes.size
+
+  (start, end) = (nodes[i - 1].position, nodes[i].position)
+  chord = end - start
+  length = chord.length()
+  if length * max_crowding <= spacing { return none }
+
+  var curvatures = 0.0, neighbors = 0.0
+  if i >= 2 and nodes[i - 1].specks > 0 {
+    curvatures += curvature(start - nodes[i - 2].position, chord)
+    neighbors += 1.0
+  }
+
+  if i + 1 < nodes.size and nodes[i + 1].specks > 0 {
+    curvatures += curvature(chord, nodes[i + 1].position - end)
+    neighbors += 1.0
+  }
+
+  turn = if neighbors > 0.0 { length * curvatures / neighbors } else { 0.0 }
+  if length <= spacing and turn.abs() <= max_turn { return none }
+  start.mix(end, 0.5) - chord.perpendicular() * (turn / 8.0)
+}
+
+// The signed curvature of the circle through the ends of two joined segments. Both are chords of
+// it, so neither turns by more than 2 here, however sharp the fold.
+fn curvature(a: Vec, b: Vec) -> F64 {
+  sides = (a.length_squared() * b.length_squared() * (a + b).length_squared()).sqrt()
+  if sides > 0.0 { 2.0 * a.cross(b) / sides } else { 0.0 }
 }
