@@ -4,6 +4,7 @@
 // and the two cancel across the rim. That's exact for one obstacle. Images have no images of their
 // own, so with several it's close, and `outside` stops what little would leak in.
 import math { tau }
+import vectors { vec2 }
 import ./obstacles { Obstacle, outside }
 import ./plane { Vec }
 import ./whirlpools { Whirlpool }
@@ -19,7 +20,17 @@ pub fn Air.swirl(self, whirlpool: Whirlpool) -> F64 {
 // swirl * d / (d^2 + radius^2).
 data Vortex { center: Vec, swirl: F64, radius_squared: F64 }
 
-pub type Flow { pub readonly air: Air, vortices: List<Vortex> }
+// The images that lie near an obstacle's center are summed into one short power series, so each
+// obstacle costs a dozen terms, and not another vortex for every whirlpool. An image that's this
+// share of the radius from the center loses about 1e-5 of its effect on the rim.
+const term_count = 12
+const series_reach = 0.4
+
+// Treating vectors as complex numbers, the velocity is the sum of terms[k] * s^(k + 1), where s is
+// radius * offset / |offset|^2.
+data Series { center: Vec, radius: F64, terms: [Vec; term_count] }
+
+pub type Flow { pub readonly air: Air, vortices: List<Vortex>, series: List<Series> }
 
 pub fn Flow.new(air: Air, whirlpools: [Whirlpool]) -> Flow {
   real = whirlpools.map(whirlpool => Vortex {
@@ -28,17 +39,42 @@ pub fn Flow.new(air: Air, whirlpools: [Whirlpool]) -> Flow {
     radius_squared: whirlpool.radius * whirlpool.radius,
   })
 
-  var vortices = copy real
+  var vortices = copy real, series = List<Series>()
   for obstacle in air.obstacles {
-    for vortex in real { vortices.push(image(vortex, obstacle)) }
-
-    // This cancels the images from afar, so that the obstacle doesn't act as a whirlpool itself.
-    swirl = real.sum(vortex => vortex.swirl)
-    vortices.push(Vortex { center: obstacle.center, swirl, radius_squared: 0.0 })
+    series.push(reflect(air.breeze, real, obstacle, edit vortices))
   }
 
-  Flow { air, vortices }
+  // They're used in pairs, so an odd one gets a partner that does nothing.
+  if vortices.size % 2 == 1 { vortices.push(Vortex { ..vortices[0], swirl: 0.0 }) }
+  Flow { air, vortices, series }
 }
+
+// Returns an obstacle's series, and adds the images that are too near its rim for that to
+// `shallow`.
+fn reflect(breeze: Vec, real: [Vortex], obstacle: Obstacle, edit shallow: List<Vortex>) -> Series {
+  var terms = [Vec.zero(); term_count]
+  terms[1] = -conjugate(breeze)
+  for vortex in real {
+    mirrored = image(vortex, obstacle)
+    place = conjugate(mirrored.center - obstacle.center) / obstacle.radius
+
+    // Each image is balanced at the center, so that the obstacle isn't a whirlpool itself.
+    var term = vec2(0.0, mirrored.swirl / obstacle.radius)
+    if place.length_squared() > series_reach * series_reach {
+      shallow.push(mirrored)
+      terms[0] -= term
+    } else {
+      for k in 1..term_count {
+        term = term.rotate(place)
+        terms[k] += term
+      }
+    }
+  }
+
+  Series { center: obstacle.center, radius: obstacle.radius, terms }
+}
+
+fn conjugate(vector: Vec) -> Vec { vec2(vector.x, -vector.y) }
 
 // A whirlpool's soft core puts its image a little deeper than the usual inverse point. The image
 // needs no core, but has a tiny one so that rounding can't make it infinite on the rim.
@@ -59,7 +95,7 @@ fn image(vortex: Vortex, obstacle: Obstacle) -> Vortex {
 // leaf that has strayed inside slides out again.
 pub fn Flow.velocities(self, positions: [Vec]) -> List<Vec> {
   clear = positions.map(position => outside(@air.obstacles, position))
-  var velocities = clear.map(position => @velocity_in_the_open(position))
+  var velocities = @velocities_in_the_open(clear)
   for i, position in positions {
     if clear[i] == position { continue }
     outward = (clear[i] - position).normalize_or_zero()
@@ -69,21 +105,65 @@ pub fn Flow.velocities(self, positions: [Vec]) -> List<Vec> {
   velocities
 }
 
-fn Flow.velocity_in_the_open(self, position: Vec) -> Vec {
-  var velocity = @air.breeze
-  for vortex in @vortices {
-    offset = position - vortex.center
-    spin = vortex.swirl / (offset.length_squared() + vortex.radius_squared)
-    velocity += offset.perpendicular() * spin
+const lanes = 16
+
+// Nearly all of a step's time is spent here, so positions are worked on side by side.
+simd fn Flow.velocities_in_the_open(self, positions: [Vec]) -> List<Vec> {
+  var out = List<Vec>()
+  out.reserve(positions.size)
+  for group in positions.chunks(lanes) {
+    // Spare lanes repeat the last position.
+    var x = [0.0; lanes], y = [0.0; lanes]
+    for k in 0..lanes {
+      position = group[min(k, group.size - 1)]
+      (x[k], y[k]) = (position.x, position.y)
+    }
+
+    var u = [@air.breeze.x; lanes], v = [@air.breeze.y; lanes]
+    for i in 0..@vortices.size / 2 {
+      add_vortices(@vortices[2 * i], @vortices[2 * i + 1], x, y, edit u, edit v)
+    }
+
+    for series in @series { add_series(series, x, y, edit u, edit v) }
+    for k in 0..group.size { out.push(vec2(u[k], v[k])) }
   }
 
-  // The breeze's own image, which parts it around the obstacle.
-  for obstacle in @air.obstacles {
-    offset = position - obstacle.center
-    squared = offset.length_squared()
-    mirrored = @air.breeze - offset * (2.0 * @air.breeze.dot(offset) / squared)
-    velocity += mirrored * (obstacle.radius * obstacle.radius / squared)
+  out
+}
+
+type Row = [F64; lanes]
+
+// Division is the slowest part, so two vortices share one.
+inline fn add_vortices(a: Vortex, b: Vortex, x: Row, y: Row, edit u: Row, edit v: Row) {
+  for k in 0..lanes {
+    (a_x, a_y) = (x[k] - a.center.x, y[k] - a.center.y)
+    (b_x, b_y) = (x[k] - b.center.x, y[k] - b.center.y)
+    a_squared = a_x * a_x + a_y * a_y + a.radius_squared
+    b_squared = b_x * b_x + b_y * b_y + b.radius_squared
+    inverse = 1.0 / (a_squared * b_squared)
+    (a_spin, b_spin) = (a.swirl * b_squared * inverse, b.swirl * a_squared * inverse)
+    u[k] -= a_y * a_spin + b_y * b_spin
+    v[k] += a_x * a_spin + b_x * b_spin
+  }
+}
+
+inline fn add_series(series: Series, x: Row, y: Row, edit u: Row, edit v: Row) {
+  var s_x = [0.0; lanes], s_y = [0.0; lanes], sum_x = [0.0; lanes], sum_y = [0.0; lanes]
+  for k in 0..lanes {
+    (dx, dy) = (x[k] - series.center.x, y[k] - series.center.y)
+    scale = series.radius / (dx * dx + dy * dy)
+    (s_x[k], s_y[k]) = (dx * scale, dy * scale)
   }
 
-  velocity
+  for term in reverse series.terms {
+    for k in 0..lanes {
+      (a, b) = (sum_x[k] + term.x, sum_y[k] + term.y)
+      (sum_x[k], sum_y[k]) = (a * s_x[k] - b * s_y[k], a * s_y[k] + b * s_x[k])
+    }
+  }
+
+  for k in 0..lanes {
+    u[k] += sum_x[k]
+    v[k] += sum_y[k]
+  }
 }
