@@ -149,7 +149,7 @@ pub fn Scene.add_whirlpool(edit self, whirlpool: Whirlpool) fails Problem {
   if not is_in_range(whirlpool.position) { fail :bad_position }
   if not is_size(whirlpool.radius) { fail :bad_radius }
   if not @pools.has_room_for(whirlpool.strength) { fail :too_strong }
-  @pools.add(whirlpool)
+  @pools.add(whirlpool, @smoke.extent())
   @move_whirlpools_out_of_obstacles()
 }
 

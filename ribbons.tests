@@ -287,3 +287,21 @@ test "a bad obstacle is refused, along with the rest" {
   ]) fails :bad_position
   expect scene == Scene()
 }
+
+test "after a long time in a breeze, it's the far whirlpools that merge, and not those in the smoke" {
+  var (scene, _) = breezy_scene(Settings {
+    max_whirlpools: 16,
+    lifetime: 4.0,
+    spacing: 20.0,
+    longest_substep: 0.25,
+  })
+
+  for second in 0..200 {
+    strength = if second % 2 == 0 { 100 } else { -100 }
+    scene.add_whirlpool(Whirlpool { position: Vec.zero(), strength })
+    scene.step(1.0)
+  }
+
+  nearby = scene.whirlpools().filter(whirlpool => whirlpool.position.x < 225.0)
+  expect nearby.map(whirlpool => whirlpool.strength) == [100, -100, 100, -100]
+}

@@ -11,3 +11,9 @@ pub const smallest = 1e-9
 pub fn is_in_range(vector: Vec) -> Bool { vector.x.abs() <= largest and vector.y.abs() <= largest }
 pub fn is_amount(number: F64) -> Bool { 0.0 <= number <= largest }
 pub fn is_size(number: F64) -> Bool { smallest <= number <= largest }
+
+pub data Rectangle { low: Vec, high: Vec }
+
+pub fn Rectangle.distance_to(self, position: Vec) -> F64 {
+  (position - position.max(@low).min(@high)).length()
+}

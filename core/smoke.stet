@@ -3,7 +3,7 @@ import ./budget { brightest, only_kept }
 import ./lines { Node, Puff, SourceId, Specks, add_puffs, drift, specks_per_ink }
 import ./motion { Motion }
 import ./obstacles { Obstacle, outside }
-import ./plane { Vec }
+import ./plane { Rectangle, Vec }
 import ./refine { refined }
 
 pub data Source {
@@ -43,6 +43,16 @@ pub fn Smoke.advance(edit self, motion: Motion, sources: Map<SourceId, Source>) 
 
 pub fn Smoke.move_out_of(edit self, obstacles: [Obstacle]) {
   for edit node in @nodes { node.position = outside(obstacles, node.position) }
+}
+
+// The smallest rectangle that holds all the smoke, if there is any.
+pub fn Smoke.extent(self) -> Rectangle? {
+  var low = (try @nodes.first()).position, high = low
+  for node in @nodes {
+    (low, high) = (low.min(node.position), high.max(node.position))
+  }
+
+  Rectangle { low, high }
 }
 
 fn puffs(sources: Map<SourceId, Source>, motion: Motion) -> List<Puff> {

@@ -1,5 +1,5 @@
 // Whirlpools, and merging them to stay within a budget.
-import ./plane { Vec }
+import ./plane { Rectangle, Vec }
 
 pub data Whirlpool {
   position: Vec,
@@ -31,8 +31,8 @@ pub fn Whirlpools.has_room_for(self, strength: Int) -> Bool {
   Int.of(others.sum(each => i128(each.strength)) + strength) is not none
 }
 
-// Adds a whirlpool, and merges two if that would go over the budget.
-pub fn Whirlpools.add(edit self, whirlpool: Whirlpool) {
+// Adds a whirlpool, and merges two if that would go over the budget. It spares those near `smoke`.
+pub fn Whirlpools.add(edit self, whirlpool: Whirlpool, smoke: Rectangle?) {
   // If opposite spins were merged, they would cancel, and both totals would shrink.
   claim positive_total(@list) == positive_total(old @list) + max(whirlpool.strength, 0)
   claim negative_total(@list) == negative_total(old @list) + min(whirlpool.strength, 0)
@@ -45,7 +45,7 @@ pub fn Whirlpools.add(edit self, whirlpool: Whirlpool) {
   @list.push(whirlpool)
   if @list.size <= @budget { return }
 
-  (first, second) = cheapest_merge(@list)
+  (first, second) = cheapest_merge(@list, smoke)
   @list[first] = merged(@list[first], @list[second])
   @list.remove(second)
 }
@@ -65,19 +65,26 @@ pub fn Whirlpools.positions(self) -> List<Vec> { @list.map(each => each.position
 
 spec fn spin_alike(a: Whirlpool, b: Whirlpool) -> Bool { (a.strength > 0) == (b.strength > 0) }
 
-// Finds the two of one spin whose merging would change the flow least. Seen from a distance, the
-// change is proportional to their gap squared, over the sum of their strengths' reciprocals.
-fn cheapest_merge(list: [Whirlpool]) -> (Int, Int) {
+// Finds the two of one spin whose merging would disturb the smoke least. The change in the flow
+// grows with their gap squared, over the sum of their strengths' reciprocals, and falls with the
+// cube of distance. Without that last part, those that had blown away would hold the whole budget.
+fn cheapest_merge(list: [Whirlpool], smoke: Rectangle?) -> (Int, Int) {
   require list.size >= 3
 
   claim 0 <= result.0 < result.1 < list.size and spin_alike(list[result.0], list[result.1])
 
   lightness = list.map(each => 1.0 / F64(each.strength).abs())
+  remoteness = list.map(each => {
+    distance = smoke.map(area => area.distance_to(each.position)) else 0.0
+    (distance + each.radius).powi(3)
+  })
+
   var best: (Int, Int)? = none, best_cost = F64.infinity()
   for second, b in list {
     for first, a in list[..second] {
       if (a.strength > 0) != (b.strength > 0) { continue }
-      cost = (a.position - b.position).length_squared() / (lightness[first] + lightness[second])
+      ease = (lightness[first] + lightness[second]) * min(remoteness[first], remoteness[second])
+      cost = (a.position - b.position).length_squared() / ease
       if best is none or cost < best_cost { (best, best_cost) = ((first, second), cost) }
     }
   }

@@ -6,7 +6,7 @@ fn at(x: F64, strength: Int) -> Whirlpool {
 
 fn after_adding(budget: WhirlpoolBudget, added: [Whirlpool]) -> List<Whirlpool> {
   var whirlpools = Whirlpools(budget)
-  for whirlpool in added { whirlpools.add(whirlpool) }
+  for whirlpool in added { whirlpools.add(whirlpool, none) }
   whirlpools.list
 }
 
