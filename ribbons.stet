@@ -36,7 +36,7 @@ pub data Settings {
   strength_unit: F64 = 1.0,
   // A step is cut into substeps of at most this many seconds.
   longest_substep: F64 = 0.02,
-  // A whirlpool that spins fast needs shorter ones. This limits what that can cost.
+  // A fast whirlpool or a small obstacle needs shorter ones. This limits what that can cost.
   shortest_substep: F64 = 0.002,
 }
 

@@ -305,3 +305,18 @@ test "after a long time in a breeze, it's the far whirlpools that merge, and not
   nearby = scene.whirlpools().filter(whirlpool => whirlpool.position.x < 225.0)
   expect nearby.map(whirlpool => whirlpool.strength) == [100, -100, 100, -100]
 }
+
+fn after_a_gale(settings: Settings) -> Vec {
+  var scene = Scene(settings)
+  scene.set_breeze(vec2(500.0, 0.0))
+  scene.set_obstacles([Obstacle { center: vec2(103.0, 0.0), radius: 6.0 }])
+  scene.add_whirlpool(Whirlpool { position: vec2(0.0, 1.0), strength: 1 })
+  scene.step(0.4)
+  scene.whirlpools()[0].position
+}
+
+test "a small obstacle in a gale gets shorter substeps, so nothing jumps it" {
+  exact = after_a_gale(Settings { longest_substep: 1e-4, shortest_substep: 1e-4 })
+  expect is_near(after_a_gale(Settings {}), exact, 0.3)
+  expect not is_near(after_a_gale(Settings { shortest_substep: 0.02 }), exact, 1.0)
+}

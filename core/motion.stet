@@ -35,12 +35,17 @@ fn advanced(starts: [Vec], flow: Flow, probes: [Vec], seconds: F64) -> List<Vec>
 // A point that turns further than this in one stretch spirals out of a whirlpool's core.
 const max_radians = 0.25
 
-// The longest stretch that still follows the fastest whirlpool well. It's infinite with none.
+// The longest stretch that still follows the air round every whirlpool and obstacle. It's infinite
+// if there are none.
 pub fn longest_accurate_seconds(air: Air, whirlpools: [Whirlpool]) -> F64 {
   var fastest = 0.0
   for whirlpool in whirlpools {
     spin = air.swirl(whirlpool).abs() / (whirlpool.radius * whirlpool.radius)
     fastest = max(fastest, spin)
+  }
+
+  for obstacle in air.obstacles {
+    fastest = max(fastest, air.breeze.length() / obstacle.radius)
   }
 
   max_radians / fastest
