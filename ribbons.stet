@@ -10,15 +10,14 @@ import ./core/motion { Motion, longest_accurate_seconds }
 import ./core/obstacles { outside }
 import ./core/plane { is_amount, is_in_range, is_size }
 import ./core/smoke { Smoke, point_count }
-import ./core/whirlpools { Whirlpools, negative_total, positive_total }
-
-pub type Specks = lines.Specks
+import ./core/whirlpools { Whirlpools, negative_total, positive_total, strengths }
 
 pub type Obstacle = obstacles.Obstacle
 pub type Point = smoke.Point
 pub type Ribbon = smoke.Ribbon
 pub type Source = smoke.Source
 pub type SourceId = lines.SourceId
+pub type Specks = lines.Specks
 pub type Vec = plane.Vec
 pub type Whirlpool = whirlpools.Whirlpool
 
@@ -42,19 +41,19 @@ pub data Settings {
 
 // A call that fails changes nothing.
 pub table Problem    | message: Str {
-  bad_max_whirlpools | "max_whirlpools must be at least 2, one for each spin"
-  too_strong         | "the whirlpools of one spin would add up to more than an Int holds"
-  bad_substep        | "a substep must be from 1e-9 to 1e9 seconds, and the shortest at most the longest"
-  bad_seconds        | "a step must be from 0 to 1e9 seconds"
-  bad_spacing        | "spacing must be from 1e-9 to 1e9"
-  bad_ink            | "a source must give from 0 to 1e9 of ink, in a second and in the longest substep"
-  unknown_source     | "the scene has no such source"
   bad_max_points     | "max_points must be from 0 to 2^56"
+  bad_max_whirlpools | "max_whirlpools must be at least 2, one for each spin"
+  bad_spacing        | "spacing must be from 1e-9 to 1e9"
   bad_lifetime       | "lifetime must be more than 0"
-  bad_position       | "a position must be within 1e9 of 0 on each axis"
-  bad_breeze         | "the breeze must be within 1e9 of 0 on each axis"
-  bad_radius         | "a radius must be from 1e-9 to 1e9"
   bad_strength_unit  | "strength_unit must be from 1e-9 to 1e9"
+  bad_substep        | "a substep must be from 1e-9 to 1e9 seconds, and the shortest at most the longest"
+  bad_position       | "a position must be within 1e9 of 0 on each axis"
+  bad_radius         | "a radius must be from 1e-9 to 1e9"
+  bad_breeze         | "the breeze must be within 1e9 of 0 on each axis"
+  bad_ink            | "a source must give from 0 to 1e9 of ink, in a second and in the longest substep"
+  bad_seconds        | "a step must be from 0 to 1e9 seconds"
+  too_strong         | "the whirlpools of one spin would add up to more than an Int holds"
+  unknown_source     | "the scene has no such source"
 }
 
 Problem is Shown {
@@ -79,9 +78,12 @@ pub type Scene {
   sources: Map<SourceId, Source> = Map(),
   sources_added: Int = 0,
 }
+  claim @smoke.budget == @settings.max_points and @pools.budget == @settings.max_whirlpools
 
 // Makes a scene of still, clear air.
 pub fn Scene.new(settings: Settings = Settings {}) -> Scene fails Problem {
+  claim if succeeds { identical(result.settings, settings) }
+
   settings.check()
   Scene {
     settings,
@@ -137,7 +139,11 @@ fn Scene.check_source(self, source: Source) fails Problem {
   if not is_amount(source.ink_per_second * @settings.longest_substep) { fail :bad_ink }
 }
 
-pub fn Scene.whirlpools(self) -> [Whirlpool] { @pools.list }
+pub fn Scene.whirlpools(self) -> [Whirlpool] {
+  claim result.size <= @settings.max_whirlpools
+
+  @pools.list
+}
 
 // Adds a whirlpool. If that goes over the budget, two that spin the same way are merged.
 pub fn Scene.add_whirlpool(edit self, whirlpool: Whirlpool) fails Problem {
@@ -145,6 +151,7 @@ pub fn Scene.add_whirlpool(edit self, whirlpool: Whirlpool) fails Problem {
 
   claim positive_total(@whirlpools()) == positive_total((old self).whirlpools()) + max(added, 0)
   claim negative_total(@whirlpools()) == negative_total((old self).whirlpools()) + min(added, 0)
+  claim if fails { identical(self, old self) }
 
   if not is_in_range(whirlpool.position) { fail :bad_position }
   if not is_size(whirlpool.radius) { fail :bad_radius }
@@ -159,6 +166,11 @@ pub fn Scene.retain_whirlpools(edit self, keep: fn(Whirlpool) -> Bool) { @pools.
 // Moves everything on by some seconds, and returns the smoke. The work is in proportion to the
 // time.
 pub fn Scene.step(edit self, seconds: F64) -> ignorable List<Ribbon> fails Problem {
+  claim fails == not (0.0 <= seconds <= 1e9)
+  claim if succeeds { point_count(result) <= @settings.max_points }
+  claim strengths(@whirlpools()) == strengths((old self).whirlpools())
+  claim identical(@settings, old @settings)
+
   if not is_amount(seconds) { fail :bad_seconds }
 
   count = @substep_count(seconds)

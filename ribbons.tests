@@ -39,7 +39,7 @@ test "a bad position, breeze or size is refused, and changes nothing" {
   expect scene == Scene()
 }
 
-fn strengths(scene: Scene) -> List<Int> { scene.whirlpools().map(each => each.strength) }
+fn strengths_in(scene: Scene) -> List<Int> { scene.whirlpools().map(each => each.strength) }
 
 test "whirlpools merge to meet the budget, and can be removed" {
   expect Scene(Settings { max_whirlpools: 1 }) fails :bad_max_whirlpools
@@ -48,9 +48,9 @@ test "whirlpools merge to meet the budget, and can be removed" {
     scene.add_whirlpool(Whirlpool { position: Vec.zero(), strength })
   }
 
-  expect strengths(scene) == [8, -10]
+  expect strengths_in(scene) == [8, -10]
   scene.retain_whirlpools(each => each.strength < 0)
-  expect strengths(scene) == [-10]
+  expect strengths_in(scene) == [-10]
 }
 
 test "a strength that could overflow in a merge is refused" {
@@ -61,7 +61,7 @@ test "a strength that could overflow in a merge is refused" {
   }
 
   expect scene.add_whirlpool(Whirlpool { position: Vec.zero(), strength: one }) fails :too_strong
-  expect strengths(scene) == [extreme, -one]
+  expect strengths_in(scene) == [extreme, -one]
 }
 
 // Makes a scene in which a whirlpool's speed at a distance d is strength * d / (d^2 + 1).
@@ -276,7 +276,7 @@ test "what a new obstacle covers is pushed aside, as is a whirlpool that merges 
     scene.add_whirlpool(Whirlpool { position: vec2(x, 0.0), strength: 1 })
   }
 
-  expect strengths(scene) == [-1, 2] and is_clear([pillar], scene.whirlpools()[1].position)
+  expect strengths_in(scene) == [-1, 2] and is_clear([pillar], scene.whirlpools()[1].position)
 }
 
 test "a bad obstacle is refused, along with the rest" {
@@ -319,4 +319,87 @@ test "a small obstacle in a gale gets shorter substeps, so nothing jumps it" {
   exact = after_a_gale(Settings { longest_substep: 1e-4, shortest_substep: 1e-4 })
   expect is_near(after_a_gale(Settings {}), exact, 0.3)
   expect not is_near(after_a_gale(Settings { shortest_substep: 0.02 }), exact, 1.0)
+}
+
+// Ordinary numbers, and those at the ends of the ranges.
+table Magnitude | value: F64 {
+  tiny          | 1e-9
+  small         | 1.0
+  medium        | 30.0
+  huge          | 1e9
+}
+
+data Place { x: i8, y: i8, scale: Magnitude }
+
+fn Place.position(self) -> Vec { vec2(F64(@x), F64(@y)) / 128.0 * @scale.value }
+
+type Action =
+  | breeze(Place)
+  | source(Place, Magnitude)
+  | whirlpool(Place, Int, Magnitude)
+  | obstacle(Place, Magnitude)
+  | step(u8)
+
+type Actions = List<Action> where it.size <= 24
+
+test "whatever is done, the budgets hold, and all is finite and clear of obstacles" (
+  actions: Actions,
+  spacing: Magnitude,
+  unit: Magnitude,
+  seconds: Magnitude,
+) {
+  substep = min(seconds.value, 1e9 / 4.0)
+  var scene = Scene(Settings {
+    max_points: 25,
+    max_whirlpools: 3,
+    spacing: spacing.value,
+    lifetime: 20.0 * substep,
+    strength_unit: unit.value,
+    longest_substep: substep,
+    shortest_substep: substep,
+  })
+
+  var circles = List<Obstacle>(), total = i128(0)
+  for action in actions {
+    match action {
+      :breeze(place) => scene.set_breeze(place.position())
+      :source(place, ink) => _ = scene.add_source(Source {
+        position: place.position(),
+        ink_per_second: ink.value / max(2.0 * substep, 1.0),
+      })
+      :whirlpool(place, strength, radius) => {
+        scene.add_whirlpool(Whirlpool {
+          position: place.position(),
+          strength,
+          radius: radius.value,
+        }) catch :too_strong {
+          continue
+        }
+
+        total += strength
+      }
+      :obstacle(place, radius) => {
+        circles.push(Obstacle { center: place.position(), radius: radius.value })
+        scene.set_obstacles(circles)
+      }
+      :step(count) => scene.step(substep * F64(count % 5))
+    }
+
+    ribbons = scene.step(0.0)
+    expect points_in(ribbons) <= 25 and scene.whirlpools().size <= 3
+    expect scene.whirlpools().sum(whirlpool => i128(whirlpool.strength)) == total
+    for whirlpool in scene.whirlpools() {
+      expect whirlpool.position.is_finite() and is_clear(circles, whirlpool.position)
+    }
+
+    for ribbon in ribbons {
+      expect ribbon.points.size >= 2
+      for point in ribbon.points {
+        expect point.position.is_finite() and is_clear(circles, point.position)
+        expect point.age >= 0.0 and point.density > 0.0 and point.density.is_finite()
+      }
+    }
+
+    expect scene.flow_at_each(circles.map(circle => circle.center)).all(Vec.is_finite)
+  }
 }

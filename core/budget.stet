@@ -2,7 +2,7 @@
 //
 // Each list here has an item for each node, which is about the segment that ends at that node.
 import sorted
-import ./lines { Node }
+import ./lines { Node, total_specks }
 
 // A node is needed as long as the segment on either side of it is kept.
 spec fn is_needed(kept: [Bool], at: Int) -> Bool {
@@ -85,11 +85,17 @@ proof fn reordering_keeps_count(a: [Int], b: [Int], floor: Int) {
   claim a.count(rank => rank > floor) == b.count(rank => rank > floor)
 }
 
+spec fn kept_specks(nodes: [Node], kept: [Bool], count: Int) -> Int {
+  range_list(0, count)
+    .sum(at => if kept.get(at) == true { nodes.get(at)?.specks else 0 } else { 0 })
+}
+
 // Returns the lines with just the segments that are kept. A line breaks where one is left out.
 pub fn only_kept(nodes: [Node], kept: [Bool]) -> List<Node> {
   require kept.size == nodes.size
 
   claim result.size == points_needed(kept)
+  claim total_specks(result) == kept_specks(nodes, kept, nodes.size)
 
   var out = List<Node>()
   for at, node in nodes {
