@@ -403,3 +403,5 @@ test "whatever is done, the budgets hold, and all is finite and clear of obstacl
     expect scene.flow_at_each(circles.map(circle => circle.center)).all(Vec.is_finite)
   }
 }
+
+expect "{Problem.unknown_source}" == "the scene has no such source"
