@@ -16,3 +16,18 @@
 5. No segment is dropped while a fainter one stays, and visible smoke only goes to meet the budget.
 6. No point of smoke and no whirlpool is ever inside an obstacle.
 7. A bad number is refused and changes nothing, so I never get a NaN to draw.
+
+## Other rules that a user would notice
+- The pair that merges is the one whose merging least disturbs the smoke: close, weak and far from it.
+- A merged whirlpool lies at the two's center of strength, and its radius grows to their spread.
+- A whirlpool of strength 0 is accepted and ignored.
+- A segment is halved at most once in a substep, so one that's stretched very fast can briefly be
+  longer than `spacing`. A curved one is split sooner, down to a quarter of `spacing`.
+- Of equally faint segments in one ribbon, the older goes first.
+- Dropping a segment from the middle of a ribbon breaks it in two, and the gap never closes.
+- A source that's moved while it's on draws a line to its new position. Turn it off for a step to
+  make it jump. A source inside an obstacle smokes from the rim.
+- In still air, smoke piles up at its source as one dense segment.
+- Only points are kept out of obstacles, so the segment between two can cut across a rim.
+- Inside an obstacle, the flow is that at the nearest rim, less any part that leads further in.
+- A whirlpool that turns too fast for `shortest_substep` throws the smoke out of its core.
