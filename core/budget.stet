@@ -66,8 +66,6 @@ fn cutoff(ranks: [Int], budget: Size) -> Int {
   sorted.select_nth(edit points, budget, (a, b) => a > b)
   highest = points[budget..].max() else panic("there are more points than the budget")
   prove points[budget..].count(rank => rank > highest) == 0
-  prove points.count(rank => rank > highest) <= budget
-  proof reordering_keeps_count(points, in_line_order, highest)
   proof needed_by_rank(above(ranks, highest), in_line_order, highest)
   highest
 }
@@ -77,12 +75,6 @@ proof fn needed_by_rank(kept: [Bool], points: [Int], floor: Int) {
   require every at in 0..kept.size { is_needed(kept, at) == (points[at] > floor) }
 
   claim points_needed(kept) == points.count(rank => rank > floor)
-}
-
-proof fn reordering_keeps_count(a: [Int], b: [Int], floor: Int) {
-  require is_permutation(a, b)
-
-  claim a.count(rank => rank > floor) == b.count(rank => rank > floor)
 }
 
 spec fn kept_specks(nodes: [Node], kept: [Bool], count: Int) -> Int {

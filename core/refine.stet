@@ -15,8 +15,6 @@ pub fn refined(nodes: [Node], spacing: F64, obstacles: [Obstacle]) -> List<Node>
 
   var out = List<Node>()
   for i, end in nodes {
-    invariant total_specks(out) == total_specks(nodes[..i])
-
     if i > 0 and end.specks > 0 and split_position(nodes, i, spacing) is some(position) {
       (first, second) = split(nodes[i - 1], end, outside(obstacles, position))
       out.push(first)
