@@ -306,6 +306,20 @@ test "after a long time in a breeze, it's the far whirlpools that merge, and not
   expect nearby.map(whirlpool => whirlpool.strength) == [100, -100, 100, -100]
 }
 
+test "a pair at either end of the smoke is spared, and an equal pair beyond it merges" {
+  direction = each(vec2(1.0, 0.0), vec2(-1.0, 0.0), vec2(0.0, 1.0), vec2(0.0, -1.0))
+  (within, beyond) = each((10.0, 260.0), (190.0, -60.0))
+  var scene = Scene(Settings { max_whirlpools: 3 })
+  scene.set_breeze(direction * 50.0)
+  _ = scene.add_source(Source { position: Vec.zero() })
+  scene.step(4.0)  // The smoke reaches from 0 to 200.
+  for (distance, strength) in [(within, 1), (within + 5.0, 1), (beyond, -1), (beyond + 5.0, -1)] {
+    scene.add_whirlpool(Whirlpool { position: direction * distance, strength })
+  }
+
+  expect strengths_in(scene) == [1, 1, -2]
+}
+
 fn after_a_gale(settings: Settings) -> Vec {
   var scene = Scene(settings)
   scene.set_breeze(vec2(500.0, 0.0))
