@@ -96,7 +96,8 @@ test "like whirlpools circle each other, at any frame rate" {
 }
 
 test "a fast pair gets shorter substeps, and doesn't fly apart" {
-  var scene = scene_of([(-1.5, 100), (1.5, 100)])
+  strength = each(100, -100)
+  var scene = scene_of([(-1.5, strength), (1.5, strength)])
   scene.step(1.0)
   expect scene.whirlpools()[1].position.length().is_near(1.5, 0.01)
 }
@@ -149,6 +150,63 @@ test "a line that a whirlpool stretches gains points and thins, with all its ink
   expect specks_in(before) == 100_000_000_000 and specks_in(after) == 100_000_000_000
   expect after.size == 1 and points_in(after) > 4 * points_in(before)
   expect after[0].points.any(point => point.density < 0.2)
+}
+
+// Smoke in a breeze of (50, 0) and some whirlpools, worked out plainly and in very short steps. A
+// point of smoke is a whirlpool of no strength.
+fn plainly_carried(bodies: [Whirlpool], seconds: F64) -> List<Whirlpool> {
+  var now = copy bodies
+  for _ in 0..200 {
+    ahead = plainly_moved(now, now, seconds / 200.0)
+    now = plainly_moved(plainly_moved(now, now, seconds / 400.0), ahead, seconds / 400.0)
+  }
+
+  now
+}
+
+// Moves each body at the velocity that it has in `probes`.
+fn plainly_moved(bodies: [Whirlpool], probes: [Whirlpool], seconds: F64) -> List<Whirlpool> {
+  List.filled_by(bodies.size, i => {
+    var velocity = vec2(50.0, 0.0)
+    for other in probes {
+      offset = probes[i].position - other.position
+      spread = offset.length_squared() + other.radius * other.radius
+      velocity += vec2(-offset.y, offset.x) * (F64(other.strength) / tau / spread)
+    }
+
+    Whirlpool { ..bodies[i], position: bodies[i].position + velocity * seconds }
+  })
+}
+
+test "smoke among moving whirlpools goes where a plain, slow version takes it" {
+  var (scene, id) = breezy_scene(Settings { spacing: 10.0 })
+  scene.step(2.0)
+  scene.remove_source(id)
+  for (x, y, strength) in [
+    (20.0, 9.0, 2000),
+    (45.0, -8.0, -2500),
+    (60.0, 12.0, 1500),
+    (85.0, 3.0, -900),
+  ] {
+    scene.add_whirlpool(Whirlpool { position: vec2(x, y), strength })
+  }
+
+  before = scene.step(0.0)[0].points
+  tracers = before.map(point => Whirlpool { position: point.position, strength: 0 })
+  expected = plainly_carried(tracers + scene.whirlpools(), 0.5)
+  after = scene.step(0.5)[0].points
+  expect before.size > 10 and after.size > before.size
+
+  // New points have come between the old ones, which are known by their age.
+  for i, point in before {
+    moved =
+      after.first_where(each => each.age.is_near(point.age + 0.5, 1e-9)) else panic("it's lost")
+    expect is_near(moved.position, expected[i].position, 0.01)
+  }
+
+  for i, whirlpool in scene.whirlpools() {
+    expect is_near(whirlpool.position, expected[before.size + i].position, 0.01)
+  }
 }
 
 test "a source can be moved, paused and removed" {

@@ -1,0 +1,39 @@
+import math { tau }
+import vectors { vec2 }
+
+fn whirlpool(x: F64, strength: Int, radius: F64) -> Whirlpool {
+  Whirlpool { position: vec2(x, 0.0), strength, radius }
+}
+
+test "the fastest core sets the substep, whichever way it spins" {
+  sign = each(1, -1)
+  air = Air { strength_unit: tau }
+
+  // These turn by 25 and 2 radians a second.
+  (fast, slow) = (whirlpool(0.0, sign * 100, 2.0), whirlpool(50.0, each(200, -200), 10.0))
+  expect longest_accurate_seconds(air, [fast, slow]).is_near(0.01, 1e-12)
+  expect longest_accurate_seconds(air, [slow, fast]).is_near(0.01, 1e-12)
+  expect longest_accurate_seconds(air, [slow]).is_near(0.125, 1e-12)
+  expect longest_accurate_seconds(air, []) == F64.infinity()
+}
+
+test "in a substep, the breeze crosses at most a quarter of the smallest obstacle's radius" {
+  radii = each([2.0, 40.0], [40.0, 2.0])
+  obstacles = radii.map(radius => Obstacle { center: Vec.zero(), radius })
+  air = Air { strength_unit: tau, breeze: vec2(-30.0, 40.0), obstacles }
+  expect longest_accurate_seconds(air, []).is_near(0.01, 1e-12)
+  expect longest_accurate_seconds(air, [whirlpool(90.0, 100, 1.0)]).is_near(0.0025, 1e-12)
+}
+
+test "a position is carried the same way, however many go with it" {
+  count = each(1, 2, 3, 4, 16, 17, 40)
+  air = Air {
+    strength_unit: tau,
+    breeze: vec2(30.0, 10.0),
+    obstacles: [Obstacle { center: vec2(0.0, 15.0), radius: 6.0 }],
+  }
+
+  motion = Motion(air, [whirlpool(-5.0, 300, 4.0), whirlpool(5.0, -200, 3.0)], 0.02)
+  starts = List.filled_by(count, i => vec2(F64(i).cos(), F64(i).sin()) * F64(i + 1))
+  expect motion.carry(starts) == starts.map(start => motion.carry([start])[0])
+}
