@@ -323,6 +323,26 @@ test "smoke goes round an obstacle, and a leaf inside it is never led further in
   }
 }
 
+test "inside an obstacle, the flow is that at the nearest rim, less any part that leads further in" {
+  var (scene, _) = breezy_scene()
+  scene.set_obstacles([pillar, Obstacle { center: vec2(100.0, 50.0), radius: 20.0 }])
+  normals = List.filled_by(12, n => vec2(F64(n).cos(), F64(n).sin()))
+
+  // One that's in the open comes before each one that's inside.
+  positions =
+    normals.flat_map(normal => [pillar.center + normal * 20.000001, pillar.center + normal * 15.0])
+  velocities = scene.flow_at_each(positions)
+  var inward = 0
+  for n, normal in normals {
+    (at_rim, inside) = (velocities[2 * n], velocities[2 * n + 1])
+    expect inside.cross(normal).is_near(at_rim.cross(normal), 1e-4)
+    expect inside.dot(normal).is_near(max(at_rim.dot(normal), 0.0), 1e-4)
+    if at_rim.dot(normal) < -0.1 { inward += 1 }
+  }
+
+  expect 0 < inward < 12
+}
+
 test "what a new obstacle covers is pushed aside, as is a whirlpool that merges inside one" {
   var (scene, _) = breezy_scene(Settings { max_whirlpools: 2 })
   scene.step(4.0)
@@ -391,6 +411,39 @@ test "a small obstacle in a gale gets shorter substeps, so nothing jumps it" {
   exact = after_a_gale(Settings { longest_substep: 1e-4, shortest_substep: 1e-4 })
   expect is_near(after_a_gale(Settings {}), exact, 0.3)
   expect not is_near(after_a_gale(Settings { shortest_substep: 0.02 }), exact, 1.0)
+}
+
+// Curls some smoke round an obstacle, with both budgets full. A pixel is `unit` long.
+fn curls_in(unit: F64) -> List<Point> {
+  var scene = Scene(Settings {
+    max_points: 60,
+    max_whirlpools: 3,
+    spacing: 4.0 * unit,
+    strength_unit: unit * unit,
+  })
+
+  scene.set_breeze(vec2(50.0, 0.0) * unit)
+  _ = scene.add_source(Source { position: vec2(40.0, 0.0) * unit })
+  scene.step(2.0)
+  scene.set_obstacles([Obstacle { center: pillar.center * unit, radius: pillar.radius * unit }])
+  for n in 0..5 {
+    position = vec2(45.0 + 9.0 * F64(n), F64(n % 2) * 12.0 - 6.0) * unit
+    scene.add_whirlpool(Whirlpool { position, strength: 3000 - 1400 * n, radius: 7.0 * unit })
+    scene.step(0.2)
+  }
+
+  scene.step(0.0).flat_map(ribbon => ribbon.points)
+}
+
+test "the smoke is the same in any unit of length" {
+  unit = each(1.0 / 1024.0, 1024.0)  // A power of two doesn't change how floats round.
+  in_pixels = curls_in(1.0)
+  expect in_pixels.size >= 59
+  expect curls_in(unit) == in_pixels.map(point => Point {
+    ..point,
+    position: point.position * unit,
+    density: point.density / unit,
+  })
 }
 
 // Ordinary numbers, and those at the ends of the ranges.

@@ -26,9 +26,15 @@ test "new points follow the curve, however unevenly the old ones lie" {
 }
 
 test "a tight curl gains points before it's long, but not without end" {
-  angles = [0.0, 0.8, 1.6, 2.4]
+  way = each(1.0, -1.0)
+  angles = [0.0, 0.8, 1.6, 2.4].map(angle => angle * way)
   expect refined(arc(3.0, angles), 4.0, []).size == 7
   expect refined(arc(1.0, angles), 4.0, []).size == 4
+}
+
+test "where a line changes its bend, a split follows both neighbors alike" {
+  zigzag = [vec2(-3.0, -4.0), vec2(0.0, 0.0), vec2(6.0, 0.0), vec2(9.0, 4.0)]
+  expect split_position(line(zigzag, each(1, 8)), 2, 4.0) == vec2(3.0, 0.0)
 }
 
 test "separate lines aren't joined, and don't bend each other" {

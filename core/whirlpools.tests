@@ -37,3 +37,23 @@ test "merging keeps the center of strength" (added: List<(i8, i8)>) {
   after = after_adding(3, whirlpools).sum(each => each.position.x * F64(each.strength))
   expect after.is_near(before, 1e-6)
 }
+
+test "a merged whirlpool is as spread out as the two were, wherever they lie" {
+  a = Whirlpool { position: vec2(10.0, 20.0), strength: 3, radius: 5.0 }
+  b = Whirlpool { position: vec2(10.0, 28.0), strength: 1, radius: 7.0 }
+  (first, second) = each((a, b), (b, a))
+
+  // They lie 2 and 6 from the center, and (3 * (25 + 4) + (49 + 36)) / 4 is 43.
+  expect merged(first, second)
+    == Whirlpool { position: vec2(10.0, 22.0), strength: 4, radius: (43.0).sqrt() }
+}
+
+test "a pair that's twice as far from the smoke may be up to the root of 8 times as wide" {
+  (gap, expected) = each((2.8, [1, 1, -2]), (2.9, [2, -1, -1]))
+  var whirlpools = Whirlpools(3)
+  for whirlpool in [at(99.0, 1), at(100.0, 1), at(199.0, -1), at(199.0 + gap, -1)] {
+    whirlpools.add(whirlpool, Rectangle { low: vec2(-50.0, -50.0), high: vec2(0.0, 50.0) })
+  }
+
+  expect whirlpools.list.map(each => each.strength) == expected
+}
