@@ -225,6 +225,31 @@ test "a source can be moved, paused and removed" {
   expect scene.set_source(other, Source { position: Vec.zero() }) fails :unknown_source
 }
 
+test "a source that's off holds up no other, and starts a new line when it's on again" {
+  var (scene, id) = breezy_scene()
+  other = scene.add_source(Source { position: vec2(0.0, 30.0), ink_per_second: 7.0 })
+
+  // The line is split in the last substep before the pause, for some of these times.
+  substeps = each(1..10)
+  scene.step(0.02 * F64(substeps))
+  scene.set_source(id, Source { position: Vec.zero(), ink_per_second: 0.0 })
+  scene.step(0.02)
+  scene.set_source(id, Source { position: Vec.zero() })
+  expect scene.step(0.02).map(ribbon => (ribbon.source, specks_in([ribbon])))
+    == [(id, substeps * 1_000_000_000), (other, (substeps + 2) * 140_000_000), (id, 1_000_000_000)]
+}
+
+test "a source that's moved draws a line there, and one inside an obstacle smokes from the rim" {
+  var scene = Scene()
+  scene.set_obstacles([pillar])
+  id = scene.add_source(Source { position: vec2(100.0, 38.0) })
+  scene.step(0.02)
+  scene.set_source(id, Source { position: vec2(100.0, 7.0) })
+  [ribbon] = scene.step(0.1) else panic("the line broke")
+  expect ribbon.points.size >= 5 and ribbon.points[0].position == vec2(100.0, 38.0)
+  expect is_near(ribbon.points[ribbon.points.size - 1].position, vec2(100.0, 22.0), 1e-6)
+}
+
 test "in still air, smoke piles up without taking more points" {
   var scene = Scene()
   _ = scene.add_source(Source { position: Vec.zero() })
@@ -266,6 +291,23 @@ test "over budget, the thinner line goes first, and then the other's oldest end"
   ribbons = scene.step(6.0)
   expect ribbons.map(ribbon => ribbon.source) == [thick] and points_in(ribbons) == 60
   expect ribbons[0].points[59].position == Vec.zero()
+}
+
+test "over budget, a thin middle goes before an older, thicker end, and the gap never closes" {
+  var (scene, id) = breezy_scene(Settings { max_points: 40, lifetime: F64.infinity() })
+  for (ink_per_second, seconds) in [(50.0, 0.5), (1.0, 1.0), (50.0, 1.0)] {
+    scene.set_source(id, Source { position: Vec.zero(), ink_per_second })
+    scene.step(seconds)
+  }
+
+  scene.remove_source(id)
+  [older, newer] = scene.step(1.0) else panic("the line should be in two")
+  expect points_in([older, newer]) == 40
+
+  // Both ends are there, and the gap lies within the thin smoke, which is from 2 to 3 seconds old.
+  expect older.points[0].age.is_near(3.5, 1e-9)
+  expect newer.points[newer.points.size - 1].age.is_near(1.0, 1e-9)
+  expect 2.0 < newer.points[0].age < older.points[older.points.size - 1].age < 3.0
 }
 
 test "a budget too small for the sources is still kept" {
