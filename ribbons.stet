@@ -10,7 +10,7 @@ import ./core/motion { Motion, longest_accurate_seconds }
 import ./core/obstacles { outside }
 import ./core/plane { is_amount, is_in_range, is_size }
 import ./core/smoke { Smoke, point_count }
-import ./core/whirlpools { Whirlpools, negative_total, positive_total, strengths }
+import ./core/whirlpools { Whirlpools, negative_total, positive_total, strengths, totals_fit }
 
 pub type Obstacle = obstacles.Obstacle
 pub type Point = smoke.Point
@@ -70,6 +70,27 @@ fn Settings.check(self) fails Problem {
   if @shortest_substep > @longest_substep { fail :bad_substep }
 }
 
+// What a caller may give. The claims use these, and not the tests that the code makes, so that a
+// slip in one of those is caught. Each is false for a NaN.
+spec fn is_valid_vector(vector: Vec) -> Bool { -1e9 <= vector.x <= 1e9 and -1e9 <= vector.y <= 1e9 }
+
+spec fn is_valid_size(size: F64) -> Bool { 1e-9 <= size <= 1e9 }
+
+spec fn are_valid_settings(settings: Settings) -> Bool {
+  0 <= settings.max_points <= (1 << 56)
+    and settings.max_whirlpools >= 2
+    and settings.lifetime > 0.0
+    and is_valid_size(settings.spacing)
+    and is_valid_size(settings.strength_unit)
+    and 1e-9 <= settings.shortest_substep <= settings.longest_substep <= 1e9
+}
+
+spec fn is_valid_source(source: Source, settings: Settings) -> Bool {
+  is_valid_vector(source.position)
+    and 0.0 <= source.ink_per_second <= 1e9
+    and 0.0 <= source.ink_per_second * settings.longest_substep <= 1e9
+}
+
 pub type Scene {
   pub readonly settings: Settings,
   air: Air,
@@ -79,9 +100,14 @@ pub type Scene {
   sources_added: Int = 0,
 }
   claim @smoke.budget == @settings.max_points and @pools.budget == @settings.max_whirlpools
+  claim every pub method {
+    if fails { identical(self, old self) }
+  }
+  claim every pub method { identical(@settings, old @settings) }
 
 // Makes a scene of still, clear air.
 pub fn Scene.new(settings: Settings = Settings {}) -> Scene fails Problem {
+  claim succeeds == are_valid_settings(settings)
   claim if succeeds { identical(result.settings, settings) }
 
   settings.check()
@@ -95,12 +121,18 @@ pub fn Scene.new(settings: Settings = Settings {}) -> Scene fails Problem {
 
 // Sets the velocity that the air has far from any whirlpool or obstacle.
 pub fn Scene.set_breeze(edit self, velocity: Vec) fails Problem {
+  claim succeeds == is_valid_vector(velocity)
+
   if not is_in_range(velocity) { fail :bad_breeze }
   @air.breeze = velocity
 }
 
 // Replaces all the obstacles, and pushes aside any smoke and whirlpools that the new ones cover.
 pub fn Scene.set_obstacles(edit self, circles: [Obstacle]) fails Problem {
+  claim succeeds == every circle in circles {
+    is_valid_vector(circle.center) and is_valid_size(circle.radius)
+  }
+
   if not circles.all(circle => is_in_range(circle.center)) { fail :bad_position }
   if not circles.all(circle => is_size(circle.radius)) { fail :bad_radius }
   @air.obstacles = circles
@@ -114,6 +146,8 @@ fn Scene.move_whirlpools_out_of_obstacles(edit self) {
 
 // Adds a source of smoke. Its id is on each of its ribbons, so that they can have their own color.
 pub fn Scene.add_source(edit self, source: Source) -> SourceId fails Problem {
+  claim succeeds == is_valid_source(source, @settings)
+
   @check_source(source)
   id = source_id(@sources_added)
   @sources_added += 1
@@ -123,6 +157,8 @@ pub fn Scene.add_source(edit self, source: Source) -> SourceId fails Problem {
 
 // Moves a source, or turns it up or down. If it's on, it draws its line to the new position.
 pub fn Scene.set_source(edit self, id: SourceId, source: Source) fails Problem {
+  claim succeeds == ((old @sources).has(id) and is_valid_source(source, @settings))
+
   if not @sources.has(id) { fail :unknown_source }
   @check_source(source)
   @sources[id] = source
@@ -130,6 +166,8 @@ pub fn Scene.set_source(edit self, id: SourceId, source: Source) fails Problem {
 
 // Removes a source. Its smoke drifts on.
 pub fn Scene.remove_source(edit self, id: SourceId) fails Problem {
+  claim succeeds == (old @sources).has(id)
+
   _ = @sources.swap_remove(id) else fail :unknown_source
 }
 
@@ -151,7 +189,10 @@ pub fn Scene.add_whirlpool(edit self, whirlpool: Whirlpool) fails Problem {
 
   claim positive_total(@whirlpools()) == positive_total((old self).whirlpools()) + max(added, 0)
   claim negative_total(@whirlpools()) == negative_total((old self).whirlpools()) + min(added, 0)
-  claim if fails { identical(self, old self) }
+  claim succeeds
+    == (is_valid_vector(whirlpool.position)
+      and is_valid_size(whirlpool.radius)
+      and totals_fit((old self).whirlpools(), whirlpool.strength))
 
   if not is_in_range(whirlpool.position) { fail :bad_position }
   if not is_size(whirlpool.radius) { fail :bad_radius }
@@ -169,7 +210,6 @@ pub fn Scene.step(edit self, seconds: F64) -> ignorable List<Ribbon> fails Probl
   claim fails == not (0.0 <= seconds <= 1e9)
   claim if succeeds { point_count(result) <= @settings.max_points }
   claim strengths(@whirlpools()) == strengths((old self).whirlpools())
-  claim identical(@settings, old @settings)
 
   if not is_amount(seconds) { fail :bad_seconds }
 
@@ -191,10 +231,16 @@ fn Scene.substep(edit self, seconds: F64) {
 }
 
 // Returns the air's velocity at a position, as for moving a leaf or a spark.
-pub fn Scene.flow_at(self, position: Vec) -> Vec fails Problem { @flow_at_each([position])[0] }
+pub fn Scene.flow_at(self, position: Vec) -> Vec fails Problem {
+  claim succeeds == is_valid_vector(position)
+
+  @flow_at_each([position])[0]
+}
 
 // Does the same for many positions, and is much faster than asking for each by itself.
 pub fn Scene.flow_at_each(self, positions: [Vec]) -> List<Vec> fails Problem {
+  claim succeeds == every position in positions { is_valid_vector(position) }
+
   if not positions.all(is_in_range) { fail :bad_position }
   Flow(@air, @pools.list).velocities(positions)
 }

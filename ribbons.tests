@@ -273,6 +273,10 @@ test "a bad source or spacing is refused" {
   expect scene.set_source(id, Source { position: Vec.zero(), ink_per_second: bad }) fails :bad_ink
   expect scene.add_source(Source { position: Vec.zero(), ink_per_second: 1e8 }) fails :bad_ink
   expect scene == before
+
+  // This is too much for a second, though not for a substep.
+  var quick = Scene()
+  expect quick.add_source(Source { position: Vec.zero(), ink_per_second: 2e9 }) fails :bad_ink
 }
 
 test "smoke fades with age, and is gone at the end of its lifetime" {

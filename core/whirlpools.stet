@@ -23,10 +23,21 @@ pub spec fn strengths(list: [Whirlpool]) -> [Int] { list.map(each => each.streng
 pub spec fn positive_total(list: [Whirlpool]) -> Int { list.sum(each => max(each.strength, 0)) }
 pub spec fn negative_total(list: [Whirlpool]) -> Int { list.sum(each => min(each.strength, 0)) }
 
+// Whether the total of this strength's spin would still fit in an Int, with it added.
+pub spec fn totals_fit(list: [Whirlpool], strength: Int) -> Bool {
+  if strength > 0 {
+    positive_total(list) + strength <= Int.max_value()
+  } else {
+    negative_total(list) + strength >= Int.min_value()
+  }
+}
+
 pub fn Whirlpools.new(budget: WhirlpoolBudget) -> Whirlpools { Whirlpools { budget } }
 
 // Whether this strength and all the others of its sign would fit in an Int, if they were merged.
 pub fn Whirlpools.has_room_for(self, strength: Int) -> Bool {
+  claim result == totals_fit(@list, strength)
+
   others = @list.filter(each => (each.strength > 0) == (strength > 0))
   Int.of(others.sum(each => i128(each.strength)) + strength) is not none
 }
