@@ -5,9 +5,9 @@
 pub module
 
 import ./core/flow { Air, Flow }
-import ./core/lines { source_id }
+import ./core/lines { are_outside, source_id }
 import ./core/motion { Motion, longest_accurate_seconds }
-import ./core/obstacles { outside }
+import ./core/obstacles { is_outside }
 import ./core/plane { is_amount, is_in_range, is_size }
 import ./core/smoke { Smoke, point_count }
 import ./core/whirlpools { Whirlpools, negative_total, positive_total, strengths, totals_fit }
@@ -100,6 +100,8 @@ pub type Scene {
   sources_added: Int = 0,
 }
   claim @smoke.budget == @settings.max_points and @pools.budget == @settings.max_whirlpools
+  claim are_outside(@air.obstacles, @smoke.nodes)
+  claim every whirlpool in @pools.list { is_outside(@air.obstacles, whirlpool.position) }
   claim every pub method {
     if fails { identical(self, old self) }
   }
@@ -133,15 +135,13 @@ pub fn Scene.set_obstacles(edit self, circles: [Obstacle]) fails Problem {
     is_valid_vector(circle.center) and is_valid_size(circle.radius)
   }
 
+  claim if succeeds { identical(@air.obstacles, circles) }
+
   if not circles.all(circle => is_in_range(circle.center)) { fail :bad_position }
   if not circles.all(circle => is_size(circle.radius)) { fail :bad_radius }
   @air.obstacles = circles
   @smoke.move_out_of(circles)
-  @move_whirlpools_out_of_obstacles()
-}
-
-fn Scene.move_whirlpools_out_of_obstacles(edit self) {
-  @pools.move_to(@pools.list.map(whirlpool => outside(@air.obstacles, whirlpool.position)))
+  @pools.move_out_of(circles)
 }
 
 // Adds a source of smoke. Its id is on each of its ribbons, so that they can have their own color.
@@ -198,7 +198,7 @@ pub fn Scene.add_whirlpool(edit self, whirlpool: Whirlpool) fails Problem {
   if not is_size(whirlpool.radius) { fail :bad_radius }
   if not @pools.has_room_for(whirlpool.strength) { fail :too_strong }
   @pools.add(whirlpool, @smoke.extent())
-  @move_whirlpools_out_of_obstacles()
+  @pools.move_out_of(@air.obstacles)
 }
 
 // Removes the whirlpools for which `keep` returns false, such as those that have left the picture.

@@ -88,6 +88,9 @@ pub fn only_kept(nodes: [Node], kept: [Bool]) -> List<Node> {
 
   claim result.size == points_needed(kept)
   claim total_specks(result) == kept_specks(nodes, kept, nodes.size)
+  claim every node in result {
+    any before in nodes { identical(node.position, before.position) }
+  }
 
   var out = List<Node>()
   for at, node in nodes {

@@ -1,4 +1,5 @@
 // Lines of smoke, kept one after another in a single list of nodes, each from oldest to newest.
+import ./obstacles { Obstacle, is_outside }
 import ./plane { Vec }
 
 // Ink is counted in whole specks, so that it can be divided with nothing lost.
@@ -24,6 +25,10 @@ pub data Node {
 
 pub spec fn total_specks(nodes: [Node]) -> Int { nodes.sum(node => node.specks) }
 
+pub spec fn are_outside(obstacles: [Obstacle], nodes: [Node]) -> Bool {
+  every node in nodes { is_outside(obstacles, node.position) }
+}
+
 // What a source gave off in one substep. The first of it has drifted from `start` to `end`.
 pub data Puff { source: SourceId, start: Vec, end: Vec, seconds: F64, specks: Specks }
 
@@ -32,6 +37,7 @@ pub fn drift(edit nodes: [Node], positions: [Vec], seconds: F64) {
   require positions.size == nodes.size
 
   claim total_specks(nodes) == total_specks(old nodes)
+  claim every i, node in nodes { identical(node.position, positions[i]) }
 
   for i, position in positions {
     nodes[i].position = position
@@ -43,6 +49,11 @@ pub fn drift(edit nodes: [Node], positions: [Vec], seconds: F64) {
 // is split like any other, so a line gains points by its length, and not by the frame rate.
 pub fn add_puffs(edit nodes: List<Node>, puffs: [Puff]) {
   claim total_specks(nodes) == total_specks(old nodes) + puffs.sum(puff => puff.specks)
+  claim every node in nodes {
+    (any before in old nodes { identical(node.position, before.position) }) or any puff in puffs {
+      identical(node.position, puff.start) or identical(node.position, puff.end)
+    }
+  }
 
   heads = let_go_of_heads(edit nodes)
   for puff in puffs {
@@ -66,6 +77,9 @@ pub fn add_puffs(edit nodes: List<Node>, puffs: [Puff]) {
 
 // Returns where each source's head was. A line whose source has stopped then drifts free.
 fn let_go_of_heads(edit nodes: [Node]) -> Map<SourceId, Int> {
+  claim nodes.size == (old nodes).size
+  claim every i, node in nodes { identical(node, Node { ..(old nodes)[i], is_head: false }) }
+
   var heads = Map<SourceId, Int>()
   for i in 0..nodes.size {
     if nodes[i].is_head { heads[nodes[i].source] = i }

@@ -1,13 +1,16 @@
 // Carries things with the air through one short stretch of time, by the midpoint method.
 import ./flow { Air, Flow }
-import ./obstacles { Obstacle, outside }
+import ./obstacles { Obstacle, is_outside, outside }
 import ./plane { Vec }
 import ./whirlpools { Whirlpool }
 
 // The whirlpools move too, so the flow halfway through is not the flow at the start.
 pub type Motion { pub readonly seconds: F64, at_start: Flow, halfway: Flow }
+  claim identical(@halfway.air, @at_start.air)
 
 pub fn Motion.new(air: Air, whirlpools: [Whirlpool], seconds: F64) -> Motion {
+  claim identical(result.obstacles(), air.obstacles) and identical(result.seconds, seconds)
+
   at_start = Flow(air, whirlpools)
   starts = whirlpools.map(whirlpool => whirlpool.position)
   var moved = copy whirlpools
@@ -22,6 +25,9 @@ pub fn Motion.obstacles(self) -> [Obstacle] { @at_start.air.obstacles }
 
 // Returns where the air takes each of these positions.
 pub fn Motion.carry(self, starts: [Vec]) -> List<Vec> {
+  claim result.size == starts.size
+  claim every position in result { is_outside(@obstacles(), position) }
+
   midpoints = advanced(starts, @at_start, starts, @seconds / 2.0)
   advanced(starts, @halfway, midpoints, @seconds)
 }

@@ -9,9 +9,19 @@ fn Obstacle.covers(self, position: Vec) -> Bool {
   (position - @center).length_squared() < @radius * @radius
 }
 
+// A position on a rim counts as outside.
+pub spec fn is_outside(obstacles: [Obstacle], position: Vec) -> Bool {
+  opaque
+  every obstacle in obstacles {
+    (dx, dy) = (position.x - obstacle.center.x, position.y - obstacle.center.y)
+    not (dx * dx + dy * dy < obstacle.radius * obstacle.radius)
+  }
+}
+
 // Returns the position itself if it's clear of the obstacles, and otherwise a clear one close by.
 pub fn outside(obstacles: [Obstacle], position: Vec) -> Vec {
-  claim not obstacles.any(obstacle => obstacle.covers(result))
+  claim is_outside(obstacles, result)
+  claim if is_outside(obstacles, position) { identical(result, position) }
 
   obstacle = obstacles.first_where(each => each.covers(position)) else return position
   way_out(obstacles, obstacle, position)

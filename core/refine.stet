@@ -1,5 +1,5 @@
 // Adds points to lines of smoke where they stretch or curl.
-import ./lines { Node, total_specks }
+import ./lines { Node, are_outside, total_specks }
 import ./obstacles { Obstacle, outside }
 import ./plane { Vec }
 
@@ -12,6 +12,7 @@ const max_crowding = 4.0
 // Splits in two each segment that's too long or too curved.
 pub fn refined(nodes: [Node], spacing: F64, obstacles: [Obstacle]) -> List<Node> {
   claim total_specks(result) == total_specks(nodes)
+  claim if are_outside(obstacles, nodes) { are_outside(obstacles, result) }
 
   var out = List<Node>()
   for i, end in nodes {

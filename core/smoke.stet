@@ -1,8 +1,8 @@
 // All of a scene's smoke, and the ribbons that callers see of it.
 import ./budget { brightest, only_kept }
-import ./lines { Node, Puff, SourceId, Specks, add_puffs, drift, specks_per_ink }
+import ./lines { Node, Puff, SourceId, Specks, add_puffs, are_outside, drift, specks_per_ink }
 import ./motion { Motion }
-import ./obstacles { Obstacle, outside }
+import ./obstacles { Obstacle, is_outside, outside }
 import ./plane { Rectangle, Vec }
 import ./refine { refined }
 
@@ -27,7 +27,12 @@ pub data Ribbon { source: SourceId, points: List<Point> }
 
 pub spec fn point_count(ribbons: [Ribbon]) -> Int { ribbons.sum(ribbon => ribbon.points.size) }
 
-pub type Smoke { pub readonly budget: Size, spacing: F64, lifetime: F64, nodes: List<Node> = [] }
+pub type Smoke {
+  pub readonly budget: Size,
+  spacing: F64,
+  lifetime: F64,
+  pub readonly nodes: List<Node> = [],
+}
   claim @nodes.size <= @budget
 
 pub fn Smoke.new(budget: Size, spacing: F64, lifetime: F64) -> Smoke {
@@ -35,6 +40,8 @@ pub fn Smoke.new(budget: Size, spacing: F64, lifetime: F64) -> Smoke {
 }
 
 pub fn Smoke.advance(edit self, motion: Motion, sources: Map<SourceId, Source>) {
+  claim are_outside(motion.obstacles(), @nodes)
+
   drift(edit @nodes, motion.carry(@nodes.map(node => node.position)), motion.seconds)
   add_puffs(edit @nodes, puffs(sources, motion))
   nodes = refined(@nodes, @spacing, motion.obstacles())
@@ -42,6 +49,8 @@ pub fn Smoke.advance(edit self, motion: Motion, sources: Map<SourceId, Source>) 
 }
 
 pub fn Smoke.move_out_of(edit self, obstacles: [Obstacle]) {
+  claim are_outside(obstacles, @nodes)
+
   for edit node in @nodes { node.position = outside(obstacles, node.position) }
 }
 
@@ -56,6 +65,10 @@ pub fn Smoke.extent(self) -> Rectangle? {
 }
 
 fn puffs(sources: Map<SourceId, Source>, motion: Motion) -> List<Puff> {
+  claim every puff in result {
+    is_outside(motion.obstacles(), puff.start) and is_outside(motion.obstacles(), puff.end)
+  }
+
   starts = sources.map((_, source) => outside(motion.obstacles(), source.position))
   ends = motion.carry(starts)
   var out = List<Puff>()

@@ -1,4 +1,5 @@
 // Whirlpools, and merging them to stay within a budget.
+import ./obstacles { Obstacle, is_outside, outside }
 import ./plane { Rectangle, Vec }
 
 pub data Whirlpool {
@@ -68,8 +69,17 @@ pub fn Whirlpools.move_to(edit self, positions: [Vec]) {
   require positions.size == @list.size
 
   claim strengths(@list) == strengths(old @list) and @budget == old @budget
+  claim every i, whirlpool in @list {
+    identical(whirlpool, Whirlpool { ..(old @list)[i], position: positions[i] })
+  }
 
   for i, position in positions { @list[i].position = position }
+}
+
+pub fn Whirlpools.move_out_of(edit self, obstacles: [Obstacle]) {
+  claim every whirlpool in @list { is_outside(obstacles, whirlpool.position) }
+
+  @move_to(@list.map(whirlpool => outside(obstacles, whirlpool.position)))
 }
 
 pub fn Whirlpools.positions(self) -> List<Vec> { @list.map(each => each.position) }
