@@ -100,6 +100,8 @@ pub type Scene {
   sources_added: Int = 0,
 }
   claim @smoke.budget == @settings.max_points and @pools.budget == @settings.max_whirlpools
+  claim identical(@smoke.spacing, @settings.spacing)
+    and identical(@smoke.lifetime, @settings.lifetime)
   claim are_outside(@air.obstacles, @smoke.nodes)
   claim every whirlpool in @pools.list { is_outside(@air.obstacles, whirlpool.position) }
   claim every pub method {
@@ -209,6 +211,7 @@ pub fn Scene.retain_whirlpools(edit self, keep: fn(Whirlpool) -> Bool) { @pools.
 pub fn Scene.step(edit self, seconds: F64) -> ignorable List<Ribbon> fails Problem {
   claim fails == not (0.0 <= seconds <= 1e9)
   claim if succeeds { point_count(result) <= @settings.max_points }
+  claim if succeeds { @smoke.is_shown_by(result) }
   claim strengths(@whirlpools()) == strengths((old self).whirlpools())
 
   if not is_amount(seconds) { fail :bad_seconds }

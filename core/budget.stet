@@ -2,7 +2,7 @@
 //
 // Each list here has an item for each node, which is about the segment that ends at that node.
 import sorted
-import ./lines { Node, total_specks }
+import ./lines { Node, are_whole_lines, total_specks }
 
 // A node is needed as long as the segment on either side of it is kept.
 spec fn is_needed(kept: [Bool], at: Int) -> Bool {
@@ -21,6 +21,9 @@ pub fn brightest(densities: [F64], budget: Size) -> List<Bool> {
 
   claim result.size == densities.size and points_needed(result) <= budget
   claim if points_needed(visible) <= budget { result == visible }
+  claim every at in 0..result.size {
+    if result[at] { densities[at] > 0.0 }
+  }
 
   // No segment is dropped while a fainter one stays.
   claim every stays in 0..result.size {
@@ -88,12 +91,32 @@ pub fn only_kept(nodes: [Node], kept: [Bool]) -> List<Node> {
 
   claim result.size == points_needed(kept)
   claim total_specks(result) == kept_specks(nodes, kept, nodes.size)
+  claim if every at in 0..kept.size {
+    if kept[at] { at > 0 and nodes[at].specks > 0 }
+  } {
+    are_whole_lines(result)
+  }
+
   claim every node in result {
     any before in nodes { identical(node.position, before.position) }
   }
 
   var out = List<Node>()
   for at, node in nodes {
+    invariant if every i in 0..kept.size {
+      if kept[i] { i > 0 and nodes[i].specks > 0 }
+    } {
+      (if kept.get(at) == true and at > 0 { out.size > 0 }) and every i, each in out {
+        if each.specks > 0 {
+          i > 0
+        } else if i + 1 < out.size {
+          out[i + 1].specks > 0
+        } else {
+          kept.get(at) == true
+        }
+      }
+    }
+
     if kept[at] {
       out.push(node)
     } else if at + 1 < kept.size and kept[at + 1] {

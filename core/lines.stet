@@ -25,6 +25,13 @@ pub data Node {
 
 pub spec fn total_specks(nodes: [Node]) -> Int { nodes.sum(node => node.specks) }
 
+// Whether each node is an end of some segment, and each segment has a node to start from.
+pub spec fn are_whole_lines(nodes: [Node]) -> Bool {
+  every at, node in nodes {
+    if node.specks > 0 { at > 0 } else { at + 1 < nodes.size and nodes[at + 1].specks > 0 }
+  }
+}
+
 pub spec fn are_outside(obstacles: [Obstacle], nodes: [Node]) -> Bool {
   every node in nodes { is_outside(obstacles, node.position) }
 }

@@ -1,6 +1,9 @@
 // All of a scene's smoke, and the ribbons that callers see of it.
 import ./budget { brightest, only_kept }
-import ./lines { Node, Puff, SourceId, Specks, add_puffs, are_outside, drift, specks_per_ink }
+import ./lines {
+  Node, Puff, SourceId, Specks, add_puffs, are_outside, are_whole_lines, drift, specks_per_ink,
+  total_specks,
+}
 import ./motion { Motion }
 import ./obstacles { Obstacle, is_outside, outside }
 import ./plane { Rectangle, Vec }
@@ -27,13 +30,51 @@ pub data Ribbon { source: SourceId, points: List<Point> }
 
 pub spec fn point_count(ribbons: [Ribbon]) -> Int { ribbons.sum(ribbon => ribbon.points.size) }
 
+pub spec fn speck_count(ribbons: [Ribbon]) -> Int {
+  ribbons.sum(ribbon => ribbon.points.sum(point => point.specks))
+}
+
+// Whether these are two or more points, with ink between each and the next, and none before.
+pub spec fn is_unbroken(points: [Point]) -> Bool {
+  points.size >= 2 and every at, point in points { (point.specks == 0) == (at == 0) }
+}
+
+// The density of the segment that ends at a node: its ink for each unit of length, faded by age.
+pub spec fn segment_density(nodes: [Node], at: Int, spacing: F64, lifetime: F64) -> F64 {
+  opaque
+  if at <= 0 or at >= nodes.size { return 0.0 }
+  length = max((nodes[at].position - nodes[at - 1].position).length(), spacing / 1000.0)
+  age = (nodes[at - 1].age + nodes[at].age) / 2.0
+  F64(nodes[at].specks) / 1e9 / length * max(1.0 - age / lifetime, 0.0)
+}
+
 pub type Smoke {
   pub readonly budget: Size,
-  spacing: F64,
-  lifetime: F64,
+  pub readonly spacing: F64,
+  pub readonly lifetime: F64,
   pub readonly nodes: List<Node> = [],
 }
   claim @nodes.size <= @budget
+  claim are_whole_lines(@nodes)
+
+// Whether the ribbons have all of this smoke, in order, with a ribbon for each line.
+pub spec fn Smoke.is_shown_by(self, ribbons: [Ribbon]) -> Bool {
+  points = ribbons.flat_map(ribbon => ribbon.points)
+  points.size == @nodes.size
+    and (every at, point in points { @is_shown_at(at, point) })
+    and every ribbon in ribbons { is_unbroken(ribbon.points) }
+}
+
+// A point's density is the average over the segments that meet there.
+spec fn Smoke.is_shown_at(self, at: Int, point: Point) -> Bool {
+  node = @nodes.get(at) else return false
+  before = segment_density(@nodes, at, @spacing, @lifetime)
+  after = segment_density(@nodes, at + 1, @spacing, @lifetime)
+  goes_on = @nodes.get(at + 1) is some(next) and next.specks > 0
+  density = if node.specks == 0 { after } else if goes_on { (before + after) / 2.0 } else { before }
+
+  identical(point, Point { position: node.position, age: node.age, density, specks: node.specks })
+}
 
 pub fn Smoke.new(budget: Size, spacing: F64, lifetime: F64) -> Smoke {
   Smoke { budget, spacing, lifetime }
@@ -90,6 +131,15 @@ fn puffs(sources: Map<SourceId, Source>, motion: Motion) -> List<Puff> {
 
 // Returns the density of the segment that ends at each node, or 0 if there's none.
 fn densities(nodes: [Node], spacing: F64, lifetime: F64) -> List<F64> {
+  claim result.size == nodes.size
+  claim every at, density in result {
+    identical(density, segment_density(nodes, at, spacing, lifetime))
+  }
+
+  claim every at, density in result {
+    if density > 0.0 { at > 0 and nodes[at].specks > 0 }
+  }
+
   // In still air, smoke piles up on one spot. This keeps its density finite.
   shortest = spacing / 1000.0
   List.filled_by(nodes.size, i => {
@@ -102,17 +152,33 @@ fn densities(nodes: [Node], spacing: F64, lifetime: F64) -> List<F64> {
 }
 
 pub fn Smoke.ribbons(self) -> List<Ribbon> {
-  claim point_count(result) <= @budget
+  claim @is_shown_by(result)
+  claim point_count(result) == @nodes.size and speck_count(result) == total_specks(@nodes)
 
   density_to = densities(@nodes, @spacing, @lifetime)
   var ribbons = List<Ribbon>(), points = List<Point>()
   for i, node in @nodes {
     invariant point_count(ribbons) + points.size == i
+    invariant speck_count(ribbons) + points.sum(point => point.specks) == total_specks(@nodes[..i])
+    invariant ribbons.flat_map(ribbon => ribbon.points).size + points.size == i
+    invariant every at, point in ribbons.flat_map(ribbon => ribbon.points) + points {
+      @is_shown_at(at, point)
+    }
+
+    invariant every ribbon in ribbons { is_unbroken(ribbon.points) }
+    invariant every at, point in points { (point.specks == 0) == (at == 0) }
+    invariant points.is_empty() == (i == @nodes.size or @nodes[i].specks == 0)
 
     is_last = i + 1 == @nodes.size or @nodes[i + 1].specks == 0
     before = density_to[i]
-    after = if is_last { before } else { density_to[i + 1] }
-    density = if node.specks == 0 { after } else { (before + after) / 2.0 }
+    density = if is_last {
+      before
+    } else if node.specks == 0 {
+      density_to[i + 1]
+    } else {
+      (before + density_to[i + 1]) / 2.0
+    }
+
     points.push(Point { position: node.position, age: node.age, density, specks: node.specks })
     if is_last {
       ribbons.push(Ribbon { source: node.source, points: points.take() })
