@@ -15,26 +15,49 @@ pub spec fn points_needed(kept: [Bool]) -> Int {
 
 spec fn above(ranks: [Int], floor: Int) -> [Bool] { ranks.map(rank => rank > floor) }
 
-// Decides which segments stay. Those with a density of 0 never do.
-pub fn brightest(densities: [F64], budget: Size) -> List<Bool> {
-  spec visible = densities.map(density => density > 0.0)
+// Whether the segments that are kept are the brightest that fit the budget.
+pub spec fn are_brightest(kept: [Bool], densities: [F64], budget: Int) -> Bool {
+  kept.size == densities.size
+    and points_needed(kept) <= budget
+    and (every at in 0..kept.size {
+      if kept[at] { densities[at] > 0.0 }
+    })
+    and faintest_go_first(kept, densities)
+    and (kept == visible(densities)
+      or any at in 0..kept.size { is_one_too_many(kept, densities, budget, at) })
+}
 
-  claim result.size == densities.size and points_needed(result) <= budget
-  claim if points_needed(visible) <= budget { result == visible }
-  claim every at in 0..result.size {
-    if result[at] { densities[at] > 0.0 }
-  }
+spec fn visible(densities: [F64]) -> [Bool] { densities.map(density => density > 0.0) }
 
-  // No segment is dropped while a fainter one stays.
-  claim every stays in 0..result.size {
-    every goes in 0..result.size {
-      if result[stays] and not result[goes] { not (densities[stays] < densities[goes]) }
+// No segment is dropped while a fainter one stays.
+spec fn faintest_go_first(kept: [Bool], densities: [F64]) -> Bool {
+  kept.size == densities.size and every stays in 0..kept.size {
+    every goes in 0..kept.size {
+      if kept[stays] and not kept[goes] { not (densities[stays] < densities[goes]) }
     }
   }
+}
+
+// Whether this segment would be the next to stay, but there's no room for it.
+spec fn is_one_too_many(kept: [Bool], densities: [F64], budget: Int, at: Int) -> Bool {
+  0 <= at < kept.size == densities.size
+    and not kept[at]
+    and densities[at] > 0.0
+    and (every goes in 0..kept.size { kept[goes] or not (densities[at] < densities[goes]) })
+    and points_needed(kept.with_item_at(at, true)) > budget
+}
+
+// Decides which segments stay. Those with a density of 0 never do.
+pub fn brightest(densities: [F64], budget: Size) -> List<Bool> {
+  claim are_brightest(result, densities, budget)
+  claim if points_needed(visible(densities)) <= budget { result == visible(densities) }
+
+  // Smoke that could be seen only goes when the budget is full. A lone segment takes two points.
+  claim result == visible(densities) or points_needed(result) >= budget - 1
 
   levels = densities.map(level)
   edge = cutoff(levels, budget)
-  prove above(levels, 0) == visible
+  prove above(levels, 0) == visible(densities)
   if edge == 0 { return levels.map(each => each > 0) }
 
   // If all the segments at the edge went, an even line would vanish at once. So they're ranked by
@@ -44,7 +67,38 @@ pub fn brightest(densities: [F64], budget: Size) -> List<Bool> {
   })
 
   last_to_go = cutoff(ranks, budget)
-  ranks.map(rank => rank > last_to_go)
+  kept = ranks.map(rank => rank > last_to_go)
+  prove above(ranks, ranks.size - 1) == above(levels, edge)
+  prove last_to_go < ranks.size by {
+    if last_to_go >= ranks.size {
+      no_more_points(above(ranks, last_to_go - 1), above(levels, edge))
+    }
+  }
+
+  spec one_more = kept.with_item_at(last_to_go, true)
+  prove if last_to_go > 0 { above(ranks, last_to_go) != above(ranks, last_to_go - 1) }
+  prove if last_to_go == 0 { above(ranks, 0) != above(levels, edge - 1) }
+  prove levels[last_to_go] == edge
+  prove one_more
+    == if last_to_go > 0 { above(ranks, last_to_go - 1) } else { above(levels, edge - 1) }
+  prove is_one_too_many(kept, densities, budget, last_to_go)
+  proof two_points_at_most(kept, last_to_go)
+  kept
+}
+
+proof fn no_more_points(fewer: [Bool], more: [Bool]) {
+  require fewer.size == more.size,
+    every at in 0..fewer.size {
+      if fewer[at] { more[at] }
+    }
+
+  claim points_needed(fewer) <= points_needed(more)
+}
+
+proof fn two_points_at_most(kept: [Bool], added: Int) {
+  require 0 <= added < kept.size
+
+  claim points_needed(kept.with_item_at(added, true)) <= points_needed(kept) + 2
 }
 
 // Returns a whole number that's in the same order as the densities, and 0 for one that's unseen.
@@ -56,6 +110,7 @@ fn level(density: F64) -> Int {
 fn cutoff(ranks: [Int], budget: Size) -> Int {
   claim result >= 0 and points_needed(above(ranks, result)) <= budget
   claim if points_needed(above(ranks, 0)) <= budget { result == 0 }
+  claim result == 0 or points_needed(above(ranks, result - 1)) > budget
 
   var points = List.filled_by(ranks.size, at => {
     if at + 1 < ranks.size { max(ranks[at], ranks[at + 1]) } else { ranks[at] }
@@ -65,10 +120,16 @@ fn cutoff(ranks: [Int], budget: Size) -> Int {
   proof needed_by_rank(above(ranks, 0), points, 0)
   if points.count(rank => rank > 0) <= budget { return 0 }
 
-  // The highest of the rest is points[budget], but the library only proves that none is lost.
+  // The highest of the rest is points[budget], but the library only proves that none is lost. So
+  // its order is checked here.
   sorted.select_nth(edit points, budget, (a, b) => a > b)
   highest = points[budget..].max() else panic("there are more points than the budget")
+  if points[..budget].any(rank => rank < highest) { panic("select_nth puts the highest first") }
   prove points[budget..].count(rank => rank > highest) == 0
+  prove points[..budget].count(rank => rank > highest - 1) == budget
+  prove points[budget..].count(rank => rank > highest - 1) >= 1
+  prove points.count(rank => rank > highest - 1) > budget
+  proof needed_by_rank(above(ranks, highest - 1), in_line_order, highest - 1)
   proof needed_by_rank(above(ranks, highest), in_line_order, highest)
   highest
 }
