@@ -5,11 +5,11 @@
 pub module
 
 import ./core/flow { Air, Flow }
-import ./core/lines { are_outside, source_id }
+import ./core/lines { are_outside, source_id, total_specks }
 import ./core/motion { Motion, longest_accurate_seconds }
 import ./core/obstacles { is_outside }
 import ./core/plane { is_amount, is_in_range, is_size }
-import ./core/smoke { Smoke, point_count }
+import ./core/smoke { Smoke, Trim, point_count, speck_count, specks_given }
 import ./core/whirlpools { Whirlpools, negative_total, positive_total, strengths, totals_fit }
 
 pub type Obstacle = obstacles.Obstacle
@@ -211,26 +211,54 @@ pub fn Scene.retain_whirlpools(edit self, keep: fn(Whirlpool) -> Bool) { @pools.
 pub fn Scene.step(edit self, seconds: F64) -> ignorable List<Ribbon> fails Problem {
   claim fails == not (0.0 <= seconds <= 1e9)
   claim if succeeds { point_count(result) <= @settings.max_points }
-  claim if succeeds { @smoke.is_shown_by(result) }
+  claim if succeeds {
+    @smoke.is_shown_by(result) and speck_count(result) == total_specks(@smoke.nodes)
+  }
+
   claim strengths(@whirlpools()) == strengths((old self).whirlpools())
+
+  // All ink is accounted for, and only the faintest segments go, to meet the budget.
+  claim if succeeds {
+    last Scene.take_substeps returned trims
+      and trims.size == (old self).substep_count(seconds)
+      and @smoke.comes_from(
+        old @smoke.nodes,
+        trims,
+        specks_given(@sources, seconds / F64(trims.size)),
+      )
+  }
 
   if not is_amount(seconds) { fail :bad_seconds }
 
   count = @substep_count(seconds)
-  for _ in 0..count { @substep(seconds / F64(count)) }
+  _ = @take_substeps(count, seconds / F64(count))
   @smoke.ribbons()
 }
 
 fn Scene.substep_count(self, seconds: F64) -> Int {
+  claim result >= 0
+
   accurate = longest_accurate_seconds(@air, @pools.list)
   longest = accurate.clamp(@settings.shortest_substep, @settings.longest_substep)
-  (seconds / longest).ceil().to_int() else panic("the ranges allow at most 1e18 substeps")
+  (seconds / longest).ceil().to_int(0) else panic("the ranges allow at most 1e18 substeps")
 }
 
-fn Scene.substep(edit self, seconds: F64) {
-  motion = Motion(@air, @pools.list, seconds)
-  @pools.move_to(motion.carry(@pools.positions()))
-  @smoke.advance(motion, @sources)
+fn Scene.take_substeps(edit self, count: Int, seconds: F64) -> ProofOnly<List<Trim>> {
+  claim result.size == max(count, 0)
+  claim @smoke.comes_from(old @smoke.nodes, result, specks_given(@sources, seconds))
+
+  spec var trims = List<Trim>()
+  for done in 0..count {
+    invariant trims.size == done
+    invariant @smoke.comes_from(old @smoke.nodes, trims, specks_given(@sources, seconds))
+
+    motion = Motion(@air, @pools.list, seconds)
+    @pools.move_to(motion.carry(@pools.positions()))
+    trim = @smoke.advance(motion, @sources)
+    spec trims = trims + [trim]
+  }
+
+  proof_only(trims)
 }
 
 // Returns the air's velocity at a position, as for moving a leaf or a spark.

@@ -141,9 +141,19 @@ proof fn needed_by_rank(kept: [Bool], points: [Int], floor: Int) {
   claim points_needed(kept) == points.count(rank => rank > floor)
 }
 
-spec fn kept_specks(nodes: [Node], kept: [Bool], count: Int) -> Int {
-  range_list(0, count)
-    .sum(at => if kept.get(at) == true { nodes.get(at)?.specks else 0 } else { 0 })
+// The ink on the segments that aren't kept.
+pub spec fn dropped_specks(nodes: [Node], kept: [Bool]) -> Int {
+  range_list(0, nodes.size)
+    .sum(at => if kept.get(at) == true { 0 } else { nodes.get(at)?.specks else 0 })
+}
+
+// What's left of the nodes: the end of each kept segment, and its start without that one's ink.
+pub spec fn kept_nodes(nodes: [Node], kept: [Bool]) -> [Node] {
+  last = nodes.last() else return []
+  at = nodes.size - 1
+  before = kept_nodes(nodes[..at], kept)
+  if not is_needed(kept, at) { return before }
+  before + [if kept[at] { last } else { Node { ..last, specks: 0 } }]
 }
 
 // Returns the lines with just the segments that are kept. A line breaks where one is left out.
@@ -151,7 +161,8 @@ pub fn only_kept(nodes: [Node], kept: [Bool]) -> List<Node> {
   require kept.size == nodes.size
 
   claim result.size == points_needed(kept)
-  claim total_specks(result) == kept_specks(nodes, kept, nodes.size)
+  claim identical(result, kept_nodes(nodes, kept))
+  claim total_specks(result) == total_specks(nodes) - dropped_specks(nodes, kept)
   claim if every at in 0..kept.size {
     if kept[at] { at > 0 and nodes[at].specks > 0 }
   } {
@@ -164,6 +175,7 @@ pub fn only_kept(nodes: [Node], kept: [Bool]) -> List<Node> {
 
   var out = List<Node>()
   for at, node in nodes {
+    invariant identical(out, kept_nodes(nodes[..at], kept))
     invariant if every i in 0..kept.size {
       if kept[i] { i > 0 and nodes[i].specks > 0 }
     } {

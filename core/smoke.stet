@@ -1,5 +1,5 @@
 // All of a scene's smoke, and the ribbons that callers see of it.
-import ./budget { brightest, only_kept }
+import ./budget { are_brightest, brightest, dropped_specks, kept_nodes, only_kept }
 import ./lines {
   Node, Puff, SourceId, Specks, add_puffs, are_outside, are_whole_lines, drift, specks_per_ink,
   total_specks,
@@ -35,17 +35,35 @@ pub spec fn speck_count(ribbons: [Ribbon]) -> Int {
 }
 
 // Whether these are two or more points, with ink between each and the next, and none before.
-pub spec fn is_unbroken(points: [Point]) -> Bool {
+spec fn is_unbroken(points: [Point]) -> Bool {
   points.size >= 2 and every at, point in points { (point.specks == 0) == (at == 0) }
 }
 
 // The density of the segment that ends at a node: its ink for each unit of length, faded by age.
-pub spec fn segment_density(nodes: [Node], at: Int, spacing: F64, lifetime: F64) -> F64 {
+spec fn segment_density(nodes: [Node], at: Int, spacing: F64, lifetime: F64) -> F64 {
   opaque
   if at <= 0 or at >= nodes.size { return 0.0 }
   length = max((nodes[at].position - nodes[at - 1].position).length(), spacing / 1000.0)
   age = (nodes[at - 1].age + nodes[at].age) / 2.0
   F64(nodes[at].specks) / 1e9 / length * max(1.0 - age / lifetime, 0.0)
+}
+
+spec fn segment_densities(nodes: [Node], spacing: F64, lifetime: F64) -> [F64] {
+  range_list(0, nodes.size).map(at => segment_density(nodes, at, spacing, lifetime))
+}
+
+// What the sources give off in one substep. Each one's ink is rounded to a whole speck.
+pub spec fn specks_given(sources: Map<SourceId, Source>, seconds: F64) -> Int {
+  sources.entry_list()
+    .sum(entry => (entry.value.ink_per_second * seconds * 1e9).round().to_int(0) else 0)
+}
+
+// One substep's smoke once it had been moved, fed and split, and which of its segments were kept.
+// Only proofs have these.
+pub spec data Trim { nodes: List<Node>, kept: List<Bool> }
+
+spec fn specks_dropped(trims: [Trim]) -> Int {
+  trims.sum(trim => dropped_specks(trim.nodes, trim.kept))
 }
 
 pub type Smoke {
@@ -56,6 +74,19 @@ pub type Smoke {
 }
   claim @nodes.size <= @budget
   claim are_whole_lines(@nodes)
+
+// Whether this smoke came from `before` by these substeps, in each of which the sources gave off
+// `given` specks. The only ink that's gone is on the segments that were dropped.
+pub spec fn Smoke.comes_from(self, before: [Node], trims: [Trim], given: Int) -> Bool {
+  total_specks(@nodes) == total_specks(before) + trims.size * given - specks_dropped(trims)
+    and (every trim in trims {
+      are_brightest(trim.kept, segment_densities(trim.nodes, @spacing, @lifetime), @budget)
+    })
+    and identical(
+      @nodes,
+      if trims.last() is some(last) { kept_nodes(last.nodes, last.kept) } else { before },
+    )
+}
 
 // Whether the ribbons have all of this smoke, in order, with a ribbon for each line.
 pub spec fn Smoke.is_shown_by(self, ribbons: [Ribbon]) -> Bool {
@@ -80,13 +111,16 @@ pub fn Smoke.new(budget: Size, spacing: F64, lifetime: F64) -> Smoke {
   Smoke { budget, spacing, lifetime }
 }
 
-pub fn Smoke.advance(edit self, motion: Motion, sources: Map<SourceId, Source>) {
+pub fn Smoke.advance(edit self, motion: Motion, sources: Map<SourceId, Source>) -> ProofOnly<Trim> {
+  claim @comes_from(old @nodes, [result], specks_given(sources, motion.seconds))
   claim are_outside(motion.obstacles(), @nodes)
 
   drift(edit @nodes, motion.carry(@nodes.map(node => node.position)), motion.seconds)
   add_puffs(edit @nodes, puffs(sources, motion))
   nodes = refined(@nodes, @spacing, motion.obstacles())
-  @nodes = only_kept(nodes, brightest(densities(nodes, @spacing, @lifetime), @budget))
+  kept = brightest(densities(nodes, @spacing, @lifetime), @budget)
+  @nodes = only_kept(nodes, kept)
+  proof_only(Trim { nodes, kept })
 }
 
 pub fn Smoke.move_out_of(edit self, obstacles: [Obstacle]) {
@@ -106,6 +140,7 @@ pub fn Smoke.extent(self) -> Rectangle? {
 }
 
 fn puffs(sources: Map<SourceId, Source>, motion: Motion) -> List<Puff> {
+  claim result.sum(puff => puff.specks) == specks_given(sources, motion.seconds)
   claim every puff in result {
     is_outside(motion.obstacles(), puff.start) and is_outside(motion.obstacles(), puff.end)
   }
