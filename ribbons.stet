@@ -108,6 +108,19 @@ pub type Scene {
     if fails { identical(self, old self) }
   }
   claim every pub method { identical(@settings, old @settings) }
+  // Only a step changes the ink, and only adding or removing whirlpools changes a strength.
+  claim every pub method except [step] {
+    total_specks(@smoke.nodes) == total_specks(old @smoke.nodes)
+  }
+  claim every pub method except [step, set_obstacles] { identical(@smoke, old @smoke) }
+  claim every pub method except [add_whirlpool, retain_whirlpools] {
+    strengths(@pools.list) == strengths(old @pools.list)
+  }
+  claim every pub method except [set_obstacles] { identical(@air.obstacles, old @air.obstacles) }
+  claim every pub method except [set_breeze] { identical(@air.breeze, old @air.breeze) }
+  claim every pub method except [add_source, set_source, remove_source] {
+    identical(@sources, old @sources)
+  }
 
 // Makes a scene of still, clear air.
 pub fn Scene.new(settings: Settings = Settings {}) -> Scene fails Problem {
@@ -126,6 +139,7 @@ pub fn Scene.new(settings: Settings = Settings {}) -> Scene fails Problem {
 // Sets the velocity that the air has far from any whirlpool or obstacle.
 pub fn Scene.set_breeze(edit self, velocity: Vec) fails Problem {
   claim succeeds == is_valid_vector(velocity)
+  claim if succeeds { identical(@air.breeze, velocity) }
 
   if not is_in_range(velocity) { fail :bad_breeze }
   @air.breeze = velocity
@@ -138,6 +152,8 @@ pub fn Scene.set_obstacles(edit self, circles: [Obstacle]) fails Problem {
   }
 
   claim if succeeds { identical(@air.obstacles, circles) }
+  claim if succeeds { @smoke.is_pushed_from(old @smoke.nodes, circles) }
+  claim if succeeds { @pools.are_pushed_from(old @pools.list, circles) }
 
   if not circles.all(circle => is_in_range(circle.center)) { fail :bad_position }
   if not circles.all(circle => is_size(circle.radius)) { fail :bad_radius }
@@ -180,7 +196,7 @@ fn Scene.check_source(self, source: Source) fails Problem {
 }
 
 pub fn Scene.whirlpools(self) -> [Whirlpool] {
-  claim result.size <= @settings.max_whirlpools
+  claim result.size <= @settings.max_whirlpools and identical(result, @pools.list)
 
   @pools.list
 }
@@ -191,6 +207,16 @@ pub fn Scene.add_whirlpool(edit self, whirlpool: Whirlpool) fails Problem {
 
   claim positive_total(@whirlpools()) == positive_total((old self).whirlpools()) + max(added, 0)
   claim negative_total(@whirlpools()) == negative_total((old self).whirlpools()) + min(added, 0)
+
+  // None is merged while there's room, and then only one pair is.
+  claim if added != 0 {
+    @whirlpools().size == min((old self).whirlpools().size + 1, @settings.max_whirlpools)
+  }
+
+  claim if added != 0 and (old self).whirlpools().size < @settings.max_whirlpools {
+    @pools.are_pushed_from((old self).whirlpools() + [whirlpool], @air.obstacles)
+  }
+
   claim succeeds
     == (is_valid_vector(whirlpool.position)
       and is_valid_size(whirlpool.radius)
@@ -204,7 +230,11 @@ pub fn Scene.add_whirlpool(edit self, whirlpool: Whirlpool) fails Problem {
 }
 
 // Removes the whirlpools for which `keep` returns false, such as those that have left the picture.
-pub fn Scene.retain_whirlpools(edit self, keep: fn(Whirlpool) -> Bool) { @pools.retain(keep) }
+pub fn Scene.retain_whirlpools(edit self, keep: fn(Whirlpool) -> Bool) {
+  claim identical(@whirlpools(), (old self).whirlpools().filter(keep))
+
+  @pools.retain(keep)
+}
 
 // Moves everything on by some seconds, and returns the smoke. The work is in proportion to the
 // time.

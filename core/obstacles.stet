@@ -18,10 +18,14 @@ pub spec fn is_outside(obstacles: [Obstacle], position: Vec) -> Bool {
   }
 }
 
+// Whether something ends up clear of the obstacles, and has only moved if it had to.
+pub spec fn is_pushed_aside(obstacles: [Obstacle], from: Vec, to: Vec) -> Bool {
+  is_outside(obstacles, to) and if is_outside(obstacles, from) { identical(to, from) }
+}
+
 // Returns the position itself if it's clear of the obstacles, and otherwise a clear one close by.
 pub fn outside(obstacles: [Obstacle], position: Vec) -> Vec {
-  claim is_outside(obstacles, result)
-  claim if is_outside(obstacles, position) { identical(result, position) }
+  claim is_pushed_aside(obstacles, position, result)
 
   obstacle = obstacles.first_where(each => each.covers(position)) else return position
   way_out(obstacles, obstacle, position)

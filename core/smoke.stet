@@ -5,7 +5,7 @@ import ./lines {
   total_specks,
 }
 import ./motion { Motion }
-import ./obstacles { Obstacle, is_outside, outside }
+import ./obstacles { Obstacle, is_outside, is_pushed_aside, outside }
 import ./plane { Rectangle, Vec }
 import ./refine { refined }
 
@@ -123,8 +123,17 @@ pub fn Smoke.advance(edit self, motion: Motion, sources: Map<SourceId, Source>) 
   proof_only(Trim { nodes, kept })
 }
 
+// Whether this is the same smoke as `before`, apart from the positions that the obstacles covered.
+pub spec fn Smoke.is_pushed_from(self, before: [Node], obstacles: [Obstacle]) -> Bool {
+  @nodes.size == before.size and every at, node in @nodes {
+    identical(node, Node { ..before[at], position: node.position })
+      and is_pushed_aside(obstacles, before[at].position, node.position)
+  }
+}
+
 pub fn Smoke.move_out_of(edit self, obstacles: [Obstacle]) {
-  claim are_outside(obstacles, @nodes)
+  claim @is_pushed_from(old @nodes, obstacles)
+  claim total_specks(@nodes) == total_specks(old @nodes)
 
   for edit node in @nodes { node.position = outside(obstacles, node.position) }
 }

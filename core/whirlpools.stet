@@ -1,5 +1,5 @@
 // Whirlpools, and merging them to stay within a budget.
-import ./obstacles { Obstacle, is_outside, outside }
+import ./obstacles { Obstacle, is_pushed_aside, outside }
 import ./plane { Rectangle, Vec }
 
 pub data Whirlpool {
@@ -49,6 +49,7 @@ pub fn Whirlpools.add(edit self, whirlpool: Whirlpool, smoke: Rectangle?) {
   claim positive_total(@list) == positive_total(old @list) + max(whirlpool.strength, 0)
   claim negative_total(@list) == negative_total(old @list) + min(whirlpool.strength, 0)
   claim @budget == old @budget
+  claim @list.size == min(old @list.size + if whirlpool.strength == 0 { 0 } else { 1 }, @budget)
   claim if whirlpool.strength != 0 and old @list.size < @budget {
     identical(@list, old @list + [whirlpool])
   }
@@ -76,8 +77,17 @@ pub fn Whirlpools.move_to(edit self, positions: [Vec]) {
   for i, position in positions { @list[i].position = position }
 }
 
+// Whether these are the same whirlpools as `before`, apart from the positions that the obstacles
+// covered.
+pub spec fn Whirlpools.are_pushed_from(self, before: [Whirlpool], obstacles: [Obstacle]) -> Bool {
+  @list.size == before.size and every at, whirlpool in @list {
+    identical(whirlpool, Whirlpool { ..before[at], position: whirlpool.position })
+      and is_pushed_aside(obstacles, before[at].position, whirlpool.position)
+  }
+}
+
 pub fn Whirlpools.move_out_of(edit self, obstacles: [Obstacle]) {
-  claim every whirlpool in @list { is_outside(obstacles, whirlpool.position) }
+  claim @are_pushed_from(old @list, obstacles)
 
   @move_to(@list.map(whirlpool => outside(obstacles, whirlpool.position)))
 }
