@@ -225,6 +225,14 @@ test "a source can be moved, paused and removed" {
   expect scene.set_source(other, Source { position: Vec.zero() }) fails :unknown_source
 }
 
+test "a new source never gets the id of another, even one that was removed" {
+  var (scene, first) = breezy_scene()
+  second = scene.add_source(Source { position: Vec.zero() })
+  scene.remove_source(each(first, second))
+  third = scene.add_source(Source { position: Vec.zero() })
+  expect first != second and third != first and third != second
+}
+
 test "a source that's off holds up no other, and starts a new line when it's on again" {
   var (scene, id) = breezy_scene()
   other = scene.add_source(Source { position: vec2(0.0, 30.0), ink_per_second: 7.0 })
@@ -504,40 +512,50 @@ data Place { x: i8, y: i8, scale: Magnitude }
 
 fn Place.position(self) -> Vec { vec2(F64(@x), F64(@y)) / 128.0 * @scale.value }
 
+// With no ink, it's off.
+fn source_at(place: Place, ink: Magnitude?, substep: F64) -> Source {
+  Source {
+    position: place.position(),
+    ink_per_second: (ink?.value else 0.0) / max(2.0 * substep, 1.0),
+  }
+}
+
 type Action =
   | breeze(Place)
   | source(Place, Magnitude)
   | whirlpool(Place, Int, Magnitude)
   | obstacle(Place, Magnitude)
   | step(u8)
+  | move_source(u8, Place, Magnitude?)
+  | remove_source(u8)
+  | remove_negative_whirlpools
+  | remove_obstacles
 
-type Actions = List<Action> where it.size <= 24
+type Actions = List<Action> where it.size <= 48
 
 test "whatever is done, the budgets hold, and all is finite and clear of obstacles" (
   actions: Actions,
   spacing: Magnitude,
   unit: Magnitude,
   seconds: Magnitude,
+  is_everlasting: Bool,
 ) {
   substep = min(seconds.value, 1e9 / 4.0)
   var scene = Scene(Settings {
     max_points: 25,
     max_whirlpools: 3,
     spacing: spacing.value,
-    lifetime: 20.0 * substep,
+    lifetime: if is_everlasting { F64.infinity() } else { 20.0 * substep },
     strength_unit: unit.value,
     longest_substep: substep,
     shortest_substep: substep,
   })
 
-  var circles = List<Obstacle>(), total = i128(0)
+  var circles = List<Obstacle>(), total = i128(0), ids = List<SourceId>()
   for action in actions {
     match action {
       :breeze(place) => scene.set_breeze(place.position())
-      :source(place, ink) => _ = scene.add_source(Source {
-        position: place.position(),
-        ink_per_second: ink.value / max(2.0 * substep, 1.0),
-      })
+      :source(place, ink) => ids.push(scene.add_source(source_at(place, ink, substep)))
       :whirlpool(place, strength, radius) => {
         scene.add_whirlpool(Whirlpool {
           position: place.position(),
@@ -554,6 +572,20 @@ test "whatever is done, the budgets hold, and all is finite and clear of obstacl
         scene.set_obstacles(circles)
       }
       :step(count) => scene.step(substep * F64(count % 5))
+      :move_source(which, place, ink) => if not ids.is_empty() {
+        scene.set_source(ids[Int(which) % ids.size], source_at(place, ink, substep))
+      }
+      :remove_source(which) => if not ids.is_empty() {
+        scene.remove_source(ids.remove(Int(which) % ids.size))
+      }
+      :remove_negative_whirlpools => {
+        total -= scene.whirlpools().sum(whirlpool => i128(min(whirlpool.strength, 0)))
+        scene.retain_whirlpools(whirlpool => whirlpool.strength > 0)
+      }
+      :remove_obstacles => {
+        circles.clear()
+        scene.set_obstacles(circles)
+      }
     }
 
     ribbons = scene.step(0.0)
@@ -561,6 +593,7 @@ test "whatever is done, the budgets hold, and all is finite and clear of obstacl
     expect scene.whirlpools().sum(whirlpool => i128(whirlpool.strength)) == total
     for whirlpool in scene.whirlpools() {
       expect whirlpool.position.is_finite() and is_clear(circles, whirlpool.position)
+      expect whirlpool.radius > 0.0 and whirlpool.radius.is_finite()
     }
 
     for ribbon in ribbons {
@@ -569,9 +602,13 @@ test "whatever is done, the budgets hold, and all is finite and clear of obstacl
         expect point.position.is_finite() and is_clear(circles, point.position)
         expect point.age >= 0.0 and point.density > 0.0 and point.density.is_finite()
       }
+
+      expect ribbon.points[0].age.is_finite() and ribbon.points.map(point => -point.age).is_sorted()
     }
 
     expect scene.flow_at_each(circles.map(circle => circle.center)).all(Vec.is_finite)
+    centers = scene.whirlpools().map(whirlpool => whirlpool.position).filter(is_in_range)
+    expect scene.flow_at_each(centers).all(Vec.is_finite)
   }
 }
 
