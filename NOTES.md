@@ -28,6 +28,8 @@
 - A source that's moved while it's on draws a line to its new position. Turn it off for a step to
   make it jump. A source inside an obstacle smokes from the rim.
 - In still air, smoke piles up at its source as one dense segment.
+- A segment fades by the age of its middle, so its older end can outlive `lifetime`. A pile in still
+  air fades out after twice the `lifetime`, with its newest ink, and then starts again.
 - Only points are kept out of obstacles, so the segment between two can cut across a rim.
 - Inside an obstacle, the flow is that at the nearest rim, less any part that leads further in.
 - A whirlpool that turns too fast for `shortest_substep` throws the smoke out of its core.

@@ -265,6 +265,13 @@ test "in still air, smoke piles up without taking more points" {
   expect points_in(ribbons) == 2 and ribbons[0].points.all(point => point.density.is_finite())
 }
 
+test "a pile in still air fades by its middle's age, so it starts again after two lifetimes" {
+  var scene = Scene(Settings { lifetime: 1.0 })
+  _ = scene.add_source(Source { position: Vec.zero() })
+  expect specks_in(scene.step(1.9)) == 95_000_000_000
+  expect 0 < specks_in(scene.step(0.2)) <= 5_000_000_000
+}
+
 test "a segment that can hold no more ink is followed by a new line" {
   var scene = Scene(Settings { longest_substep: 1.0, lifetime: F64.infinity() })
   _ = scene.add_source(Source { position: Vec.zero(), ink_per_second: 1e9 })
