@@ -247,6 +247,16 @@ test "a source that's off holds up no other, and starts a new line when it's on 
     == [(id, substeps * 1_000_000_000), (other, (substeps + 2) * 140_000_000), (id, 1_000_000_000)]
 }
 
+test "a source that's on again doesn't take hold of its old line, however that has stretched" {
+  var (scene, id) = breezy_scene()
+  scene.step(1.0)
+  scene.add_whirlpool(Whirlpool { position: vec2(25.0, 5.0), strength: 8000 })
+  scene.set_source(id, Source { position: Vec.zero(), ink_per_second: 0.0 })
+  scene.step(0.02 * F64(each(10..20)))
+  scene.set_source(id, Source { position: Vec.zero() })
+  expect scene.step(0.02).map(ribbon => specks_in([ribbon])) == [50_000_000_000, 1_000_000_000]
+}
+
 test "a source that's moved draws a line there, and one inside an obstacle smokes from the rim" {
   var scene = Scene()
   scene.set_obstacles([pillar])
