@@ -280,6 +280,8 @@ fn Scene.take_substeps(edit self, count: Int, seconds: F64) -> ProofOnly<List<Tr
   spec var trims = List<Trim>()
   for done in 0..count {
     invariant trims.size == done
+
+    // Each substep's account of the ink adds to those before it.
     invariant @smoke.comes_from(old @smoke.nodes, trims, specks_given(@sources, seconds))
 
     motion = Motion(@air, @pools.list, seconds)

@@ -68,6 +68,8 @@ pub fn brightest(densities: [F64], budget: Size) -> List<Bool> {
 
   last_to_go = cutoff(ranks, budget)
   kept = ranks.map(rank => rank > last_to_go)
+
+  // The segments above the edge fit, so `last_to_go` is the place of one at the edge.
   prove above(ranks, ranks.size - 1) == above(levels, edge)
   prove last_to_go < ranks.size by {
     if last_to_go >= ranks.size {
@@ -84,21 +86,6 @@ pub fn brightest(densities: [F64], budget: Size) -> List<Bool> {
   prove is_one_too_many(kept, densities, budget, last_to_go)
   proof two_points_at_most(kept, last_to_go)
   kept
-}
-
-proof fn no_more_points(fewer: [Bool], more: [Bool]) {
-  require fewer.size == more.size,
-    every at in 0..fewer.size {
-      if fewer[at] { more[at] }
-    }
-
-  claim points_needed(fewer) <= points_needed(more)
-}
-
-proof fn two_points_at_most(kept: [Bool], added: Int) {
-  require 0 <= added < kept.size
-
-  claim points_needed(kept.with_item_at(added, true)) <= points_needed(kept) + 2
 }
 
 // Returns a whole number that's in the same order as the densities, and 0 for one that's unseen.
@@ -134,6 +121,21 @@ fn cutoff(ranks: [Int], budget: Size) -> Int {
   highest
 }
 
+proof fn no_more_points(fewer: [Bool], more: [Bool]) {
+  require fewer.size == more.size,
+    every at in 0..fewer.size {
+      if fewer[at] { more[at] }
+    }
+
+  claim points_needed(fewer) <= points_needed(more)
+}
+
+proof fn two_points_at_most(kept: [Bool], added: Int) {
+  require 0 <= added < kept.size
+
+  claim points_needed(kept.with_item_at(added, true)) <= points_needed(kept) + 2
+}
+
 proof fn needed_by_rank(kept: [Bool], points: [Int], floor: Int) {
   require points.size == kept.size
   require every at in 0..kept.size { is_needed(kept, at) == (points[at] > floor) }
@@ -156,6 +158,20 @@ pub spec fn kept_nodes(nodes: [Node], kept: [Bool]) -> [Node] {
   before + [if kept[at] { last } else { Node { ..last, specks: 0 } }]
 }
 
+spec fn keeps_only_segments(nodes: [Node], kept: [Bool]) -> Bool {
+  every at, node in nodes {
+    if kept.get(at) == true { at > 0 and node.specks > 0 }
+  }
+}
+
+// Like `are_whole_lines`, but if a segment comes next, its start is the last of these nodes.
+spec fn are_whole_so_far(nodes: [Node], is_segment_next: Bool) -> Bool {
+  not (is_segment_next and nodes.is_empty()) and every at, node in nodes {
+    starts_segment = if at + 1 < nodes.size { nodes[at + 1].specks > 0 } else { is_segment_next }
+    if node.specks > 0 { at > 0 } else { starts_segment }
+  }
+}
+
 // Returns the lines with just the segments that are kept. A line breaks where one is left out.
 pub fn only_kept(nodes: [Node], kept: [Bool]) -> List<Node> {
   require kept.size == nodes.size
@@ -163,12 +179,7 @@ pub fn only_kept(nodes: [Node], kept: [Bool]) -> List<Node> {
   claim result.size == points_needed(kept)
   claim identical(result, kept_nodes(nodes, kept))
   claim total_specks(result) == total_specks(nodes) - dropped_specks(nodes, kept)
-  claim if every at in 0..kept.size {
-    if kept[at] { at > 0 and nodes[at].specks > 0 }
-  } {
-    are_whole_lines(result)
-  }
-
+  claim if keeps_only_segments(nodes, kept) { are_whole_lines(result) }
   claim every node in result {
     any before in nodes { identical(node.position, before.position) }
   }
@@ -176,19 +187,7 @@ pub fn only_kept(nodes: [Node], kept: [Bool]) -> List<Node> {
   var out = List<Node>()
   for at, node in nodes {
     invariant identical(out, kept_nodes(nodes[..at], kept))
-    invariant if every i in 0..kept.size {
-      if kept[i] { i > 0 and nodes[i].specks > 0 }
-    } {
-      (if kept.get(at) == true and at > 0 { out.size > 0 }) and every i, each in out {
-        if each.specks > 0 {
-          i > 0
-        } else if i + 1 < out.size {
-          out[i + 1].specks > 0
-        } else {
-          kept.get(at) == true
-        }
-      }
-    }
+    invariant if keeps_only_segments(nodes, kept) { are_whole_so_far(out, kept.get(at) == true) }
 
     if kept[at] {
       out.push(node)
