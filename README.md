@@ -80,19 +80,44 @@ AVX-512, bench/main.stet gives about:
 | 100,000 | 1,000 | 4 | 170 ms |
 
 ## What's proved
-- Adding a whirlpool, with any merge that it causes, changes the total strength of each spin by
-  just what was added. So opposite spins never cancel in a merge. A step changes no strength.
-- There are never more than `max_whirlpools`, and none is merged while there's room.
-- Splitting a segment gives each part half its ink, and none is made or lost. Ink is counted in
-  whole billionths, and an odd one goes to one of the parts.
-  Drifting keeps the total too.
-- A step never returns more than `max_points` points. (It works on a longer list inside, between
-  splitting and dropping.)
-- Given the segments' densities, none is dropped while a fainter one stays, and if all that can be
-  seen fits, it all stays. Working out the densities is only tested, and so is that no more are
-  dropped than need to be.
+These are about calls that return. That none panics is only tested.
 
-Each position that's moved out of an obstacle is checked to be clear of them all, on every call.
-That this reaches every point and whirlpool is tested. The flow, the motion, where points and merged
-whirlpools go, and that all numbers stay finite are also only tested: against known solutions, a
-plain version of the flow, and generated scenes at the ends of the ranges.
+- **Strength.** Adding a whirlpool, with any merge that it causes, changes the total strength of
+  each spin by just what was added. So opposite spins never cancel in a merge. No other call changes
+  a strength, though `retain_whirlpools` removes those that you tell it to.
+- **Budgets.** There are never more than `max_whirlpools`. None is merged while there's room, and
+  then only one pair is. A step never returns more than `max_points` points. (It works on a longer
+  list inside, between splitting and dropping.)
+- **Ink.** The ribbons that a step returns hold the ink that there was, plus what the sources gave,
+  less what was on the segments that were dropped. No other call changes the total. Ink is counted
+  in whole billionths, and a source's is rounded to that in each substep. A split gives each part
+  half, and an odd one goes to one of the parts.
+- **The faintest go first.** In each substep of a step, no segment is dropped while one of lower
+  density stays, and one of no density never stays.
+- **Ribbons.** A step returns every point that the scene keeps, in order, with a ribbon of two or
+  more points for each line. A point's density is the average of the segments that meet there, and
+  a segment's is its ink over its length, faded by age. Its length counts as at least a thousandth
+  of `spacing`.
+- **New obstacles** only move what they cover, and change nothing else about a point or a whirlpool.
+- **Refusals.** A call fails just when a number is a NaN or out of range, the source is unknown, or
+  a spin's total would overflow. A call that fails changes nothing.
+
+## What's checked as it runs
+Each of these is proved from a check that the code makes on every call, and that would end in a
+panic if it couldn't be met.
+
+- No point and no whirlpool is inside an obstacle, after any call. Each new position is checked
+  against them all.
+- Visible smoke only goes to meet the budget: there's no room for the next brightest segment. The
+  order that `sorted.select_nth` gives is checked for this.
+
+## What's only tested
+- The flow and the motion, against known solutions and plain versions of both.
+- The number of substeps, the points' ages, and which line and source each bit of ink belongs to.
+- When and where a segment is split, and which of two equally faint ones goes.
+- Which pair of whirlpools merges, and the result's position and radius.
+- That what's pushed out of an obstacle stays close by, and that the unit of length makes no
+  difference.
+- Which `Problem` a refusal names.
+- That all numbers stay finite, on generated scenes at the ends of the ranges. The proofs don't rule
+  out a NaN, which they count as outside every obstacle.
