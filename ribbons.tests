@@ -268,6 +268,24 @@ test "a source that's moved draws a line there, and one inside an obstacle smoke
   expect is_near(ribbon.points[ribbon.points.size - 1].position, vec2(100.0, 22.0), 1e-6)
 }
 
+test "a source that jumps across the breeze leaves no smoke upwind" {
+  var (scene, id) = breezy_scene()
+  scene.step(1.0)
+  scene.set_source(id, Source { position: vec2(0.0, 200.0) })
+  expect scene.step(0.2)[0].points.all(point => point.position.x > -4.0)
+}
+
+test "a source that darts out and back draws a line all the way" {
+  var (scene, id) = breezy_scene()
+  scene.step(1.0)
+  for y in [200.0, 0.0] {
+    scene.set_source(id, Source { position: vec2(0.0, y) })
+    scene.step(0.02)
+  }
+
+  expect scene.step(0.2)[0].points.any(point => point.position.y > 196.0)
+}
+
 test "in still air, smoke piles up without taking more points" {
   var scene = Scene()
   _ = scene.add_source(Source { position: Vec.zero() })
