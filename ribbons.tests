@@ -286,6 +286,47 @@ test "a source that darts out and back draws a line all the way" {
   expect scene.step(0.2)[0].points.any(point => point.position.y > 196.0)
 }
 
+fn is_near_line(line: [Vec], position: Vec, tolerance: F64) -> Bool {
+  for i in 1..line.size {
+    (chord, offset) = (line[i] - line[i - 1], position - line[i - 1])
+    share = if chord == Vec.zero() { 0.0 } else { offset.dot(chord) / chord.length_squared() }
+    if is_near(offset, chord * share.clamp(0.0, 1.0), tolerance) { return true }
+  }
+
+  false
+}
+
+data Move { x: i8, y: i8, is_short: Bool, substeps: Int where 1 <= it <= 3 }
+
+type Moves = List<Move> where it.size <= 10
+
+test "however a source moves, its line is its path, blown along by the breeze" (
+  moves: Moves,
+  wind: (i8, i8),
+) {
+  var (scene, id) = breezy_scene()
+  breeze = vec2(F64(wind.0), F64(wind.1)) * 4.0
+  scene.set_breeze(breeze)
+  scene.step(0.02)
+
+  // The last move waits for the long segments to be split.
+  var path: List<Vec> = [breeze * 0.02, Vec.zero()], position = Vec.zero()
+  for move in moves + [Move { x: 0, y: 0, is_short: true, substeps: 3 }; 3] {
+    position += vec2(F64(move.x), F64(move.y)) / if move.is_short { 32.0 } else { 1.0 }
+    scene.set_source(id, Source { position })
+    for _ in 0..move.substeps {
+      scene.step(0.02)
+      path = path.map(each => each + breeze * 0.02) + [position]
+    }
+  }
+
+  // Each stays within one and a half spacings of the other.
+  [ribbon] = scene.step(0.0) else panic("the line broke")
+  line = ribbon.points.map(point => point.position)
+  expect line.all(each => is_near_line(path, each, 6.0))
+  expect path.all(each => is_near_line(line, each, 6.0))
+}
+
 test "in still air, smoke piles up without taking more points" {
   var scene = Scene()
   _ = scene.add_source(Source { position: Vec.zero() })
