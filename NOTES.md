@@ -22,11 +22,12 @@
 - A merged whirlpool lies at the two's center of strength, and its radius grows to their spread.
 - A whirlpool of strength 0 is accepted and ignored.
 - A segment is halved at most once in a substep, so one that's stretched very fast can briefly be
-  longer than `spacing`. A curved one is split sooner, down to a quarter of `spacing`.
+  longer than `spacing`. A curved one is split sooner, down to a quarter of `spacing`. The new
+  point is on the curve, but at most a quarter of `spacing` from the segment.
 - Of equally faint segments in one ribbon, the older goes first.
 - Dropping a segment from the middle of a ribbon breaks it in two, and the gap never closes.
-- A source that's moved while it's on draws a line to its new position. Turn it off for a step to
-  make it jump. A source inside an obstacle smokes from the rim.
+- A source that's moved while it's on draws a straight line to its new position. Turn it off for a
+  step to make it jump. A source inside an obstacle smokes from the rim.
 - In still air, smoke piles up at its source as one dense segment.
 - A segment fades by the age of its middle, so its older end can outlive `lifetime`. A pile in still
   air fades out after twice the `lifetime`, with its newest ink, and then starts again.

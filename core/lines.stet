@@ -52,6 +52,34 @@ pub fn drift(edit nodes: [Node], positions: [Vec], seconds: F64) {
   }
 }
 
+// Before the puffs are added, leaves a point in place of each head that's beside a long stretch of
+// line, and follows it with an empty head. Pulling that one back to its source cuts no corner.
+pub fn with_corners(nodes: [Node], puffs: [Puff], spacing: F64) -> List<Node> {
+  claim total_specks(result) == total_specks(nodes)
+  claim every node in result {
+    any before in nodes { identical(node.position, before.position) }
+  }
+
+  starts = Map.of(puffs, puff => (puff.source, puff.start))
+  var out = List<Node>()
+  for node in nodes {
+    is_corner = node.is_head
+      and starts.get(node.source) is some(start)
+      and out.last() is some(previous)
+      and max((start - node.position).length(), (node.position - previous.position).length())
+        > spacing
+
+    if is_corner {
+      out.push(Node { ..node, is_head: false })
+      out.push(Node { ..node, specks: 0 })
+    } else {
+      out.push(node)
+    }
+  }
+
+  out
+}
+
 // A head is held at its source, and its segment takes each puff's ink. That segment stretches and
 // is split like any other, so a line gains points by its length, and not by the frame rate.
 pub fn add_puffs(edit nodes: List<Node>, puffs: [Puff]) {

@@ -9,6 +9,9 @@ const max_turn = 0.5
 // A fold gets sharper without end, so a segment this many times shorter than the spacing stays.
 const max_crowding = 4.0
 
+// A new point is at most this share of the spacing from the segment that it splits.
+const max_bulge = 0.25
+
 // Splits in two each segment that's too long or too curved.
 pub fn refined(nodes: [Node], spacing: F64, obstacles: [Obstacle]) -> List<Node> {
   claim total_specks(result) == total_specks(nodes)
@@ -62,7 +65,10 @@ fn split_position(nodes: [Node], i: Int, spacing: F64) -> Vec? {
 
   turn = if neighbors > 0.0 { length * curvatures / neighbors } else { 0.0 }
   if length <= spacing and turn.abs() <= max_turn { return none }
-  start.mix(end, 0.5) - chord.perpendicular() * (turn / 8.0)
+
+  // A corner at the end of a long segment suggests a wide arc, where there never was any smoke.
+  most = max_bulge * spacing / length
+  start.mix(end, 0.5) - chord.perpendicular() * (turn / 8.0).clamp(-most, most)
 }
 
 // The signed curvature of the circle through the ends of two joined segments. Both are chords of

@@ -2,7 +2,7 @@
 import ./budget { are_brightest, brightest, dropped_specks, kept_nodes, only_kept }
 import ./lines {
   Node, Puff, SourceId, Specks, add_puffs, are_outside, are_whole_lines, drift, specks_per_ink,
-  total_specks,
+  total_specks, with_corners,
 }
 import ./motion { Motion }
 import ./obstacles { Obstacle, is_outside, is_pushed_aside, outside }
@@ -116,7 +116,9 @@ pub fn Smoke.advance(edit self, motion: Motion, sources: Map<SourceId, Source>) 
   claim are_outside(motion.obstacles(), @nodes)
 
   drift(edit @nodes, motion.carry(@nodes.map(node => node.position)), motion.seconds)
-  add_puffs(edit @nodes, puffs(sources, motion))
+  fresh = puffs(sources, motion)
+  @nodes = with_corners(@nodes, fresh, @spacing)
+  add_puffs(edit @nodes, fresh)
   nodes = refined(@nodes, @spacing, motion.obstacles())
   kept = brightest(densities(nodes, @spacing, @lifetime), @budget)
   @nodes = only_kept(nodes, kept)
