@@ -487,6 +487,26 @@ test "what a new obstacle covers is pushed aside, as is a whirlpool that merges 
   expect strengths_in(scene) == [-1, 2] and is_clear([pillar], scene.whirlpools()[1].position)
 }
 
+test "smoke that blows into the crease between two obstacles stays one short line" {
+  var (scene, _) = breezy_scene()
+  scene.set_obstacles(List.filled_by(9, i => Obstacle {
+    center: vec2(100.0, F64(i) * 30.0 - 123.0),
+    radius: 20.0,
+  }))
+
+  for _ in 0..360 { scene.step(1.0 / 60.0) }
+  ribbons = scene.step(0.0)
+  expect ribbons.size == 1 and points_in(ribbons) < 300
+  expect specks_in(ribbons) == 360 * 833_333_333
+}
+
+test "a source inside two obstacles smokes from the outer rim" {
+  var scene = Scene()
+  scene.set_obstacles([Obstacle { ..pillar, radius: 19.0 }, pillar])
+  _ = scene.add_source(Source { position: vec2(101.0, 2.0) })
+  expect is_near(scene.step(0.02)[0].points[1].position, vec2(120.0, 2.0), 1e-6)
+}
+
 test "a bad obstacle is refused, along with the rest" {
   var scene = Scene()
   expect scene.set_obstacles([pillar, Obstacle { ..pillar, radius: 0.0 }]) fails :bad_radius
