@@ -31,6 +31,7 @@
 - In still air, smoke piles up at its source as one dense segment.
 - A segment fades by the age of its middle, so its older end can outlive `lifetime`. A pile in still
   air fades out after twice the `lifetime`, with its newest ink, and then starts again.
+- Whatever an obstacle covers is pushed to the nearest place that none covers.
 - Only points are kept out of obstacles, so the segment between two can cut across a rim.
 - Inside an obstacle, the flow is that at the nearest rim, less any part that leads further in.
 - A whirlpool that turns too fast for `shortest_substep` throws the smoke out of its core.

@@ -116,8 +116,8 @@ panic if it couldn't be met.
 - The number of substeps, the points' ages, and which line and source each bit of ink belongs to.
 - When and where a segment is split, and which of two equally faint ones goes.
 - Which pair of whirlpools merges, and the result's position and radius.
-- That what's pushed out of an obstacle stays close by, and that the unit of length makes no
-  difference.
+- That what's pushed out of an obstacle goes to the nearest clear place, and that the unit of
+  length makes no difference.
 - Which `Problem` a refusal names.
 - That all numbers stay finite, on generated scenes at the ends of the ranges. The proofs don't rule
   out a NaN, which they count as outside every obstacle.

@@ -1,5 +1,4 @@
 // Round obstacles, and keeping things out of them. They may overlap.
-import math { tau }
 import vectors { vec2 }
 import ./plane { Vec }
 
@@ -23,7 +22,7 @@ pub spec fn is_pushed_aside(obstacles: [Obstacle], from: Vec, to: Vec) -> Bool {
   is_outside(obstacles, to) and if is_outside(obstacles, from) { identical(to, from) }
 }
 
-// Returns the position itself if it's clear of the obstacles, and otherwise a clear one close by.
+// Returns the position itself if it's clear of the obstacles, and otherwise the nearest that is.
 pub fn outside(obstacles: [Obstacle], position: Vec) -> Vec {
   claim is_pushed_aside(obstacles, position, result)
 
@@ -31,25 +30,47 @@ pub fn outside(obstacles: [Obstacle], position: Vec) -> Vec {
   way_out(obstacles, obstacle, position)
 }
 
-const directions = 16
+// The nearest clear place is straight out through one rim, or where two rims cross. The search
+// starts with one obstacle, and adds another only when it covers the best exit from those so far.
+fn way_out(obstacles: [Obstacle], first: Obstacle, position: Vec) -> Vec {
+  // Exits lie this far beyond their rims, so that rounding can't leave one just inside.
+  margin = 1e-12 * obstacles.sum(each => each.center.max_abs_component() + each.radius)
 
-// The first try is straight out through this obstacle's rim. Another may be in the way there, so
-// the search goes on in all directions, in rings that double in size.
-fn way_out(obstacles: [Obstacle], obstacle: Obstacle, position: Vec) -> Vec {
-  offset = position - obstacle.center
-  outward = offset.normalize() else vec2(1.0, 0.0)
-
-  // The margin keeps rounding from leaving the first try just inside.
-  var reach = max(obstacle.radius - offset.length(), 0.0) + obstacle.radius * 1e-9
-  for _ in 0..128 {
-    for turn in 0..directions {
-      angle = tau * F64(turn) / F64(directions)
-      candidate = position + outward.rotate(vec2(angle.cos(), angle.sin())) * reach
-      if not obstacles.any(each => each.covers(candidate)) { return candidate }
+  var met = List<Obstacle>(), exits = List<Vec>(), next = first
+  for _ in obstacles {
+    exits.retain(exit => not next.covers(exit))
+    rim = next.grown(margin)
+    outward = (position - rim.center).normalize() else vec2(1.0, 0.0)
+    var found: List<Vec> = [rim.center + outward * rim.radius]
+    for other in met {
+      if crossings(rim, other.grown(margin)) is some(pair) { found.extend(pair) }
     }
 
-    reach *= 2.0
+    met.push(next)
+    exits.extend(found.filter(exit => not met.any(each => each.covers(exit))))
+    nearest = exits.min_by(exit => (exit - position).length_squared())
+      else panic("any circles have an outer rim")
+    next = obstacles.first_where(each => each.covers(nearest)) else return nearest
   }
 
-  panic("the last ring is wider than the range that obstacles may be in")
+  panic("no exit is inside an obstacle that's been met, so each pass meets a new one")
+}
+
+fn Obstacle.grown(self, margin: F64) -> Obstacle { Obstacle { ..self, radius: @radius + margin } }
+
+// Returns the two places where the rims cross, if they do.
+fn crossings(a: Obstacle, b: Obstacle) -> [Vec; 2]? {
+  // Measuring from the smaller circle loses less to rounding.
+  (small, large) = if a.radius <= b.radius { (a, b) } else { (b, a) }
+  offset = large.center - small.center
+  gap = offset.length()
+  if gap <= large.radius - small.radius or gap > large.radius + small.radius { return none }
+
+  along = ((gap - large.radius) * (gap + large.radius) + small.radius * small.radius) / (2.0 * gap)
+  across = max(small.radius * small.radius - along * along, 0.0).sqrt()
+  toward = offset / gap
+  [
+    small.center + toward.rotate(vec2(along, across)),
+    small.center + toward.rotate(vec2(along, -across)),
+  ]
 }

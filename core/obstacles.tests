@@ -24,7 +24,9 @@ test "however obstacles overlap, no clear place on a rim is nearer than the one 
   for obstacle in obstacles {
     for n in 0..200 {
       place = obstacle.center + vec2(F64(n).cos(), F64(n).sin()) * (obstacle.radius + 1e-6)
-      if obstacles.any(each => each.covers(place)) { continue }
+
+      // Where two rims touch, the sliver between them gets too thin to hold a rounded position.
+      if obstacles.any(each => each.grown(1e-8).covers(place)) { continue }
       expect distance <= (place - position).length() + 1e-6
     }
   }
@@ -33,4 +35,30 @@ test "however obstacles overlap, no clear place on a rim is nearer than the one 
 test "there's a way out of the smallest obstacle inside the largest" {
   obstacles = [circle(1e9, 1e9, 1e-9), circle(1e9, 1e9, 1e9)]
   expect (outside(obstacles, vec2(1e9, 1e9)) - vec2(1e9, 1e9)).length() >= 1e9
+}
+
+// Each number is a small whole one times a power of ten, so many rims touch, or nearly do.
+data Number { digit: Int where -3 <= it <= 3, power: Int where -9 <= it <= 8 }
+
+fn Number.value(self) -> F64 { F64(@digit) * (10.0).powi(@power) }
+
+type MixedCircles = List<[Number; 5]> where it.size <= 8
+
+test "there's a way out of obstacles of very different sizes" (
+  circles: MixedCircles,
+  start: [Number; 2],
+) {
+  obstacles = circles.map(numbers => {
+    [x, more_x, y, radius, more_radius] = numbers
+    circle(
+      x.value() + more_x.value(),
+      y.value(),
+      max((radius.value() + more_radius.value()).abs(), 1e-9),
+    )
+  })
+
+  for position in obstacles.map(each => each.center) + [vec2(start[0].value(), start[1].value())] {
+    clear = outside(obstacles, position)
+    expect clear.is_finite() and not obstacles.any(each => each.covers(clear))
+  }
 }
