@@ -102,6 +102,18 @@ test "a fast pair gets shorter substeps, and doesn't fly apart" {
   expect scene.whirlpools()[1].position.length().is_near(1.5, 0.01)
 }
 
+test "ten whirlpools on one spot hold what circles them, as one of their total strength does" {
+  count = each(1, 10)
+  var scene = Scene()
+  scene.add_whirlpool(Whirlpool { position: vec2(3.0, 0.0), strength: 1 })
+  for _ in 0..count {
+    scene.add_whirlpool(Whirlpool { position: Vec.zero(), strength: 80_000 / count })
+  }
+
+  scene.step(0.5)
+  expect scene.whirlpools()[0].position.length().is_near(3.0, 0.3)
+}
+
 test "a bad time is refused" {
   bad = each(F64.nan(), F64.infinity(), -0.1)
   var scene = Scene()
@@ -561,6 +573,22 @@ test "a small obstacle in a gale gets shorter substeps, so nothing jumps it" {
   exact = after_a_gale(Settings { longest_substep: 1e-4, shortest_substep: 1e-4 })
   expect is_near(after_a_gale(Settings {}), exact, 0.3)
   expect not is_near(after_a_gale(Settings { shortest_substep: 0.02 }), exact, 1.0)
+}
+
+test "a small obstacle gets shorter substeps in a whirlpool's gale too" {
+  var scene = Scene()
+  scene.set_obstacles([Obstacle { center: vec2(103.0, 0.0), radius: 6.0 }])
+  scene.add_whirlpool(Whirlpool { position: vec2(0.0, 1.0), strength: 1 })
+
+  // Near the obstacle, this makes an even wind of (500, 0).
+  scene.add_whirlpool(Whirlpool {
+    position: vec2(0.0, 1e8),
+    strength: 628_318_530_718,
+    radius: 1e8,
+  })
+
+  scene.step(0.4)
+  expect is_near(scene.whirlpools()[0].position, after_a_gale(Settings {}), 0.1)
 }
 
 // Curls some smoke round an obstacle, with both budgets full. A pixel is `unit` long.
