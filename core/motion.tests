@@ -25,6 +25,46 @@ test "in a substep, the breeze crosses at most a quarter of the smallest obstacl
   expect longest_accurate_seconds(air, [whirlpool(90.0, 100, 1.0)]).is_near(0.0025, 1e-12)
 }
 
+type Crowd = List<(i8, i8, u8)> where 1 <= it.size <= 16
+
+test "in a substep, the air turns by at most a quarter of a radian at any whirlpool" (
+  crowd: Crowd,
+) {
+  sign = each(1, -1)
+  air = Air { strength_unit: tau }
+  whirlpools = crowd.map(((x, y, strength)) => Whirlpool {
+    position: vec2(F64(x), F64(y)) / 8.0,
+    strength: sign * (Int(strength) + 1),
+    radius: 4.0 + F64(strength % 16),
+  })
+
+  // How fast the air turns is measured from the flow itself.
+  (flow, seconds) = (Flow(air, whirlpools), longest_accurate_seconds(air, whirlpools))
+  for pool in whirlpools {
+    v = flow.velocities(
+      [vec2(0.0, 0.0), vec2(1e-6, 0.0), vec2(0.0, 1e-6)].map(offset => pool.position + offset)
+    )
+    spin = ((v[1].y - v[0].y) - (v[2].x - v[0].x)) / 2e-6
+    expect spin.abs() * seconds < 0.2501
+  }
+}
+
+test "an obstacle gets the same substep in a wind, whatever makes it" (wind: (i8, i8), radius: u8) {
+  velocity = vec2(F64(wind.0), F64(wind.1) + 0.5)
+  obstacles = [Obstacle { center: Vec.zero(), radius: F64(radius) + 1.0 }]
+  breezy = Air { strength_unit: tau, breeze: velocity, obstacles }
+
+  // At its radius, a whirlpool's speed is its strength over twice that radius.
+  wide = Whirlpool {
+    position: velocity.perpendicular() / velocity.length() * 1e6,
+    strength: (velocity.length() * 2e6).to_int() else panic("it's small"),
+    radius: 1e6,
+  }
+
+  seconds = longest_accurate_seconds(Air { strength_unit: tau, obstacles }, [wide])
+  expect (seconds / longest_accurate_seconds(breezy, [])).is_near(1.0, 1e-5)
+}
+
 test "a position is carried the same way, however many go with it" {
   count = each(1, 2, 3, 4, 16, 17, 40)
   air = Air {
