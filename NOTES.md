@@ -35,3 +35,5 @@
 - Only points are kept out of obstacles, so the segment between two can cut across a rim.
 - Inside an obstacle, the flow is that at the nearest rim, less any part that leads further in.
 - A whirlpool that turns too fast for `shortest_substep` throws the smoke out of its core.
+- A step chooses its substeps from how things are when it starts, so a step of many seconds can be
+  less accurate than the same time in frames.

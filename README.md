@@ -68,8 +68,8 @@ The flow round one obstacle has no air crossing its rim. With several it's appro
 where they touch, and smoke that would leak in slides along the rim.
 
 ## Speed
-A substep's time grows with points times whirlpools. A frame at 60 Hz is one substep, unless a
-whirlpool spins very fast or an obstacle is small for the breeze. On one core of a Xeon with
+A substep's time grows with points times whirlpools. A frame at 60 Hz is one substep, unless
+whirlpools spin very fast or an obstacle is small for the wind. On one core of a Xeon with
 AVX-512, bench/main.stet gives about:
 
 | Points | Whirlpools | Obstacles | A frame |

@@ -44,15 +44,29 @@ const max_radians = 0.25
 // The longest stretch that still follows the air round every whirlpool and obstacle. It's infinite
 // if there are none.
 pub fn longest_accurate_seconds(air: Air, whirlpools: [Whirlpool]) -> F64 {
-  var fastest = 0.0
-  for whirlpool in whirlpools {
-    spin = air.swirl(whirlpool).abs() / (whirlpool.radius * whirlpool.radius)
-    fastest = max(fastest, spin)
-  }
+  var fastest = spins(air, whirlpools).max() else 0.0
 
-  for obstacle in air.obstacles {
-    fastest = max(fastest, air.breeze.length() / obstacle.radius)
+  // An obstacle has to be followed round in the wind that there would be without it.
+  open_air = Flow(Air { ..air, obstacles: [] }, whirlpools)
+  for i, wind in open_air.velocities(air.obstacles.map(obstacle => obstacle.center)) {
+    fastest = max(fastest, wind.length() / air.obstacles[i].radius)
   }
 
   max_radians / fastest
+}
+
+// The most that the air can turn in a second at each whirlpool. Cores that overlap add up.
+simd fn spins(air: Air, whirlpools: [Whirlpool]) -> List<F64> {
+  positions = whirlpools.map(whirlpool => whirlpool.position)
+  var out = List.filled(positions.size, 0.0)
+  for whirlpool in whirlpools {
+    core = whirlpool.radius * whirlpool.radius
+    weight = air.swirl(whirlpool).abs() * core
+    for i, position in positions {
+      spread = (position - whirlpool.position).length_squared() + core
+      out[i] += weight / (spread * spread)
+    }
+  }
+
+  out
 }

@@ -9,10 +9,11 @@ test "the fastest core sets the substep, whichever way it spins" {
   sign = each(1, -1)
   air = Air { strength_unit: tau }
 
-  // These turn by 25 and 2 radians a second.
+  // These turn by 25 and 2 radians a second, and the slow one adds a little to the fast one.
   (fast, slow) = (whirlpool(0.0, sign * 100, 2.0), whirlpool(50.0, each(200, -200), 10.0))
-  expect longest_accurate_seconds(air, [fast, slow]).is_near(0.01, 1e-12)
-  expect longest_accurate_seconds(air, [slow, fast]).is_near(0.01, 1e-12)
+  seconds = 0.25 / (25.0 + 2.0 / (26.0 * 26.0))
+  expect longest_accurate_seconds(air, [fast, slow]).is_near(seconds, 1e-12)
+  expect longest_accurate_seconds(air, [slow, fast]).is_near(seconds, 1e-12)
   expect longest_accurate_seconds(air, [slow]).is_near(0.125, 1e-12)
   expect longest_accurate_seconds(air, []) == F64.infinity()
 }
