@@ -153,6 +153,19 @@ test "a breeze draws one even line, with the right ages, at any frame rate" {
   }
 }
 
+test "a line isn't broken by the tiny step that's left over when a second is cut into tenths" {
+  var (scene, _) = breezy_scene()
+  for _ in 0..3 {
+    var left = 1.0
+    while left > 0.0 {
+      scene.step(min(left, 0.1))
+      left -= 0.1
+    }
+  }
+
+  expect scene.step(0.0).size == 1
+}
+
 test "a line that a whirlpool stretches gains points and thins, with all its ink" {
   var (scene, id) = breezy_scene()
   before = scene.step(2.0)
