@@ -321,7 +321,16 @@ fn is_near_line(line: [Vec], position: Vec, tolerance: F64) -> Bool {
   false
 }
 
-data Move { x: i8, y: i8, is_short: Bool, substeps: Int where 1 <= it <= 3 }
+type TinyPower = Int where -300 <= it <= -12
+
+data Move {
+  x: i8,
+  y: i8,
+  is_short: Bool,
+  substeps: Int where 1 <= it <= 3,
+  // Before each substep, there may be a step of 10 to this power, which is too short to give ink.
+  instant: TinyPower? = none,
+}
 
 type Moves = List<Move> where it.size <= 10
 
@@ -340,6 +349,7 @@ test "however a source moves, its line is its path, blown along by the breeze" (
     position += vec2(F64(move.x), F64(move.y)) / if move.is_short { 32.0 } else { 1.0 }
     scene.set_source(id, Source { position })
     for _ in 0..move.substeps {
+      if move.instant is some(power) { scene.step((10.0).powi(power)) }
       scene.step(0.02)
       path = path.map(each => each + breeze * 0.02) + [position]
     }
