@@ -28,6 +28,8 @@
 - Dropping a segment from the middle of a ribbon breaks it in two, and the gap never closes.
 - A source that's moved while it's on draws a straight line to its new position. Turn it off for a
   step to make it jump. A source inside an obstacle smokes from the rim.
+- A source's line goes on through a step that's too short to give any ink. A source that gives less
+  than a billionth of ink in a second counts as off.
 - In still air, smoke piles up at its source as one dense segment.
 - A segment fades by the age of its middle, so its older end can outlive `lifetime`. A pile in still
   air fades out after twice the `lifetime`, with its newest ink, and then starts again.

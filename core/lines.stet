@@ -60,7 +60,7 @@ pub fn with_corners(nodes: [Node], puffs: [Puff], spacing: F64) -> List<Node> {
     any before in nodes { identical(node.position, before.position) }
   }
 
-  starts = Map.of(puffs, puff => (puff.source, puff.start))
+  starts = Map.of(puffs.filter(puff => puff.specks > 0), puff => (puff.source, puff.start))
   var out = List<Node>()
   for node in nodes {
     is_corner = node.is_head
@@ -92,6 +92,12 @@ pub fn add_puffs(edit nodes: List<Node>, puffs: [Puff]) {
 
   heads = let_go_of_heads(edit nodes)
   for puff in puffs {
+    // With no ink to draw with, the head waits where it is for the next puff.
+    if puff.specks == 0 {
+      if heads.get(puff.source) is some(at) { nodes[at].is_head = true }
+      continue
+    }
+
     head = Node {
       position: puff.start,
       age: 0.0,

@@ -150,6 +150,7 @@ pub fn Smoke.extent(self) -> Rectangle? {
   Rectangle { low, high }
 }
 
+// A source that's on has a puff even if the time is too short for it to hold a speck.
 fn puffs(sources: Map<SourceId, Source>, motion: Motion) -> List<Puff> {
   claim result.sum(puff => puff.specks) == specks_given(sources, motion.seconds)
   claim every puff in result {
@@ -162,7 +163,7 @@ fn puffs(sources: Map<SourceId, Source>, motion: Motion) -> List<Puff> {
   for i, entry in sources.entry_list() {
     amount = (entry.value.ink_per_second * motion.seconds * specks_per_ink).round()
     specks = amount.to_int(0) else panic("a source's ink is checked against the longest substep")
-    if specks == 0 { continue }
+    if entry.value.ink_per_second * specks_per_ink < 1.0 and specks == 0 { continue }
     out.push(Puff {
       source: entry.key,
       start: starts[i],
