@@ -376,6 +376,15 @@ test "a pile in still air fades by its middle's age, so it starts again after tw
   expect 0 < specks_in(scene.step(0.2)) <= 5_000_000_000
 }
 
+test "in a faint breeze, a source that's on always shows smoke, and none lasts much too long" {
+  var (scene, _) = breezy_scene(Settings { lifetime: 1.0 })
+  scene.set_breeze(vec2(1.0, 0.0))
+  for _ in 0..300 {
+    [ribbon] = scene.step(1.0 / 60.0) else panic("there should be one line")
+    expect ribbon.points[0].age < 1.2
+  }
+}
+
 test "a segment that can hold no more ink is followed by a new line" {
   var scene = Scene(Settings { longest_substep: 1.0, lifetime: F64.infinity() })
   _ = scene.add_source(Source { position: Vec.zero(), ink_per_second: 1e9 })
