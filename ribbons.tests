@@ -385,6 +385,24 @@ test "in a faint breeze, a source that's on always shows smoke, and none lasts m
   }
 }
 
+test "at any speed, the smoke that's shown is what was made in the last lifetime" (
+  speed: u8,
+  halvings: u8,
+  tenths: u8,
+) {
+  lifetime = F64(tenths % 20 + 4) / 10.0
+  var (scene, _) = breezy_scene(Settings { lifetime })
+  scene.set_breeze(vec2(F64(speed) / F64(1 << (halvings % 12)), 0.0))
+  for frame in 1..=250 {
+    [ribbon] = scene.step(0.02) else panic("there should be one line")
+    seconds = min(F64(frame) * 0.02, lifetime)
+    expect ribbon.points.last()?.age == 0.0
+    expect ribbon.points[0].age.is_near(seconds, lifetime / 15.0)
+    expect (F64(specks_in([ribbon])) / 50e9).is_near(seconds, lifetime / 15.0)
+    expect ribbon.points.size <= 18 + (F64(speed) * lifetime).to_int_clamped(0, 1000)
+  }
+}
+
 test "a segment that can hold no more ink is followed by a new line" {
   var scene = Scene(Settings { longest_substep: 1.0, lifetime: F64.infinity() })
   _ = scene.add_source(Source { position: Vec.zero(), ink_per_second: 1e9 })
