@@ -30,9 +30,9 @@
   step to make it jump. A source inside an obstacle smokes from the rim.
 - A source's line goes on through a step that's too short to give any ink. A source that gives less
   than a billionth of ink in a second counts as off.
-- In still air, smoke piles up at its source as one dense segment.
-- A segment fades by the age of its middle, so its older end can outlive `lifetime`. A pile in still
-  air fades out after twice the `lifetime`, with its newest ink, and then starts again.
+- In still air, smoke piles up at its source, in about 16 dense segments.
+- A segment fades by the age of its middle, and is split if its ends' ages are more than an eighth
+  of `lifetime` apart. So its older end can outlive `lifetime` by about a sixteenth.
 - Whatever an obstacle covers is pushed to the nearest place that none covers.
 - Only points are kept out of obstacles, so the segment between two can cut across a rim.
 - Inside an obstacle, the flow is that at the nearest rim, less any part that leads further in.

@@ -362,18 +362,13 @@ test "however a source moves, its line is its path, blown along by the breeze" (
   expect path.all(each => is_near_line(line, each, 6.0))
 }
 
-test "in still air, smoke piles up without taking more points" {
-  var scene = Scene()
+test "in still air, smoke piles up, and only takes more points so as to fade" {
+  // The first 5 seconds are cut into parts of a sixteenth of 15 seconds, and a last, longer one.
+  (lifetime, points) = each((F64.infinity(), 2), (15.0, 6))
+  var scene = Scene(Settings { lifetime })
   _ = scene.add_source(Source { position: Vec.zero() })
   ribbons = scene.step(5.0)
-  expect points_in(ribbons) == 2 and ribbons[0].points.all(point => point.density.is_finite())
-}
-
-test "a pile in still air fades by its middle's age, so it starts again after two lifetimes" {
-  var scene = Scene(Settings { lifetime: 1.0 })
-  _ = scene.add_source(Source { position: Vec.zero() })
-  expect specks_in(scene.step(1.9)) == 95_000_000_000
-  expect 0 < specks_in(scene.step(0.2)) <= 5_000_000_000
+  expect points_in(ribbons) == points and ribbons[0].points.all(point => point.density.is_finite())
 }
 
 test "in a faint breeze, a source that's on always shows smoke, and none lasts much too long" {

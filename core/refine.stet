@@ -1,4 +1,4 @@
-// Adds points to lines of smoke where they stretch or curl.
+// Adds points to lines of smoke where they stretch, curl or pile up.
 import ./lines { Node, are_outside, total_specks }
 import ./obstacles { Obstacle, outside }
 import ./plane { Vec }
@@ -12,14 +12,18 @@ const max_crowding = 4.0
 // A new point is at most this share of the spacing from the segment that it splits.
 const max_bulge = 0.25
 
-// Splits in two each segment that's too long or too curved.
-pub fn refined(nodes: [Node], spacing: F64, obstacles: [Obstacle]) -> List<Node> {
+// A segment fades and goes as a whole, so its ends' ages differ by at most this share of a
+// lifetime.
+const max_age_gap = 0.125
+
+// Splits in two each segment that's too long or too curved, or holds smoke of too many ages.
+pub fn refined(nodes: [Node], spacing: F64, lifetime: F64, obstacles: [Obstacle]) -> List<Node> {
   claim total_specks(result) == total_specks(nodes)
   claim if are_outside(obstacles, nodes) { are_outside(obstacles, result) }
 
   var out = List<Node>()
   for i, end in nodes {
-    if i > 0 and end.specks > 0 and split_position(nodes, i, spacing) is some(position) {
+    if i > 0 and end.specks > 0 and split_position(nodes, i, spacing, lifetime) is some(position) {
       (first, second) = split(nodes[i - 1], end, outside(obstacles, position))
       out.push(first)
       out.push(second)
@@ -44,13 +48,16 @@ fn split(start: Node, end: Node, position: Vec) -> (Node, Node) {
 // Returns where to split the segment that ends at node i, if it needs it. That's on the arc that
 // its neighbors suggest, since a point on the chord would leave a flat spot for the flow to
 // stretch. It's equally far from both ends, so that the halves are equally dense.
-fn split_position(nodes: [Node], i: Int, spacing: F64) -> Vec? {
+fn split_position(nodes: [Node], i: Int, spacing: F64, lifetime: F64) -> Vec? {
   require 0 < i < nodes.size
 
   (start, end) = (nodes[i - 1].position, nodes[i].position)
   chord = end - start
   length = chord.length()
-  if length * max_crowding <= spacing { return none }
+  is_mixed = nodes[i - 1].age - nodes[i].age > lifetime * max_age_gap
+  if length * max_crowding <= spacing {
+    return if is_mixed { start.mix(end, 0.5) } else { none }
+  }
 
   var curvatures = 0.0, neighbors = 0.0
   if i >= 2 and nodes[i - 1].specks > 0 {
@@ -64,7 +71,7 @@ fn split_position(nodes: [Node], i: Int, spacing: F64) -> Vec? {
   }
 
   turn = if neighbors > 0.0 { length * curvatures / neighbors } else { 0.0 }
-  if length <= spacing and turn.abs() <= max_turn { return none }
+  if length <= spacing and turn.abs() <= max_turn and not is_mixed { return none }
 
   // A corner at the end of a long segment suggests a wide arc, where there never was any smoke.
   most = max_bulge * spacing / length

@@ -119,7 +119,7 @@ pub fn Smoke.advance(edit self, motion: Motion, sources: Map<SourceId, Source>) 
   fresh = puffs(sources, motion)
   @nodes = with_corners(@nodes, fresh, @spacing)
   add_puffs(edit @nodes, fresh)
-  nodes = refined(@nodes, @spacing, motion.obstacles())
+  nodes = refined(@nodes, @spacing, @lifetime, motion.obstacles())
   kept = brightest(densities(nodes, @spacing, @lifetime), @budget)
   @nodes = only_kept(nodes, kept)
   proof_only(Trim { nodes, kept })
