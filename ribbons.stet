@@ -5,7 +5,7 @@
 pub module
 
 import ./core/flow { Air, Flow }
-import ./core/lines { are_outside, source_id, total_specks }
+import ./core/lines { are_outside, id_number, source_id, total_specks }
 import ./core/motion { Motion, longest_accurate_seconds }
 import ./core/obstacles { is_outside }
 import ./core/plane { is_amount, is_in_range, is_size }
@@ -91,6 +91,18 @@ spec fn is_valid_source(source: Source, settings: Settings) -> Bool {
     and 0.0 <= source.ink_per_second * settings.longest_substep <= 1e9
 }
 
+// Whether this id now has this source, or has none, and every other id has what it had.
+spec fn is_only_change(
+  before: Map<SourceId, Source>,
+  after: Map<SourceId, Source>,
+  id: SourceId,
+  source: Source?,
+) -> Bool {
+  identical(after.get(id), source) and every other: SourceId {
+    other == id or identical(after.get(other), before.get(other))
+  }
+}
+
 pub type Scene {
   pub readonly settings: Settings,
   air: Air,
@@ -102,6 +114,9 @@ pub type Scene {
   claim @smoke.budget == @settings.max_points and @pools.budget == @settings.max_whirlpools
   claim identical(@smoke.spacing, @settings.spacing)
     and identical(@smoke.lifetime, @settings.lifetime)
+  claim every id: SourceId {
+    if @sources.has(id) { id_number(id) < @sources_added }
+  }
   claim are_outside(@air.obstacles, @smoke.nodes)
   claim every whirlpool in @pools.list { is_outside(@air.obstacles, whirlpool.position) }
   claim every pub method {
@@ -165,6 +180,8 @@ pub fn Scene.set_obstacles(edit self, circles: [Obstacle]) fails Problem {
 // Adds a source of smoke. Its id is on each of its ribbons, so that they can have their own color.
 pub fn Scene.add_source(edit self, source: Source) -> SourceId fails Problem {
   claim succeeds == is_valid_source(source, @settings)
+  claim if succeeds { not (old @sources).has(result) }
+  claim if succeeds { is_only_change(old @sources, @sources, result, source) }
 
   @check_source(source)
   id = source_id(@sources_added)
@@ -176,6 +193,7 @@ pub fn Scene.add_source(edit self, source: Source) -> SourceId fails Problem {
 // Moves a source, or turns it up or down. If it's on, it draws its line to the new position.
 pub fn Scene.set_source(edit self, id: SourceId, source: Source) fails Problem {
   claim succeeds == ((old @sources).has(id) and is_valid_source(source, @settings))
+  claim if succeeds { is_only_change(old @sources, @sources, id, source) }
 
   if not @sources.has(id) { fail :unknown_source }
   @check_source(source)
@@ -185,6 +203,7 @@ pub fn Scene.set_source(edit self, id: SourceId, source: Source) fails Problem {
 // Removes a source. Its smoke drifts on.
 pub fn Scene.remove_source(edit self, id: SourceId) fails Problem {
   claim succeeds == (old @sources).has(id)
+  claim if succeeds { is_only_change(old @sources, @sources, id, none) }
 
   _ = @sources.swap_remove(id) else fail :unknown_source
 }

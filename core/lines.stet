@@ -11,6 +11,8 @@ pub type SourceId { number: Int }
 
 pub SourceId is Equal
 
+pub spec fn id_number(id: SourceId) -> Int { id.number }
+
 pub fn source_id(number: Int) -> SourceId { SourceId { number } }
 
 pub data Node {
