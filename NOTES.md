@@ -7,6 +7,14 @@
   smoke that has blown far away would hold the budget for good, and the curls would go in its place.
   So smoke also fades with age. An infinite `lifetime` turns that off.
 - **Do whirlpools ever die?** The spec doesn't say so, and they don't. Only the caller removes one.
+- **Should overlapping obstacles act as one shape?** Each bends the air as if it were alone, and the
+  effects add. In a breeze of 50, the same circle given twice blows air out of its front at 50, and
+  a wall of overlapping ones lets air in at about 25. Smoke is still kept out of them. Solving for
+  all the rims together would be right, and would make each substep slower.
+- **Should a line that hits an obstacle head on go round it?** It has no width, so on the exact
+  center line it piles up at the rim until it fades. The other choice is to nudge it to one side.
+- **Should very faint sources be exact?** Ink is rounded in each substep, so 1e-7 a second comes out
+  20% high at 60 Hz, and as nothing at 240 Hz. The other choice is to carry the remainder over.
 
 ## Rules that must always hold
 1. Merging never changes the whirlpools' total strength.
@@ -25,16 +33,19 @@
   longer than `spacing`. A curved one is split sooner, down to a quarter of `spacing`. The new
   point is on the curve, but at most a quarter of `spacing` from the segment.
 - Of equally faint segments in one ribbon, the older goes first.
-- Dropping a segment from the middle of a ribbon breaks it in two, and the gap never closes.
+- Dropping a segment from the middle of a ribbon breaks it in two, and the gap never closes. So does
+  splitting a segment that's down to its last billionth of ink.
 - A source that's moved while it's on draws a straight line to its new position. Turn it off for a
   step to make it jump. A source inside an obstacle smokes from the rim.
+- A source's id belongs to its scene. Another scene may take it for one of its own.
 - A source's line goes on through a step that's too short to give any ink. A source that gives less
   than a billionth of ink in a second counts as off.
 - In still air, smoke piles up at its source, in about 16 dense segments.
 - A segment fades by the age of its middle, and is split if its ends' ages are more than an eighth
   of `lifetime` apart. So its older end can outlive `lifetime` by about a sixteenth.
 - Whatever an obstacle covers is pushed to the nearest place that none covers.
-- Only points are kept out of obstacles, so the segment between two can cut across a rim.
+- Only points are kept out of obstacles, so the segment between two can cut across a rim. If an
+  obstacle is put exactly on a straight line, one crosses its middle, and fades in a few frames.
 - Inside an obstacle, the flow is that at the nearest rim, less any part that leads further in.
 - A whirlpool that turns too fast for `shortest_substep` throws the smoke out of its core.
 - A step chooses its substeps from how things are when it starts, so a step of many seconds can be

@@ -64,8 +64,12 @@ and also fades to 0 over the smoke's `lifetime`. It can be over 1, so a good opa
 A call fails with a `Problem` if a number is a NaN or out of range, and then changes nothing.
 Positions may be up to 1e9 from 0, and sizes from 1e-9 to 1e9.
 
-The flow round one obstacle has no air crossing its rim. With several it's approximate, most of all
-where they touch, and smoke that would leak in slides along the rim.
+The flow round one obstacle has no air crossing its rim. With several it's approximate, and where
+they touch or overlap it can be wrong by as much as the whole breeze. Smoke that would leak in slides
+along the rim, and may gather in a crease. So use one large circle in place of a cluster, and leave
+out any that's inside another.
+
+A line that's aimed exactly at an obstacle's center stops at the rim. Aim it a little to one side.
 
 ## Speed
 A substep's time grows with points times whirlpools. A frame at 60 Hz is one substep, unless
@@ -86,8 +90,10 @@ These are about calls that return. That none panics is only tested.
   each spin by just what was added. So opposite spins never cancel in a merge. No other call changes
   a strength, though `retain_whirlpools` removes those that you tell it to.
 - **Budgets.** There are never more than `max_whirlpools`. None is merged while there's room, and
-  then only one pair is. A step never returns more than `max_points` points. (It works on a longer
+  merging leaves just that many. A step never returns more than `max_points` points. (It works on a longer
   list inside, between splitting and dropping.)
+- **Sources.** Adding, changing or removing a source does just that, and leaves the others alone. A
+  new one never gets the id of another that's in the scene.
 - **Ink.** The ribbons that a step returns hold the ink that there was, plus what the sources gave,
   less what was on the segments that were dropped. No other call changes the total. Ink is counted
   in whole billionths, and a source's is rounded to that in each substep. A split gives each part
@@ -113,9 +119,10 @@ panic if it couldn't be met.
 
 ## What's only tested
 - The flow and the motion, against known solutions and plain versions of both.
+- That a source's line follows its path, and that smoke lasts for its lifetime at any speed.
 - The number of substeps, the points' ages, and which line and source each bit of ink belongs to.
 - When and where a segment is split, and which of two equally faint ones goes.
-- Which pair of whirlpools merges, and the result's position and radius.
+- That a merge touches only one pair, which pair that is, and the result's position and radius.
 - That what's pushed out of an obstacle goes to the nearest clear place, and that the unit of
   length makes no difference.
 - Which `Problem` a refusal names.
