@@ -1,20 +1,12 @@
 # Notes
 
 ## Open questions about the spec
-- **What is "faintest"?** It's taken to be the lowest density, which is what a viewer sees, and not
-  the least ink.
-- **Does smoke that never stretches fade?** The spec only fades smoke as it thins. Then straight
-  smoke that has blown far away would hold the budget for good, and the curls would go in its place.
-  So smoke also fades with age. An infinite `lifetime` turns that off.
-- **Do whirlpools ever die?** The spec doesn't say so, and they don't. Only the caller removes one.
 - **Should overlapping obstacles act as one shape?** Each bends the air as if it were alone, and the
   effects add. In a breeze of 50, the same circle given twice blows air out of its front at 50, and
   a wall of overlapping ones lets air in at about 25. Smoke is still kept out of them. Solving for
   all the rims together would be right, and would make each substep slower.
 - **Should a line that hits an obstacle head on go round it?** It has no width, so on the exact
   center line it piles up at the rim until it fades. The other choice is to nudge it to one side.
-- **Should very faint sources be exact?** Ink is rounded in each substep, so 1e-7 a second comes out
-  20% high at 60 Hz, and as nothing at 240 Hz. The other choice is to carry the remainder over.
 
 ## Rules that must always hold
 1. Merging never changes the whirlpools' total strength.
@@ -23,9 +15,16 @@
 4. I never get more points than my budget.
 5. No segment is dropped while a fainter one stays, and visible smoke only goes to meet the budget.
 6. No point of smoke and no whirlpool is ever inside an obstacle.
-7. A bad number is refused and changes nothing, so I never get a NaN to draw.
+7. A bad number is refused and changes nothing, so I never get a NaN to draw. Nor do I get one
+   however the circles lie.
+8. Getting round an obstacle neither makes nor loses ink, and changes no whirlpool's strength.
 
 ## Other rules that a user would notice
+- The faintest segment is the one of lowest density, and not the one with the least ink.
+- Smoke fades with age, as well as when it thins. An infinite `lifetime` turns that off.
+- A whirlpool dies only when the caller removes it.
+- Ink is rounded in each substep, since a source that faint can't be seen: 1e-7 a second comes out
+  20% high at 60 Hz, and as nothing at 240 Hz.
 - The pair that merges is the one whose merging least disturbs the smoke: close, weak and far from it.
 - A merged whirlpool lies at the two's center of strength, and its radius grows to their spread.
 - A whirlpool of strength 0 is accepted and ignored.
