@@ -564,6 +564,28 @@ test "a source inside two obstacles smokes from the outer rim" {
   expect is_near(scene.step(0.02)[0].points[1].position, vec2(120.0, 2.0), 1e-6)
 }
 
+fn circle(x: F64, y: F64, radius: F64) -> Obstacle { Obstacle { center: vec2(x, y), radius } }
+
+fn scene_with(circles: [Obstacle], breeze: Vec = vec2(50.0, 0.0)) -> Scene {
+  var scene = Scene()
+  scene.set_breeze(breeze)
+  scene.set_obstacles(circles)
+  scene
+}
+
+fn after_frames(edit scene: Scene, count: Int) -> List<Ribbon> {
+  for _ in 0..count { scene.step(1.0 / 60.0) }
+  scene.step(0.0)
+}
+
+const ball = circle(100.0, 0.0, 20.0)
+
+test "a circle that's repeated, or is inside another, doesn't change the flow" {
+  inner = circle(92.0, 0.0, 10.0)
+  circles = each([ball][..], [ball, ball][..], [inner, ball][..], [ball, inner][..])
+  expect is_near(scene_with(circles).flow_at(vec2(60.0, 0.0)), vec2(37.5, 0.0), 1e-9)
+}
+
 test "a bad obstacle is refused, along with the rest" {
   var scene = Scene()
   expect scene.set_obstacles([pillar, Obstacle { ..pillar, radius: 0.0 }]) fails :bad_radius
