@@ -586,6 +586,40 @@ test "a circle that's repeated, or is inside another, doesn't change the flow" {
   expect is_near(scene_with(circles).flow_at(vec2(60.0, 0.0)), vec2(37.5, 0.0), 1e-9)
 }
 
+// A circle inside one of the others. With no depth it's a repeat, and with no slack it touches the
+// rim.
+data Hidden { host: u8, depth: u8, slack: u8, angle: u8, index: u8 }
+
+type FewCircles = List<(i8, i8, u8)> where 1 <= it.size <= 4
+
+test "circles that are hidden in others change neither the flow nor where it takes things" (
+  shown: FewCircles,
+  hidden: [Hidden; 3],
+) {
+  circles = shown.map(((x, y, radius)) => circle(F64(x), F64(y), F64(radius % 64) + 5.0))
+  var all = copy circles
+  for each in hidden {
+    host = circles[Int(each.host) % circles.size]
+    depth = host.radius * F64(each.depth) / 256.0
+    offset = vec2(F64(each.angle).cos(), F64(each.angle).sin()) * depth / (F64(each.slack) + 1.0)
+    inner = Obstacle { center: host.center + offset, radius: host.radius - depth }
+    all.insert(Int(each.index) % (all.size + 1), inner)
+  }
+
+  var plain = scene_with(circles), padded = scene_with(all)
+  whirlpool = Whirlpool { position: vec2(-210.0, 7.0), strength: 5000 }
+  plain.add_whirlpool(whirlpool)
+  padded.add_whirlpool(whirlpool)
+  for n in 0..12 {
+    position = vec2(F64(n).cos(), F64(n).sin()) * 260.0
+    expect is_near(padded.flow_at(position), plain.flow_at(position), 1e-6)
+  }
+
+  plain.step(0.1)
+  padded.step(0.1)
+  expect is_near(padded.whirlpools()[0].position, plain.whirlpools()[0].position, 1e-7)
+}
+
 test "a bad obstacle is refused, along with the rest" {
   var scene = Scene()
   expect scene.set_obstacles([pillar, Obstacle { ..pillar, radius: 0.0 }]) fails :bad_radius
