@@ -5,6 +5,7 @@
 pub module
 
 import ./core/flow { Air, Flow }
+import ./core/layout { Layout }
 import ./core/lines { are_outside, id_number, source_id, total_specks }
 import ./core/motion { Motion, longest_accurate_seconds }
 import ./core/obstacles { is_outside }
@@ -117,8 +118,8 @@ pub type Scene {
   claim every id: SourceId {
     if @sources.has(id) { id_number(id) < @sources_added }
   }
-  claim are_outside(@air.obstacles, @smoke.nodes)
-  claim every whirlpool in @pools.list { is_outside(@air.obstacles, whirlpool.position) }
+  claim are_outside(@air.layout.obstacles, @smoke.nodes)
+  claim every whirlpool in @pools.list { is_outside(@air.layout.obstacles, whirlpool.position) }
   claim every pub method {
     if fails { identical(self, old self) }
   }
@@ -131,7 +132,7 @@ pub type Scene {
   claim every pub method except [add_whirlpool, retain_whirlpools] {
     strengths(@pools.list) == strengths(old @pools.list)
   }
-  claim every pub method except [set_obstacles] { identical(@air.obstacles, old @air.obstacles) }
+  claim every pub method except [set_obstacles] { identical(@air.layout, old @air.layout) }
   claim every pub method except [set_breeze] { identical(@air.breeze, old @air.breeze) }
   claim every pub method except [add_source, set_source, remove_source] {
     identical(@sources, old @sources)
@@ -166,13 +167,13 @@ pub fn Scene.set_obstacles(edit self, circles: [Obstacle]) fails Problem {
     is_valid_vector(circle.center) and is_valid_size(circle.radius)
   }
 
-  claim if succeeds { identical(@air.obstacles, circles) }
+  claim if succeeds { identical(@air.layout.obstacles, circles) }
   claim if succeeds { @smoke.is_pushed_from(old @smoke.nodes, circles) }
   claim if succeeds { @pools.are_pushed_from(old @pools.list, circles) }
 
   if not circles.all(circle => is_in_range(circle.center)) { fail :bad_position }
   if not circles.all(circle => is_size(circle.radius)) { fail :bad_radius }
-  @air.obstacles = circles
+  @air.layout = Layout(circles)
   @smoke.move_out_of(circles)
   @pools.move_out_of(circles)
 }
@@ -233,7 +234,7 @@ pub fn Scene.add_whirlpool(edit self, whirlpool: Whirlpool) fails Problem {
   }
 
   claim if added != 0 and (old self).whirlpools().size < @settings.max_whirlpools {
-    @pools.are_pushed_from((old self).whirlpools() + [whirlpool], @air.obstacles)
+    @pools.are_pushed_from((old self).whirlpools() + [whirlpool], @air.layout.obstacles)
   }
 
   claim succeeds
@@ -245,7 +246,7 @@ pub fn Scene.add_whirlpool(edit self, whirlpool: Whirlpool) fails Problem {
   if not is_size(whirlpool.radius) { fail :bad_radius }
   if not @pools.has_room_for(whirlpool.strength) { fail :too_strong }
   @pools.add(whirlpool, @smoke.extent())
-  @pools.move_out_of(@air.obstacles)
+  @pools.move_out_of(@air.layout.obstacles)
 }
 
 // Removes the whirlpools for which `keep` returns false, such as those that have left the picture.

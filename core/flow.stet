@@ -5,12 +5,13 @@
 // own, so with several it's close, and `outside` stops what little would leak in.
 import math { tau }
 import vectors { vec2 }
+import ./layout { Layout }
 import ./obstacles { Obstacle, outside }
 import ./plane { Vec }
 import ./whirlpools { Whirlpool }
 
 // All that the flow depends on, apart from the whirlpools.
-pub data Air { strength_unit: F64, breeze: Vec = Vec.zero(), obstacles: List<Obstacle> = [] }
+pub data Air { strength_unit: F64, breeze: Vec = Vec.zero(), layout: Layout = Layout([]) }
 
 pub fn Air.swirl(self, whirlpool: Whirlpool) -> F64 {
   F64(whirlpool.strength) * @strength_unit / tau
@@ -40,7 +41,7 @@ pub fn Flow.new(air: Air, whirlpools: [Whirlpool]) -> Flow {
   })
 
   var vortices = copy real, series = List<Series>()
-  for obstacle in air.obstacles {
+  for obstacle in air.layout.circles {
     series.push(reflect(air.breeze, real, obstacle, edit vortices))
   }
 
@@ -94,7 +95,7 @@ fn image(vortex: Vortex, obstacle: Obstacle) -> Vortex {
 // Inside an obstacle, the velocity is that at its rim, less any part that leads further in. So a
 // leaf that has strayed inside slides out again.
 pub fn Flow.velocities(self, positions: [Vec]) -> List<Vec> {
-  clear = positions.map(position => outside(@air.obstacles, position))
+  clear = positions.map(position => outside(@air.layout.obstacles, position))
   var velocities = @velocities_in_the_open(clear)
   for i, position in positions {
     if clear[i] == position { continue }

@@ -4,7 +4,7 @@ fn plain_velocity(air: Air, whirlpools: [Whirlpool], position: Vec) -> Vec {
   for whirlpool in whirlpools {
     circulation = F64(whirlpool.strength) * air.strength_unit
     velocity += circling(position - whirlpool.position, circulation, whirlpool.radius)
-    for obstacle in air.obstacles {
+    for obstacle in air.layout.circles {
       offset = whirlpool.position - obstacle.center
       (r, d) = (obstacle.radius, offset.length())
       sum = r * r + d * d + whirlpool.radius * whirlpool.radius
@@ -14,7 +14,7 @@ fn plain_velocity(air: Air, whirlpools: [Whirlpool], position: Vec) -> Vec {
     }
   }
 
-  for obstacle in air.obstacles {
+  for obstacle in air.layout.circles {
     offset = position - obstacle.center
     outward = offset / offset.length()
     mirrored = air.breeze - outward * (2.0 * air.breeze.dot(outward))
@@ -39,7 +39,7 @@ test "the tuned flow matches the plain one" (
   count: u8,
 ) {
   obstacles = circles.first_items(3).map(spot => Obstacle { center: spot.position(), radius: 25.0 })
-  air = Air { strength_unit: 40.0, breeze: breeze.position(), obstacles }
+  air = Air { strength_unit: 40.0, breeze: breeze.position(), layout: Layout(obstacles) }
   whirlpools = pools.map(((spot, strength)) => Whirlpool { position: spot.position(), strength })
 
   // Up to two and a half groups of lanes, on a spiral.

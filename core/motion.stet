@@ -1,5 +1,6 @@
 // Carries things with the air through one short stretch of time, by the midpoint method.
 import ./flow { Air, Flow }
+import ./layout { Layout }
 import ./obstacles { Obstacle, is_outside, outside }
 import ./plane { Vec }
 import ./whirlpools { Whirlpool }
@@ -9,7 +10,7 @@ pub type Motion { pub readonly seconds: F64, at_start: Flow, halfway: Flow }
   claim identical(@halfway.air, @at_start.air)
 
 pub fn Motion.new(air: Air, whirlpools: [Whirlpool], seconds: F64) -> Motion {
-  claim identical(result.obstacles(), air.obstacles) and identical(result.seconds, seconds)
+  claim identical(result.obstacles(), air.layout.obstacles) and identical(result.seconds, seconds)
 
   at_start = Flow(air, whirlpools)
   starts = whirlpools.map(whirlpool => whirlpool.position)
@@ -21,7 +22,7 @@ pub fn Motion.new(air: Air, whirlpools: [Whirlpool], seconds: F64) -> Motion {
   Motion { seconds, at_start, halfway: Flow(air, moved) }
 }
 
-pub fn Motion.obstacles(self) -> [Obstacle] { @at_start.air.obstacles }
+pub fn Motion.obstacles(self) -> [Obstacle] { @at_start.air.layout.obstacles }
 
 // Returns where the air takes each of these positions.
 pub fn Motion.carry(self, starts: [Vec]) -> List<Vec> {
@@ -35,7 +36,10 @@ pub fn Motion.carry(self, starts: [Vec]) -> List<Vec> {
 // Moves each start in a straight line, at the velocity that's found at its probe.
 fn advanced(starts: [Vec], flow: Flow, probes: [Vec], seconds: F64) -> List<Vec> {
   velocities = flow.velocities(probes)
-  List.filled_by(starts.size, i => outside(flow.air.obstacles, starts[i] + velocities[i] * seconds))
+  List.filled_by(
+    starts.size,
+    i => outside(flow.air.layout.obstacles, starts[i] + velocities[i] * seconds),
+  )
 }
 
 // A point that turns further than this in one stretch spirals out of a whirlpool's core.
@@ -47,9 +51,9 @@ pub fn longest_accurate_seconds(air: Air, whirlpools: [Whirlpool]) -> F64 {
   var fastest = spins(air, whirlpools).max() else 0.0
 
   // An obstacle has to be followed round in the wind that there would be without it.
-  open_air = Flow(Air { ..air, obstacles: [] }, whirlpools)
-  for i, wind in open_air.velocities(air.obstacles.map(obstacle => obstacle.center)) {
-    fastest = max(fastest, wind.length() / air.obstacles[i].radius)
+  open_air = Flow(Air { ..air, layout: Layout([]) }, whirlpools)
+  for i, wind in open_air.velocities(air.layout.circles.map(obstacle => obstacle.center)) {
+    fastest = max(fastest, wind.length() / air.layout.circles[i].radius)
   }
 
   max_radians / fastest

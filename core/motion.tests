@@ -20,8 +20,8 @@ test "the fastest core sets the substep, whichever way it spins" {
 
 test "in a substep, the breeze crosses at most a quarter of the smallest obstacle's radius" {
   radii = each([2.0, 40.0], [40.0, 2.0])
-  obstacles = radii.map(radius => Obstacle { center: Vec.zero(), radius })
-  air = Air { strength_unit: tau, breeze: vec2(-30.0, 40.0), obstacles }
+  obstacles = radii.map(radius => Obstacle { center: vec2(0.0, 2.0 * radius), radius })
+  air = Air { strength_unit: tau, breeze: vec2(-30.0, 40.0), layout: Layout(obstacles) }
   expect longest_accurate_seconds(air, []).is_near(0.01, 1e-12)
   expect longest_accurate_seconds(air, [whirlpool(90.0, 100, 1.0)]).is_near(0.0025, 1e-12)
 }
@@ -53,7 +53,7 @@ test "in a substep, the air turns by at most a quarter of a radian at any whirlp
 test "an obstacle gets the same substep in a wind, whatever makes it" (wind: (i8, i8), radius: u8) {
   velocity = vec2(F64(wind.0), F64(wind.1) + 0.5)
   obstacles = [Obstacle { center: Vec.zero(), radius: F64(radius) + 1.0 }]
-  breezy = Air { strength_unit: tau, breeze: velocity, obstacles }
+  breezy = Air { strength_unit: tau, breeze: velocity, layout: Layout(obstacles) }
 
   // At its radius, a whirlpool's speed is its strength over twice that radius.
   wide = Whirlpool {
@@ -62,7 +62,7 @@ test "an obstacle gets the same substep in a wind, whatever makes it" (wind: (i8
     radius: 1e6,
   }
 
-  seconds = longest_accurate_seconds(Air { strength_unit: tau, obstacles }, [wide])
+  seconds = longest_accurate_seconds(Air { strength_unit: tau, layout: Layout(obstacles) }, [wide])
   expect (seconds / longest_accurate_seconds(breezy, [])).is_near(1.0, 1e-5)
 }
 
@@ -71,10 +71,16 @@ test "a position is carried the same way, however many go with it" {
   air = Air {
     strength_unit: tau,
     breeze: vec2(30.0, 10.0),
-    obstacles: [Obstacle { center: vec2(0.0, 15.0), radius: 6.0 }],
+    layout: Layout([Obstacle { center: vec2(0.0, 15.0), radius: 6.0 }]),
   }
 
   motion = Motion(air, [whirlpool(-5.0, 300, 4.0), whirlpool(5.0, -200, 3.0)], 0.02)
   starts = List.filled_by(count, i => vec2(F64(i).cos(), F64(i).sin()) * F64(i + 1))
   expect motion.carry(starts) == starts.map(start => motion.carry([start])[0])
+}
+
+test "a small circle that's hidden in a large one doesn't shorten the substep" {
+  obstacles = [2.0, 40.0].map(radius => Obstacle { center: Vec.zero(), radius })
+  air = Air { strength_unit: tau, breeze: vec2(-30.0, 40.0), layout: Layout(obstacles) }
+  expect longest_accurate_seconds(air, []).is_near(0.2, 1e-12)
 }

@@ -8,6 +8,11 @@ fn Obstacle.covers(self, position: Vec) -> Bool {
   (position - @center).length_squared() < @radius * @radius
 }
 
+// Circles that only touch don't overlap.
+pub fn Obstacle.overlaps(self, other: Obstacle) -> Bool {
+  @grown(other.radius).covers(other.center)
+}
+
 // A position on a rim counts as outside.
 pub spec fn is_outside(obstacles: [Obstacle], position: Vec) -> Bool {
   opaque

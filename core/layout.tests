@@ -1,0 +1,24 @@
+import vectors { vec2 }
+
+fn circle(x: F64, y: F64, radius: F64) -> Obstacle { Obstacle { center: vec2(x, y), radius } }
+
+test "of repeated circles the first stays, and the rest keep their order" {
+  (a, b, c) = (circle(30.0, 0.0, 5.0), circle(0.0, 0.0, 5.0), circle(4.0, 0.0, 2.0))
+  expect Layout([a, circle(3.0, 0.0, 2.0), b, a, c, b]).circles == [a, b, c]
+}
+
+// Whole numbers in a small range, so that many circles touch or are repeated.
+data Spot { x: Int where -6 <= it <= 6, y: Int where -6 <= it <= 6, radius: Int where 1 <= it <= 5 }
+
+fn Spot.circle(self) -> Obstacle { circle(F64(@x), F64(@y), F64(@radius)) }
+
+fn Spot.gap_squared(self, other: Spot) -> Int { (@x - other.x).pow(2) + (@y - other.y).pow(2) }
+
+fn Spot.holds(self, other: Spot) -> Bool {
+  @radius > other.radius and @gap_squared(other) <= (@radius - other.radius).pow(2)
+}
+
+test "a circle is left out just if it's a repeat, or another holds it" (spots: List<Spot>) {
+  shown = Set.of(spots).keys().filter(spot => not spots.any(other => other.holds(spot)))
+  expect Layout(spots.map(Spot.circle)).circles == shown.map(Spot.circle)
+}
