@@ -620,6 +620,35 @@ test "circles that are hidden in others change neither the flow nor where it tak
   expect is_near(padded.whirlpools()[0].position, plain.whirlpools()[0].position, 1e-7)
 }
 
+// Whether the line gets past a circle, and is on this side of it all the while that it's alongside.
+fn passes(ribbon: Ribbon, circle: Obstacle, downwind: Vec, side: Vec) -> Bool {
+  offsets = ribbon.points.map(point => (point.position - circle.center) / circle.radius)
+  alongside = offsets.filter(offset => offset.dot(downwind).abs() < 0.9)
+  offsets[0].dot(downwind) > 1.0
+    and not alongside.is_empty()
+    and alongside.all(offset => offset.dot(side) > 0.0)
+}
+
+test "a line that's aimed at a circle's center goes round it, and carries on" {
+  (y, side) = each((0.0, 1.0), (0.2, 1.0), (-0.2, -1.0))
+  var scene = scene_with([ball])
+  _ = scene.add_source(Source { position: vec2(0.0, y) })
+  [ribbon] = after_frames(edit scene, 600) else panic("the line broke")
+  expect passes(ribbon, ball, vec2(1.0, 0.0), vec2(0.0, side))
+  expect specks_in([ribbon]) == 600 * 833_333_333
+  beyond = ribbon.points.filter(point => point.position.x > 120.0)
+  expect beyond.sum(point => point.specks) >= 300 * 833_333_333
+  expect is_near(scene.flow_at(vec2(80.0, 0.0)), Vec.zero(), 1e-9)
+}
+
+test "incense goes round a circle that's straight above it" {
+  above = circle(300.0, 450.0, 50.0)
+  var scene = scene_with([above], vec2(0.0, -55.0))
+  _ = scene.add_source(Source { position: vec2(300.0, 840.0) })
+  [ribbon] = after_frames(edit scene, 900) else panic("the line broke")
+  expect passes(ribbon, above, vec2(0.0, -1.0), vec2(1.0, 0.0))
+}
+
 test "a bad obstacle is refused, along with the rest" {
   var scene = Scene()
   expect scene.set_obstacles([pillar, Obstacle { ..pillar, radius: 0.0 }]) fails :bad_radius
