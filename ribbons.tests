@@ -649,6 +649,33 @@ test "incense goes round a circle that's straight above it" {
   expect passes(ribbon, above, vec2(0.0, -1.0), vec2(1.0, 0.0))
 }
 
+test "a line that's aimed at a lone circle gets past it whole, on the side that it should" (
+  wind: (i8, i8),
+  size: u8,
+  distance: u8,
+  aim: i8,
+  is_jerky: Bool,
+) {
+  breeze = if wind == (0, 0) { vec2(50.0, 0.0) } else { vec2(F64(wind.0), F64(wind.1)) }
+  (radius, downwind) = (F64(size) + 8.0, breeze / breeze.length())
+  target = circle(300.0, -70.0, radius)
+
+  // The source is from 1 to 5 radii from the center, and is aimed up to 0.127 of one aside.
+  offset = vec2(-1.0 - F64(distance) / 64.0, F64(aim) / 1000.0) * radius
+  crossing = radius / breeze.length()
+  var scene = Scene(Settings { lifetime: F64.infinity(), longest_substep: crossing })
+  scene.set_breeze(breeze)
+  scene.set_obstacles([target])
+  _ = scene.add_source(Source { position: target.center + offset.rotate(downwind) })
+  frames = if is_jerky { 4 } else { 400 }
+  for _ in 0..frames { scene.step(20.0 * crossing / F64(frames)) }
+
+  // A line that's aimed less than a hundredth to the negative side may take either.
+  [ribbon] = scene.step(0.0) else panic("the line broke")
+  sides: List<F64> = if aim >= 0 { [1.0] } else if aim <= -10 { [-1.0] } else { [1.0, -1.0] }
+  expect sides.any(side => passes(ribbon, target, downwind, downwind.perpendicular() * side))
+}
+
 test "a bad obstacle is refused, along with the rest" {
   var scene = Scene()
   expect scene.set_obstacles([pillar, Obstacle { ..pillar, radius: 0.0 }]) fails :bad_radius
