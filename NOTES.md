@@ -5,8 +5,6 @@
   effects add. In a breeze of 50, the same circle given twice blows air out of its front at 50, and
   a wall of overlapping ones lets air in at about 25. Smoke is still kept out of them. Solving for
   all the rims together would be right, and would make each substep slower.
-- **Should a line that hits an obstacle head on go round it?** It has no width, so on the exact
-  center line it piles up at the rim until it fades. The other choice is to nudge it to one side.
 
 ## Rules that must always hold
 1. Merging never changes the whirlpools' total strength.
@@ -44,7 +42,13 @@
   of `lifetime` apart. So its older end can outlive `lifetime` by about a sixteenth.
 - Whatever an obstacle covers is pushed to the nearest place that none covers.
 - Only points are kept out of obstacles, so the segment between two can cut across a rim. If an
-  obstacle is put exactly on a straight line, one crosses its middle, and fades in a few frames.
+  obstacle is put on a line, one crosses it for a few frames.
+- Smoke that has all but stopped at a lone circle's very front or back, as the breeze has them, is
+  moved on at up to a tenth of the breeze's speed. Whirlpools and the sampled flow get no such help,
+  and with no breeze nor does smoke.
+- A line that's aimed up to about 0.0014 of the radius to the negative side still takes the positive
+  one, and up to 0.005 if its source is close. One that's right on that edge, or that whirlpools
+  drape across a circle, can go both ways and tear.
 - Inside an obstacle, the flow is that at the nearest rim, less any part that leads further in.
 - A whirlpool that turns too fast for `shortest_substep` throws the smoke out of its core.
 - A step chooses its substeps from how things are when it starts, so a step of many seconds can be

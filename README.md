@@ -69,7 +69,10 @@ they touch or overlap it can be wrong by as much as the whole breeze. Smoke that
 along the rim, and may gather in a crease. So use one large circle in place of a cluster, and leave
 out any that's inside another.
 
-A line that's aimed exactly at an obstacle's center stops at the rim. Aim it a little to one side.
+A line that's aimed at a lone circle's center goes round it, on the side that a positive turn from
+the breeze leads to. In a breeze along x, that's the side of greater y. One that's aimed a hundredth
+of the radius or more to one side goes on that side. `flow_at` is still zero at the very front, so a
+leaf can stop there.
 
 ## Speed
 A substep's time grows with points times whirlpools. A frame at 60 Hz is one substep, unless

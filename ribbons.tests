@@ -676,6 +676,23 @@ test "a line that's aimed at a lone circle gets past it whole, on the side that 
   expect sides.any(side => passes(ribbon, target, downwind, downwind.perpendicular() * side))
 }
 
+test "a line goes round a circle that's put right on it, and leaves no dot behind" {
+  var (scene, _) = breezy_scene()
+  scene.step(4.0)
+  scene.set_obstacles([ball])
+  [ribbon] = after_frames(edit scene, 420) else panic("the line broke")
+  expect passes(ribbon, ball, vec2(1.0, 0.0), vec2(0.0, 1.0))
+  expect ribbon.points.all(point => not is_near(point.position, vec2(120.0, 0.0), 0.1))
+}
+
+test "a line goes round each of a row of circles, on one side" {
+  row = [ball, circle(each(145.0, 200.0), 0.0, 20.0), circle(300.0, 0.0, 40.0)]
+  var (scene, _) = breezy_scene()
+  scene.set_obstacles(row)
+  [ribbon] = scene.step(18.0) else panic("the line broke")
+  expect row.all(each => passes(ribbon, each, vec2(1.0, 0.0), vec2(0.0, 1.0)))
+}
+
 test "a bad obstacle is refused, along with the rest" {
   var scene = Scene()
   expect scene.set_obstacles([pillar, Obstacle { ..pillar, radius: 0.0 }]) fails :bad_radius

@@ -1,5 +1,6 @@
 // Carries things with the air through one short stretch of time, by the midpoint method.
 import ./flow { Air, Flow }
+import ./head_on { steered }
 import ./layout { Layout }
 import ./obstacles { Obstacle, is_outside, outside }
 import ./plane { Vec }
@@ -22,6 +23,7 @@ pub fn Motion.new(air: Air, whirlpools: [Whirlpool], seconds: F64) -> Motion {
   Motion { seconds, at_start, halfway: Flow(air, moved) }
 }
 
+pub fn Motion.air(self) -> read Air { @at_start.air }
 pub fn Motion.obstacles(self) -> [Obstacle] { @at_start.air.layout.obstacles }
 
 // Returns where the air takes each of these positions.
@@ -31,6 +33,15 @@ pub fn Motion.carry(self, starts: [Vec]) -> List<Vec> {
 
   midpoints = advanced(starts, @at_start, starts, @seconds / 2.0)
   advanced(starts, @halfway, midpoints, @seconds)
+}
+
+// Does the same for smoke, which would otherwise stop where it meets a circle head on. A whirlpool
+// needs no such help, since its own image moves it aside.
+pub fn Motion.carry_smoke(self, starts: [Vec]) -> List<Vec> {
+  claim result.size == starts.size
+  claim every position in result { is_outside(@obstacles(), position) }
+
+  steered(@air(), starts, @carry(starts), @seconds)
 }
 
 // Moves each start in a straight line, at the velocity that's found at its probe.

@@ -1,6 +1,8 @@
 // Adds points to lines of smoke where they stretch, curl or pile up.
+import ./flow { Air }
+import ./head_on { leeway }
 import ./lines { Node, are_outside, total_specks }
-import ./obstacles { Obstacle, outside }
+import ./obstacles { outside }
 import ./plane { Vec }
 
 // A segment that turns by more than this many radians would show as a corner.
@@ -17,14 +19,16 @@ const max_bulge = 0.25
 const max_age_gap = 0.125
 
 // Splits in two each segment that's too long or too curved, or holds smoke of too many ages.
-pub fn refined(nodes: [Node], spacing: F64, lifetime: F64, obstacles: [Obstacle]) -> List<Node> {
+pub fn refined(nodes: [Node], spacing: F64, lifetime: F64, air: Air) -> List<Node> {
   claim total_specks(result) == total_specks(nodes)
-  claim if are_outside(obstacles, nodes) { are_outside(obstacles, result) }
+  claim if are_outside(air.layout.obstacles, nodes) { are_outside(air.layout.obstacles, result) }
 
   var out = List<Node>()
   for i, end in nodes {
-    if i > 0 and end.specks > 0 and split_position(nodes, i, spacing, lifetime) is some(position) {
-      (first, second) = split(nodes[i - 1], end, outside(obstacles, position))
+    if i > 0
+        and end.specks > 0
+        and split_position(nodes, i, spacing, lifetime, air) is some(position) {
+      (first, second) = split(nodes[i - 1], end, outside(air.layout.obstacles, position))
       out.push(first)
       out.push(second)
     } else {
@@ -48,7 +52,7 @@ fn split(start: Node, end: Node, position: Vec) -> (Node, Node) {
 // Returns where to split the segment that ends at node i, if it needs it. That's on the arc that
 // its neighbors suggest, since a point on the chord would leave a flat spot for the flow to
 // stretch. It's equally far from both ends, so that the halves are equally dense.
-fn split_position(nodes: [Node], i: Int, spacing: F64, lifetime: F64) -> Vec? {
+fn split_position(nodes: [Node], i: Int, spacing: F64, lifetime: F64, air: Air) -> Vec? {
   require 0 < i < nodes.size
 
   (start, end) = (nodes[i - 1].position, nodes[i].position)
@@ -74,8 +78,9 @@ fn split_position(nodes: [Node], i: Int, spacing: F64, lifetime: F64) -> Vec? {
   if length <= spacing and turn.abs() <= max_turn and not is_mixed { return none }
 
   // A corner at the end of a long segment suggests a wide arc, where there never was any smoke.
-  most = max_bulge * spacing / length
-  start.mix(end, 0.5) - chord.perpendicular() * (turn / 8.0).clamp(-most, most)
+  middle = start.mix(end, 0.5)
+  most = min(max_bulge * spacing, leeway(air, middle, spacing)) / length
+  middle - chord.perpendicular() * (turn / 8.0).clamp(-most, most)
 }
 
 // The signed curvature of the circle through the ends of two joined segments. Both are chords of

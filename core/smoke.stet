@@ -115,11 +115,11 @@ pub fn Smoke.advance(edit self, motion: Motion, sources: Map<SourceId, Source>) 
   claim @comes_from(old @nodes, [result], specks_given(sources, motion.seconds))
   claim are_outside(motion.obstacles(), @nodes)
 
-  drift(edit @nodes, motion.carry(@nodes.map(node => node.position)), motion.seconds)
+  drift(edit @nodes, motion.carry_smoke(@nodes.map(node => node.position)), motion.seconds)
   fresh = puffs(sources, motion)
   @nodes = with_corners(@nodes, fresh, @spacing)
   add_puffs(edit @nodes, fresh)
-  nodes = refined(@nodes, @spacing, @lifetime, motion.obstacles())
+  nodes = refined(@nodes, @spacing, @lifetime, motion.air())
   kept = brightest(densities(nodes, @spacing, @lifetime), @budget)
   @nodes = only_kept(nodes, kept)
   proof_only(Trim { nodes, kept })
@@ -158,7 +158,7 @@ fn puffs(sources: Map<SourceId, Source>, motion: Motion) -> List<Puff> {
   }
 
   starts = sources.map((_, source) => outside(motion.obstacles(), source.position))
-  ends = motion.carry(starts)
+  ends = motion.carry_smoke(starts)
   var out = List<Puff>()
   for i, entry in sources.entry_list() {
     amount = (entry.value.ink_per_second * motion.seconds * specks_per_ink).round()
