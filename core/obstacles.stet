@@ -4,7 +4,7 @@ import ./plane { Vec }
 
 pub data Obstacle { center: Vec, radius: F64 }
 
-fn Obstacle.covers(self, position: Vec) -> Bool {
+pub fn Obstacle.covers(self, position: Vec) -> Bool {
   (position - @center).length_squared() < @radius * @radius
 }
 
@@ -64,7 +64,7 @@ fn way_out(obstacles: [Obstacle], first: Obstacle, position: Vec) -> Vec {
 fn Obstacle.grown(self, margin: F64) -> Obstacle { Obstacle { ..self, radius: @radius + margin } }
 
 // Returns the two places where the rims cross, if they do.
-fn crossings(a: Obstacle, b: Obstacle) -> [Vec; 2]? {
+pub fn crossings(a: Obstacle, b: Obstacle) -> [Vec; 2]? {
   // Measuring from the smaller circle loses less to rounding.
   (small, large) = if a.radius <= b.radius { (a, b) } else { (b, a) }
   offset = large.center - small.center
