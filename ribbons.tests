@@ -693,6 +693,69 @@ test "a line goes round each of a row of circles, on one side" {
   expect row.all(each => passes(ribbon, each, vec2(1.0, 0.0), vec2(0.0, 1.0)))
 }
 
+const wall: List<Obstacle> = List.filled_by(7, i => circle(100.0, F64(i - 3) * 25.0, 20.0))
+
+fn direction(turns: F64) -> Vec { vec2((tau * turns).cos(), (tau * turns).sin()) }
+
+const ring: List<Obstacle> =
+  List.filled_by(16, i => Obstacle { center: direction(F64(i) / 16.0) * 100.0, radius: 25.0 })
+
+test "every line that's blown at a wall gets round it, with all its ink" {
+  set_time_limit(120s)
+  var scene = scene_with(wall)
+  ids = [-70.0, -50.0, -30.0, -10.0, 10.0, 30.0, 50.0, 70.0].map(y => {
+    scene.add_source(Source { position: vec2(-100.0, y) })
+  })
+
+  ribbons = after_frames(edit scene, 900)
+  expect ribbons.map(ribbon => ribbon.source) == ids
+  expect ribbons.all(ribbon => ribbon.points.any(point => point.position.x > 130.0))
+  expect specks_in(ribbons) == 8 * 900 * 833_333_333
+}
+
+test "a breeze slows in front of a wall, and is fast past its end" {
+  scene = scene_with(wall)
+  expect is_near(scene.flow_at(vec2(60.0, 0.0)), vec2(10.4, 0.0), 3.0)
+  expect is_near(scene.flow_at(vec2(100.0, 115.0)), vec2(95.7, 0.0), 5.0)
+}
+
+// Places just outside the outline, with the way out at each. They're at least a tenth of a radius
+// from every other circle, by the smaller radius of the two.
+fn outline_of(circles: [Obstacle]) -> List<(Vec, Vec)> {
+  var places = List<(Vec, Vec)>()
+  for own in circles {
+    for n in 0..180 {
+      outward = direction(F64(n) / 180.0)
+      position = own.center + outward * (own.radius * 1.000001)
+      is_bare = circles.all(other => {
+        gap = (position - other.center).length() - other.radius
+        other == own or gap >= min(own.radius, other.radius) / 10.0
+      })
+
+      if is_bare { places.push((position, outward)) }
+    }
+  }
+
+  places
+}
+
+// The fastest that the air crosses the outline, away from the creases.
+fn worst_leak(scene: Scene, circles: [Obstacle]) -> F64 {
+  places = outline_of(circles)
+  velocities = scene.flow_at_each(places.map(place => place.0))
+  List.filled_by(places.size, i => velocities[i].dot(places[i].1).abs()).max() else 0.0
+}
+
+test "a whirlpool's air goes round a wall" {
+  var scene = scene_with(wall, Vec.zero())
+  scene.add_whirlpool(Whirlpool { position: vec2(40.0, 10.0), strength: 12_000, radius: 12.0 })
+  expect worst_leak(scene, wall) <= 4.3
+}
+
+test "the breeze doesn't reach the air inside a ring" {
+  expect scene_with(ring).flow_at(Vec.zero()).length() < 5.0
+}
+
 test "a bad obstacle is refused, along with the rest" {
   var scene = Scene()
   expect scene.set_obstacles([pillar, Obstacle { ..pillar, radius: 0.0 }]) fails :bad_radius
