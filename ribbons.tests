@@ -756,6 +756,52 @@ test "the breeze doesn't reach the air inside a ring" {
   expect scene_with(ring).flow_at(Vec.zero()).length() < 5.0
 }
 
+// A circle that overlaps one of those before it, by anything from a sliver to nearly all of it.
+data Limb { parent: u8, radius: u8, angle: u8, overlap: u8 }
+
+type Limbs = List<Limb> where 1 <= it.size <= 7
+
+fn grown_from(limbs: [Limb]) -> List<Obstacle> {
+  var circles: List<Obstacle> = [circle(0.0, 0.0, 30.0)]
+  for limb in limbs {
+    parent = circles[circles.size - 1 - Int(limb.parent) % circles.size]
+    radius = F64(limb.radius) / 2.0 + 2.0
+    overlap = 2.0 * min(radius, parent.radius) * (F64(limb.overlap) + 1.0) / 257.0
+    offset = direction(F64(limb.angle) / 256.0) * (parent.radius + radius - overlap)
+    circles.push(Obstacle { center: parent.center + offset, radius })
+  }
+
+  circles
+}
+
+test "air goes round any shape, and doesn't circle it" (
+  limbs: Limbs,
+  wind: (i8, i8),
+  pools: [(i8, i8, i8); 2],
+) {
+  set_time_limit(120s)
+  circles = grown_from(limbs)
+  var scene = scene_with([], vec2(F64(wind.0), F64(wind.1)))
+  for (x, y, strength) in pools {
+    position = vec2(F64(x), F64(y)) * 3.0
+    if circles.any(each => (position - each.center).length() < each.radius * 1.25) { continue }
+    scene.add_whirlpool(Whirlpool { position, strength: Int(strength) * 1000 })
+  }
+
+  open_air = copy scene
+  scene.set_obstacles(circles)
+  speeds = open_air.flow_at_each(outline_of(circles).map(place => place.0)).map(Vec.length)
+  fastest = speeds.max() else panic("a shape has an outline")
+  expect worst_leak(scene, circles) <= fastest / 10.0
+
+  // On a wide loop round the shape, the air circles just as it would without it.
+  circling = List.filled_by(16, n => direction(F64(n) / 16.0)).sum(outward => {
+    outward.cross(scene.flow_at(outward * 1e4) - open_air.flow_at(outward * 1e4))
+  })
+
+  expect circling.abs() <= fastest * 1e-9
+}
+
 test "a bad obstacle is refused, along with the rest" {
   var scene = Scene()
   expect scene.set_obstacles([pillar, Obstacle { ..pillar, radius: 0.0 }]) fails :bad_radius
