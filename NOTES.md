@@ -1,10 +1,7 @@
 # Notes
 
 ## Open questions about the spec
-- **Should overlapping obstacles act as one shape?** Each bends the air as if it were alone, and the
-  effects add. In a breeze of 50, the same circle given twice blows air out of its front at 50, and
-  a wall of overlapping ones lets air in at about 25. Smoke is still kept out of them. Solving for
-  all the rims together would be right, and would make each substep slower.
+None.
 
 ## Rules that must always hold
 1. Merging never changes the whirlpools' total strength.

@@ -64,10 +64,10 @@ and also fades to 0 over the smoke's `lifetime`. It can be over 1, so a good opa
 A call fails with a `Problem` if a number is a NaN or out of range, and then changes nothing.
 Positions may be up to 1e9 from 0, and sizes from 1e-9 to 1e9.
 
-The flow round one obstacle has no air crossing its rim. With several it's approximate, and where
-they touch or overlap it can be wrong by as much as the whole breeze. Smoke that would leak in slides
-along the rim, and may gather in a crease. So use one large circle in place of a cluster, and leave
-out any that's inside another.
+## Obstacles
+No air crosses the rim of a lone circle. Circles that overlap, directly or through others, act as one
+solid shape, so you can build a wall or a hand from up to 32 of them. A circle that's repeated, or
+lies inside another, makes no difference and doesn't count.
 
 A line that's aimed at a lone circle's center goes round it, on the side that a positive turn from
 the breeze leads to. In a breeze along x, that's the side of greater y. One that's aimed a hundredth

@@ -2,12 +2,15 @@
 //
 // Air goes round an obstacle by the circle theorem: each whirlpool has an opposite image inside it,
 // and the two cancel across the rim. That's exact for one obstacle. Images have no images of their
-// own, so with several it's close, and `outside` stops what little would leak in.
+// own, so with several it's close, and `outside` stops what little would leak in. Circles that
+// overlap make a shape, whose flow is fitted instead.
 import math { tau }
 import vectors { vec2 }
 import ./layout { Layout }
 import ./obstacles { Obstacle, outside }
 import ./plane { Vec }
+import ./shape { Shape }
+import ./vortex { Vortex }
 import ./whirlpools { Whirlpool }
 
 // All that the flow depends on, apart from the whirlpools.
@@ -16,10 +19,6 @@ pub data Air { strength_unit: F64, breeze: Vec = Vec.zero(), layout: Layout = La
 pub fn Air.swirl(self, whirlpool: Whirlpool) -> F64 {
   F64(whirlpool.strength) * @strength_unit / tau
 }
-
-// A whirlpool or an image. At a distance d, it moves the air sideways at a speed of
-// swirl * d / (d^2 + radius^2).
-data Vortex { center: Vec, swirl: F64, radius_squared: F64 }
 
 // The images that lie near an obstacle's center are summed into one short power series, so each
 // obstacle costs a dozen terms, and not another vortex for every whirlpool. An image that's this
@@ -40,14 +39,40 @@ pub fn Flow.new(air: Air, whirlpools: [Whirlpool]) -> Flow {
     radius_squared: whirlpool.radius * whirlpool.radius,
   })
 
-  var vortices = copy real, series = List<Series>()
-  for obstacle in air.layout.circles {
-    series.push(reflect(air.breeze, real, obstacle, edit vortices))
+  var flow = Flow { air, vortices: copy real, series: [] }
+  for obstacle in air.layout.lone {
+    flow.series.push(reflect(air.breeze, real, obstacle, edit flow.vortices))
   }
 
-  // They're used in pairs, so an odd one gets a partner that does nothing.
-  if vortices.size % 2 == 1 { vortices.push(Vortex { ..vortices[0], swirl: 0.0 }) }
-  Flow { air, vortices, series }
+  for shape in air.layout.shapes {
+    flow.vortices.extend(shape.balanced(shallow_images(real, shape)))
+    flow.vortices.extend(shape.barrier(flow.velocities_round(shape)))
+  }
+
+  flow
+}
+
+// The air's velocity at each of a shape's probes.
+pub fn Flow.velocities_round(self, shape: Shape) -> List<Vec> {
+  @velocities_in_the_open(shape.probes.map(probe => probe.position))
+}
+
+// A fit is too coarse for a whirlpool that's close, so that has an image in each rim that it faces.
+fn shallow_images(real: [Vortex], shape: Shape) -> List<Vortex> {
+  var images = List<Vortex>()
+  for vortex in real {
+    for circle in shape.circles {
+      mirrored = image(vortex, circle)
+      offset = mirrored.center - circle.center
+      if offset.length() <= series_reach * circle.radius { continue }
+      facing = circle.center + offset * (circle.radius / offset.length())
+      if not shape.circles.any(other => other != circle and other.covers(facing)) {
+        images.push(mirrored)
+      }
+    }
+  }
+
+  images
 }
 
 // Returns an obstacle's series, and adds the images that are too near its rim for that to
@@ -123,6 +148,12 @@ simd fn Flow.velocities_in_the_open(self, positions: [Vec]) -> List<Vec> {
     var u = [@air.breeze.x; lanes], v = [@air.breeze.y; lanes]
     for i in 0..@vortices.size / 2 {
       add_vortices(@vortices[2 * i], @vortices[2 * i + 1], x, y, edit u, edit v)
+    }
+
+    // An odd one gets a partner that does nothing.
+    if @vortices.size % 2 == 1 {
+      idle = Vortex { ..@vortices[0], swirl: 0.0 }
+      add_vortices(@vortices[@vortices.size - 1], idle, x, y, edit u, edit v)
     }
 
     for series in @series { add_series(series, x, y, edit u, edit v) }

@@ -4,7 +4,7 @@ fn plain_velocity(air: Air, whirlpools: [Whirlpool], position: Vec) -> Vec {
   for whirlpool in whirlpools {
     circulation = F64(whirlpool.strength) * air.strength_unit
     velocity += circling(position - whirlpool.position, circulation, whirlpool.radius)
-    for obstacle in air.layout.circles {
+    for obstacle in air.layout.obstacles {
       offset = whirlpool.position - obstacle.center
       (r, d) = (obstacle.radius, offset.length())
       sum = r * r + d * d + whirlpool.radius * whirlpool.radius
@@ -14,7 +14,7 @@ fn plain_velocity(air: Air, whirlpools: [Whirlpool], position: Vec) -> Vec {
     }
   }
 
-  for obstacle in air.layout.circles {
+  for obstacle in air.layout.obstacles {
     offset = position - obstacle.center
     outward = offset / offset.length()
     mirrored = air.breeze - outward * (2.0 * air.breeze.dot(outward))
@@ -38,7 +38,15 @@ test "the tuned flow matches the plain one" (
   pools: List<(Spot, i8)>,
   count: u8,
 ) {
-  obstacles = circles.first_items(3).map(spot => Obstacle { center: spot.position(), radius: 25.0 })
+  // The plain version is of circles that stand apart.
+  var obstacles = List<Obstacle>()
+  for spot in circles {
+    obstacle = Obstacle { center: spot.position(), radius: 25.0 }
+    if obstacles.size < 3 and not obstacles.any(each => each.overlaps(obstacle)) {
+      obstacles.push(obstacle)
+    }
+  }
+
   air = Air { strength_unit: 40.0, breeze: breeze.position(), layout: Layout(obstacles) }
   whirlpools = pools.map(((spot, strength)) => Whirlpool { position: spot.position(), strength })
 

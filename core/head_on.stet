@@ -1,4 +1,4 @@
-// Gets smoke round a circle that it meets head on.
+// Gets smoke round a lone circle that it meets head on.
 //
 // The air stops dead at a circle's very front and back, and a line of smoke has no width to spill
 // round it. So just there, smoke is given a least speed: aside in front, and away behind. That goes
@@ -34,7 +34,7 @@ pub fn steered(air: Air, starts: [Vec], take ends: List<Vec>, seconds: F64) -> L
   }
 
   downwind = air.breeze.normalize() else return ends
-  (circles, travel) = (air.layout.circles, air.breeze.length() * seconds)
+  (circles, travel) = (air.layout.lone, air.breeze.length() * seconds)
   var out = ends
   for i, start in starts {
     if not circles.any(circle => is_near_axis(start, circle, downwind)) { continue }
@@ -84,7 +84,7 @@ fn sideways_speed(distance: F64) -> F64 {
 pub fn leeway(air: Air, position: Vec, spacing: F64) -> F64 {
   var most = F64.infinity()
   downwind = air.breeze.normalize() else return most
-  for circle in air.layout.circles {
+  for circle in air.layout.lone {
     offset = position - circle.center
     if -reach * circle.radius - 2.0 * spacing < offset.dot(downwind) < 0.0 {
       most = min(most, max(offset.cross(downwind).abs() - least_aim * circle.radius, 0.0) / 4.0)

@@ -1,17 +1,46 @@
 // How the obstacles lie against one another. It's worked out once, when they're set.
+import graph { UnionFind }
 import ./obstacles { Obstacle }
+import ./shape { Shape }
 
 pub type Layout {
   // Just as the caller gave them. Things are kept out of all of these.
   pub readonly obstacles: List<Obstacle>,
   // Those that the air meets, so none is repeated or lies inside another.
   pub readonly circles: List<Obstacle>,
+  // Each of those either bends the air by itself, or is part of a shape. Shapes are large, and each
+  // substep copies the layout, so they're shared.
+  pub readonly lone: List<Obstacle>,
+  pub readonly shapes: List<Frozen<Shape>>,
 }
+
+// The time to fit a shape grows with the cube of its circles. If it has more than this many, each
+// bends the air as if it were alone.
+const most_in_shape = 32
 
 pub fn Layout.new(obstacles: [Obstacle]) -> Layout {
   claim identical(result.obstacles, obstacles)
 
-  Layout { obstacles, circles: without_hidden(obstacles) }
+  circles = without_hidden(obstacles)
+  var lone = List<Obstacle>(), shapes = List<Frozen<Shape>>()
+  for group in groups(circles) {
+    if 2 <= group.size <= most_in_shape {
+      // The fit depends a little on the circles' order, and the caller's shouldn't matter.
+      shapes.push(Frozen.of(Shape(group.sorted_by(circle => (circle.center.x, circle.center.y)))))
+    } else {
+      lone.extend(group)
+    }
+  }
+
+  Layout { obstacles, circles, lone, shapes }
+}
+
+// Puts together the circles that overlap, directly or through others.
+fn groups(circles: [Obstacle]) -> List<List<Obstacle>> {
+  var sets = UnionFind(), members = Map<Size, List<Obstacle>>()
+  for_each_overlap(circles, (first, second) => { _ = sets.union(first, second) })
+  for i, circle in circles { members.get_or_insert(sets.find(i), []).push(circle) }
+  members.values()
 }
 
 // A circle that pokes out of another by this share of the radius is only doing so by rounding.

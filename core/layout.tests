@@ -22,3 +22,18 @@ test "a circle is left out just if it's a repeat, or another holds it" (spots: L
   shown = Set.of(spots).keys().filter(spot => not spots.any(other => other.holds(spot)))
   expect Layout(spots.map(Spot.circle)).circles == shown.map(Spot.circle)
 }
+
+test "circles that overlap through others are one shape, and those that only touch are not" {
+  (left, middle, right) = (circle(0.0, 0.0, 5.0), circle(9.0, 0.0, 5.0), circle(18.0, 0.0, 5.0))
+  touching = circle(0.0, 7.0, 2.0)
+  layout = Layout([right, touching, left, middle])
+  expect layout.lone == [touching]
+    and layout.shapes.map(shape => shape.circles) == [[left, middle, right]]
+}
+
+test "a shape has at most 32 circles, not counting repeats" {
+  (count, shapes) = each((32, 1), (33, 0))
+  row = List.filled_by(count, i => circle(F64(i), 0.0, 20.0))
+  layout = Layout(row + row)
+  expect layout.shapes.size == shapes and layout.lone.size == count - 32 * shapes
+}

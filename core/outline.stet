@@ -16,41 +16,49 @@ fn direction(angle: F64) -> Vec { vec2(angle.cos(), angle.sin()) }
 
 fn on_rim(circle: Obstacle, angle: F64) -> Vec { circle.center + direction(angle) * circle.radius }
 
-// Each crease is there twice, with the radius of each of its circles.
+// Its radius is that of the smaller of its two circles.
 data Crease { position: Vec, radius: F64 }
 
 pub type Outline { arcs: List<Arc>, creases: List<Crease> }
 
 // No circle may lie inside another. The outline includes the edge of any air that they shut in.
 pub fn Outline.new(circles: [Obstacle]) -> Outline {
-  arcs = circles.flat_map(circle => bare_arcs(circle, circles.filter(other => other != circle)))
-  creases = arcs.flat_map(arc => {
-    [0.0, 1.0].map(share => Crease { position: arc.position(share), radius: arc.circle.radius })
-  })
-
-  Outline { arcs, creases }
+  bare = circles.flat_map(circle => bare_arcs(circle, circles.filter(other => other != circle)))
+  Outline { arcs: bare.map(each => each.0), creases: bare.map(each => each.1) }
 }
 
-// The parts of a circle's rim that no other covers.
-fn bare_arcs(circle: Obstacle, others: [Obstacle]) -> List<Arc> {
-  var cuts = List<F64>()
+// The parts of a circle's rim that no other covers, each with the crease at which it starts.
+fn bare_arcs(circle: Obstacle, others: [Obstacle]) -> List<(Arc, Crease)> {
+  var cuts = List<(F64, Crease)>()
   for other in others {
-    for crossing in crossings(circle, other) else continue {
-      offset = crossing - circle.center
-      cuts.push(offset.y.atan2(offset.x))
+    for position in crossings(circle, other) else continue {
+      offset = position - circle.center
+      cuts.push(
+        (offset.y.atan2(offset.x), Crease { position, radius: min(circle.radius, other.radius) })
+      )
     }
   }
 
   // Rounding can leave a rim with no crossing, and then it's all one arc.
-  if cuts.is_empty() { cuts.push(0.0) }
-  cuts.sort_by(angle => angle)
-  cuts.push(cuts[0] + tau)
-  List
-    .filled_by(cuts.size - 1, i => Arc { circle, start: cuts[i], end: cuts[i + 1] })
-    .filter(arc => arc.start < arc.end and not others.any(other => other.covers(arc.position(0.5))))
+  if cuts.is_empty() {
+    cuts.push((0.0, Crease { position: on_rim(circle, 0.0), radius: circle.radius }))
+  }
+
+  cuts.sort_by(cut => cut.0)
+
+  var bare = List<(Arc, Crease)>()
+  for i, (start, crease) in cuts {
+    arc = Arc { circle, start, end: cuts.get(i + 1)?.0 else (cuts[0].0 + tau) }
+    middle = arc.position(0.5)
+    if start < arc.end and not others.any(other => other.covers(middle)) {
+      bare.push((arc, crease))
+    }
+  }
+
+  bare
 }
 
-// How far a position is from the nearest crease, in radii of that crease's larger circle.
+// How far a position is from the nearest crease, in that crease's radii.
 pub fn Outline.crease_distance(self, position: Vec) -> F64 {
   @creases.map(crease => (position - crease.position).length() / crease.radius).min()
     else F64.infinity()
