@@ -37,6 +37,8 @@ None.
 - In still air, smoke piles up at its source, in about 16 dense segments.
 - A segment fades by the age of its middle, and is split if its ends' ages are more than an eighth
   of `lifetime` apart. So its older end can outlive `lifetime` by about a sixteenth.
+- A whirlpool that a ring shuts in still turns the air outside it, since the ring is no whirlpool
+  itself. Circles that only touch aren't one shape.
 - Whatever an obstacle covers is pushed to the nearest place that none covers.
 - Only points are kept out of obstacles, so the segment between two can cut across a rim. If an
   obstacle is put on a line, one crosses it for a few frames.

@@ -802,6 +802,24 @@ test "air goes round any shape, and doesn't circle it" (
   expect circling.abs() <= fastest * 1e-9
 }
 
+test "the air inside a ring is still, whatever stands in it or beside it" {
+  inside =
+    each([circle(10.0, 0.0, 40.0)][..], [circle(0.0, -20.0, 30.0), circle(0.0, 20.0, 30.0)][..])
+  beside =
+    each([circle(180.0, 30.0, 40.0)][..], wall.map(each => circle(200.0, each.center.y, 20.0))[..])
+  scene = scene_with(inside + ring + beside)
+  places = List.filled_by(12, n => direction(F64(n) / 12.0) * 60.0)
+  expect scene.flow_at_each(places).all(velocity => velocity.length() < 1.0)
+}
+
+test "air goes round a wall and its neighbor too, whichever is given first" {
+  neighbor =
+    each([circle(200.0, 0.0, 20.0)][..], wall.map(each => circle(350.0, each.center.y, 20.0))[..])
+  scene = scene_with(wall + neighbor)
+  expect worst_leak(scene, wall + neighbor) < 2.5
+  expect scene.flow_at(Vec.zero()) == scene_with(neighbor + wall).flow_at(Vec.zero())
+}
+
 test "a bad obstacle is refused, along with the rest" {
   var scene = Scene()
   expect scene.set_obstacles([pillar, Obstacle { ..pillar, radius: 0.0 }]) fails :bad_radius

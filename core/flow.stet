@@ -40,16 +40,39 @@ pub fn Flow.new(air: Air, whirlpools: [Whirlpool]) -> Flow {
   })
 
   var flow = Flow { air, vortices: copy real, series: [] }
-  for obstacle in air.layout.lone {
-    flow.series.push(reflect(air.breeze, real, obstacle, edit flow.vortices))
+  shapes = air.layout.shapes
+  for shape in shapes {
+    flow.vortices.extend(shape.balanced(shallow_images(real, shape)))
   }
 
-  for shape in air.layout.shapes {
-    flow.vortices.extend(shape.balanced(shallow_images(real, shape)))
+  // Each obstacle turns aside the air as those before it have left it, or one inside a ring would
+  // stir it with a breeze that isn't there. A shape is then fitted again to those that came after.
+  first_barrier = flow.vortices.size
+  for shape in shapes {
     flow.vortices.extend(shape.barrier(flow.velocities_round(shape)))
   }
 
+  if shapes.size > 1 { flow.refit(first_barrier) }
+
+  met = copy flow.vortices
+  for obstacle in air.layout.lone {
+    flow.series.push(reflect(air.breeze, met, obstacle, edit flow.vortices))
+  }
+
+  if not air.layout.lone.is_empty() { flow.refit(first_barrier) }
   flow
+}
+
+// Adds to each shape's barrier what it takes to stop the air that still crosses its outline. The
+// barriers lie one after another in the vortices, from this index.
+fn Flow.refit(edit self, first_barrier: Int) {
+  var at = first_barrier
+  for shape in copy @air.layout.shapes {
+    for more in shape.barrier(@velocities_round(shape)) {
+      @vortices[at].swirl += more.swirl
+      at += 1
+    }
+  }
 }
 
 // The air's velocity at each of a shape's probes.
@@ -77,10 +100,10 @@ fn shallow_images(real: [Vortex], shape: Shape) -> List<Vortex> {
 
 // Returns an obstacle's series, and adds the images that are too near its rim for that to
 // `shallow`.
-fn reflect(breeze: Vec, real: [Vortex], obstacle: Obstacle, edit shallow: List<Vortex>) -> Series {
+fn reflect(breeze: Vec, met: [Vortex], obstacle: Obstacle, edit shallow: List<Vortex>) -> Series {
   var terms = [Vec.zero(); term_count]
   terms[1] = -conjugate(breeze)
-  for vortex in real {
+  for vortex in met {
     mirrored = image(vortex, obstacle)
     place = conjugate(mirrored.center - obstacle.center) / obstacle.radius
 

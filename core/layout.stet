@@ -25,15 +25,19 @@ pub fn Layout.new(obstacles: [Obstacle]) -> Layout {
   var lone = List<Obstacle>(), shapes = List<Frozen<Shape>>()
   for group in groups(circles) {
     if 2 <= group.size <= most_in_shape {
-      // The fit depends a little on the circles' order, and the caller's shouldn't matter.
-      shapes.push(Frozen.of(Shape(group.sorted_by(circle => (circle.center.x, circle.center.y)))))
+      shapes.push(Frozen.of(Shape(group.sorted_by(leftmost))))
     } else {
       lone.extend(group)
     }
   }
 
+  shapes.sort_by(shape => leftmost(shape.circles[0]))
   Layout { obstacles, circles, lone, shapes }
 }
+
+// A fit depends a little on the order of circles and shapes, and the caller's shouldn't matter. In
+// this order, a ring comes before whatever is inside it.
+fn leftmost(circle: Obstacle) -> (F64, F64) { (circle.center.x - circle.radius, circle.center.y) }
 
 // Puts together the circles that overlap, directly or through others.
 fn groups(circles: [Obstacle]) -> List<List<Obstacle>> {
