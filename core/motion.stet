@@ -67,6 +67,16 @@ pub fn longest_accurate_seconds(air: Air, whirlpools: [Whirlpool]) -> F64 {
     fastest = max(fastest, wind.length() / air.layout.circles[i].radius)
   }
 
+  // Air passes a lone circle at twice that wind, but can pass the end of a shape far faster.
+  if not air.layout.shapes.is_empty() {
+    flow = Flow(air, whirlpools)
+    for shape in air.layout.shapes {
+      for i, velocity in flow.velocities_round(shape) {
+        fastest = max(fastest, velocity.length() / 2.0 / shape.probes[i].radius)
+      }
+    }
+  }
+
   max_radians / fastest
 }
 

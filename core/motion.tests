@@ -105,3 +105,10 @@ test "a crosswind carries smoke freely across the front of a circle" {
   starts = List.filled_by(21, i => vec2(-21.0, F64(i - 10) / 10.0))
   expect motion.carry_smoke(starts) == motion.carry(starts)
 }
+
+test "in a substep, the air at a wall's end goes no further than at a lone circle's side" {
+  wall = List.filled_by(9, i => Obstacle { center: vec2(0.0, F64(i) * -25.0), radius: 20.0 })
+  air = Air { strength_unit: tau, breeze: vec2(200.0, 0.0), layout: Layout(wall) }
+  speed = Flow(air, []).velocities([vec2(0.0, 20.0)])[0].length()
+  expect speed > 700.0 and (speed * longest_accurate_seconds(air, [])).is_near(10.0, 0.2)
+}

@@ -8,8 +8,8 @@ import ./outline { Arc, Outline }
 import ./plane { Vec }
 import ./vortex { Vortex, point_vortex }
 
-// A place on the outline where the air is measured.
-pub data Probe { position: Vec, outward: Vec, weight: F64 }
+// A place on the outline where the air is measured, with the radius of the rim there.
+pub data Probe { position: Vec, outward: Vec, radius: F64, weight: F64 }
 
 pub type Shape {
   pub readonly circles: List<Obstacle>,
@@ -39,6 +39,7 @@ pub fn Shape.new(circles: [Obstacle]) -> Shape {
   probes = pieces.flat_map(piece => [0.25, 0.75].map(share => Probe {
     position: piece.position(share),
     outward: piece.outward(share),
+    radius: piece.circle.radius,
     weight: min(outline.crease_distance(piece.position(share)) / crease_reach, 1.0),
   }))
 
