@@ -156,8 +156,9 @@ pub fn Flow.velocities(self, positions: [Vec]) -> List<Vec> {
 
 const lanes = 16
 
-// Nearly all of a step's time is spent here, so positions are worked on side by side.
-simd fn Flow.velocities_in_the_open(self, positions: [Vec]) -> List<Vec> {
+// The same, for positions that no obstacle covers. Nearly all of a step's time is spent here, so
+// they're worked on side by side.
+pub simd fn Flow.velocities_in_the_open(self, positions: [Vec]) -> List<Vec> {
   var out = List<Vec>()
   out.reserve(positions.size)
   for group in positions.chunks(lanes) {

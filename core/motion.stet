@@ -16,7 +16,7 @@ pub fn Motion.new(air: Air, whirlpools: [Whirlpool], seconds: F64) -> Motion {
   at_start = Flow(air, whirlpools)
   starts = whirlpools.map(whirlpool => whirlpool.position)
   var moved = copy whirlpools
-  for i, position in advanced(starts, at_start, starts, seconds / 2.0) {
+  for i, position in advanced(starts, at_start.velocities(starts), air, seconds / 2.0) {
     moved[i].position = position
   }
 
@@ -31,8 +31,8 @@ pub fn Motion.carry(self, starts: [Vec]) -> List<Vec> {
   claim result.size == starts.size
   claim every position in result { is_outside(@obstacles(), position) }
 
-  midpoints = advanced(starts, @at_start, starts, @seconds / 2.0)
-  advanced(starts, @halfway, midpoints, @seconds)
+  midpoints = advanced(starts, @at_start.velocities(starts), @air(), @seconds / 2.0)
+  advanced(starts, @halfway.velocities_in_the_open(midpoints), @air(), @seconds)
 }
 
 // Does the same for smoke, which would otherwise stop where it meets a circle head on. A whirlpool
@@ -44,12 +44,11 @@ pub fn Motion.carry_smoke(self, starts: [Vec]) -> List<Vec> {
   steered(@air(), starts, @carry(starts), @seconds)
 }
 
-// Moves each start in a straight line, at the velocity that's found at its probe.
-fn advanced(starts: [Vec], flow: Flow, probes: [Vec], seconds: F64) -> List<Vec> {
-  velocities = flow.velocities(probes)
+// Moves each start in a straight line, and then out of any obstacle.
+fn advanced(starts: [Vec], velocities: [Vec], air: Air, seconds: F64) -> List<Vec> {
   List.filled_by(
     starts.size,
-    i => outside(flow.air.layout.obstacles, starts[i] + velocities[i] * seconds),
+    i => outside(air.layout.obstacles, starts[i] + velocities[i] * seconds),
   )
 }
 
