@@ -173,7 +173,7 @@ pub fn Scene.set_obstacles(edit self, circles: [Obstacle]) fails Problem {
 
   if not circles.all(circle => is_in_range(circle.center)) { fail :bad_position }
   if not circles.all(circle => is_size(circle.radius)) { fail :bad_radius }
-  @air.layout = Layout(circles)
+  @air.layout = Layout(circles, @air.layout.shapes)
   @smoke.move_out_of(circles)
   @pools.move_out_of(circles)
 }

@@ -820,6 +820,15 @@ test "air goes round a wall and its neighbor too, whichever is given first" {
   expect scene.flow_at(Vec.zero()) == scene_with(neighbor + wall).flow_at(Vec.zero())
 }
 
+test "the flow is that of the latest obstacles, whatever was there before" {
+  moved = wall.map(each => Obstacle { ..each, center: each.center + vec2(0.0, 1.0) })
+  earlier = each(wall[..], wall[1..], moved[..], (moved + ring)[..])
+  var scene = scene_with(earlier)
+  latest = wall + [circle(300.0, 0.0, 20.0)]
+  scene.set_obstacles(latest)
+  expect scene == scene_with(latest)
+}
+
 test "a bad obstacle is refused, along with the rest" {
   var scene = Scene()
   expect scene.set_obstacles([pillar, Obstacle { ..pillar, radius: 0.0 }]) fails :bad_radius

@@ -18,14 +18,19 @@ pub type Layout {
 // bends the air as if it were alone.
 const most_in_shape = 32
 
-pub fn Layout.new(obstacles: [Obstacle]) -> Layout {
+// Any of the known shapes that's still there is used again, so moving one obstacle costs the rest
+// nothing.
+pub fn Layout.new(obstacles: [Obstacle], known: [Frozen<Shape>] = []) -> Layout {
   claim identical(result.obstacles, obstacles)
 
   circles = without_hidden(obstacles)
   var lone = List<Obstacle>(), shapes = List<Frozen<Shape>>()
   for group in groups(circles) {
     if 2 <= group.size <= most_in_shape {
-      shapes.push(Frozen.of(Shape(group.sorted_by(leftmost))))
+      members = group.sorted_by(leftmost)
+      shapes.push(
+        known.first_where(shape => shape.circles == members) else Frozen.of(Shape(members))
+      )
     } else {
       lone.extend(group)
     }
