@@ -719,9 +719,9 @@ test "a breeze slows in front of a wall, and is fast past its end" {
   expect is_near(scene.flow_at(vec2(100.0, 115.0)), vec2(95.7, 0.0), 5.0)
 }
 
-// Places just outside the outline, with the way out at each. They're at least a tenth of a radius
-// from every other circle, by the smaller radius of the two.
-fn outline_of(circles: [Obstacle]) -> List<(Vec, Vec)> {
+// Places just outside the outline, with the way out at each. They're at least this share of a
+// radius from every other circle, by the smaller radius of the two.
+fn outline_of(circles: [Obstacle], margin: F64) -> List<(Vec, Vec)> {
   var places = List<(Vec, Vec)>()
   for own in circles {
     for n in 0..180 {
@@ -729,7 +729,7 @@ fn outline_of(circles: [Obstacle]) -> List<(Vec, Vec)> {
       position = own.center + outward * (own.radius * 1.000001)
       is_bare = circles.all(other => {
         gap = (position - other.center).length() - other.radius
-        other == own or gap >= min(own.radius, other.radius) / 10.0
+        other == own or gap >= min(own.radius, other.radius) * margin
       })
 
       if is_bare { places.push((position, outward)) }
@@ -741,7 +741,7 @@ fn outline_of(circles: [Obstacle]) -> List<(Vec, Vec)> {
 
 // The fastest that the air crosses the outline, away from the creases.
 fn worst_leak(scene: Scene, circles: [Obstacle]) -> F64 {
-  places = outline_of(circles)
+  places = outline_of(circles, 0.1)
   velocities = scene.flow_at_each(places.map(place => place.0))
   List.filled_by(places.size, i => velocities[i].dot(places[i].1).abs()).max() else 0.0
 }
@@ -790,7 +790,7 @@ test "air goes round any shape, and doesn't circle it" (
 
   open_air = copy scene
   scene.set_obstacles(circles)
-  speeds = open_air.flow_at_each(outline_of(circles).map(place => place.0)).map(Vec.length)
+  speeds = open_air.flow_at_each(outline_of(circles, 0.0).map(place => place.0)).map(Vec.length)
   fastest = speeds.max() else panic("a shape has an outline")
   expect worst_leak(scene, circles) <= fastest / 10.0
 
@@ -827,6 +827,19 @@ test "the flow is that of the latest obstacles, whatever was there before" {
   latest = wall + [circle(300.0, 0.0, 20.0)]
   scene.set_obstacles(latest)
   expect scene == scene_with(latest)
+}
+
+test "a weak whirlpool and smoke both follow the sampled flow round a wall" {
+  var scene = scene_with(wall), leaf = vec2(20.0, 40.0)
+  _ = scene.add_source(Source { position: leaf })
+  scene.add_whirlpool(Whirlpool { position: leaf, strength: 1 })
+  for _ in 0..200 {
+    leaf += scene.flow_at(leaf + scene.flow_at(leaf) * 0.01) * 0.02
+  }
+
+  smoke = scene.step(4.0)[0].points[0].position
+  expect leaf.x > 130.0 and is_near(smoke, leaf, 0.1)
+  expect is_near(scene.whirlpools()[0].position, leaf, 0.1) and strengths_in(scene) == [1]
 }
 
 test "a bad obstacle is refused, along with the rest" {
@@ -932,6 +945,28 @@ test "the smoke is the same in any unit of length" {
     position: point.position * unit,
     density: point.density / unit,
   })
+}
+
+// Aims one line at a lone circle's center, and another at a wall beyond it.
+fn detours_in(unit: F64) -> List<Vec> {
+  var scene = Scene(Settings { spacing: 4.0 * unit })
+  scene.set_breeze(vec2(100.0, 0.0) * unit)
+  scene.set_obstacles((wall[2..5] + [circle(-20.0, 0.0, 10.0)]).map(each => Obstacle {
+    center: each.center * unit,
+    radius: each.radius * unit,
+  }))
+
+  for y in [0.0, 15.0] {
+    _ = scene.add_source(Source { position: vec2(-40.0, y) * unit })
+  }
+
+  scene.step(2.5).flat_map(ribbon => ribbon.points.map(point => point.position / unit))
+}
+
+test "smoke gets round obstacles in the same way in any unit of length" {
+  (in_pixels, scaled) = (detours_in(1.0), detours_in(each(1e-7, 0.3, 1e6)))
+  expect in_pixels.size > 100 and scaled.size == in_pixels.size
+  for i, position in scaled { expect is_near(position, in_pixels[i], 1e-3) }
 }
 
 // Ordinary numbers, and those at the ends of the ranges.
@@ -1044,6 +1079,53 @@ test "whatever is done, the budgets hold, and all is finite and clear of obstacl
     centers = scene.whirlpools().map(whirlpool => whirlpool.position).filter(is_in_range)
     expect scene.flow_at_each(centers).all(Vec.is_finite)
   }
+}
+
+// A circle that's within 10 to some power of touching the one before, from outside or inside.
+data Graze { radius: Magnitude, angle: u8, is_inside: Bool, power: Int where -17 <= it <= 0 }
+
+type Grazes = List<Graze> where it.size <= 4
+
+test "however circles lie, all is finite and clear of them, and no ink is made or lost" (
+  start: Place,
+  grazes: Grazes,
+  wind: Place,
+  strength: Int,
+  core: Magnitude,
+) {
+  set_time_limit(120s)
+  var last = Obstacle { center: start.position(), radius: core.value }
+  var circles: List<Obstacle> = [last]
+  for graze in grazes {
+    (radius, slack) =
+      (graze.radius.value, min(graze.radius.value, last.radius) * (10.0).powi(graze.power))
+    gap = if graze.is_inside {
+      (last.radius - radius).abs() + slack
+    } else {
+      last.radius + radius - slack
+    }
+
+    center = last.center + direction(F64(graze.angle) / 256.0) * gap
+    if not is_in_range(center) { continue }
+    last = Obstacle { center, radius }
+    circles.push(last)
+  }
+
+  var scene = Scene(Settings { shortest_substep: 0.02 })
+  scene.set_breeze(wind.position())
+  scene.set_obstacles(circles)
+  scene.add_whirlpool(Whirlpool { position: last.center, strength, radius: core.value })
+  for each in circles { _ = scene.add_source(Source { position: each.center }) }
+
+  ribbons = scene.step(0.08)
+  expect specks_in(ribbons) == circles.size * 4_000_000_000
+  expect strengths_in(scene).sum() == strength
+  smoke = ribbons.flat_map(ribbon => ribbon.points.map(point => point.position))
+  for position in smoke + scene.whirlpools().map(whirlpool => whirlpool.position) {
+    expect position.is_finite() and is_clear(circles, position)
+  }
+
+  expect scene.flow_at_each(circles.map(each => each.center)).all(Vec.is_finite)
 }
 
 expect "{Problem.unknown_source}" == "the scene has no such source"
