@@ -44,10 +44,12 @@ None.
   obstacle is put on a line, one crosses it for a few frames.
 - Smoke that has all but stopped at a lone circle's very front or back, as the breeze has them, is
   moved on at up to a tenth of the breeze's speed. Whirlpools and the sampled flow get no such help,
-  and with no breeze nor does smoke.
+  and with no breeze nor does smoke. If a whirlpool or another obstacle has already turned a line
+  aside, it goes on that side.
 - A line that's aimed up to about 0.0014 of the radius to the negative side still takes the positive
   one, and up to 0.005 if its source is close. One that's right on that edge, or that whirlpools
   drape across a circle, can go both ways and tear.
+- A circle that pokes out of another by a trillionth of the radius or less counts as inside it.
 - Inside an obstacle, the flow is that at the nearest rim, less any part that leads further in.
 - A whirlpool that turns too fast for `shortest_substep` throws the smoke out of its core.
 - A step chooses its substeps from how things are when it starts, so a step of many seconds can be

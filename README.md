@@ -65,18 +65,39 @@ A call fails with a `Problem` if a number is a NaN or out of range, and then cha
 Positions may be up to 1e9 from 0, and sizes from 1e-9 to 1e9.
 
 ## Obstacles
-No air crosses the rim of a lone circle. Circles that overlap, directly or through others, act as one
-solid shape, so you can build a wall or a hand from up to 32 of them. A circle that's repeated, or
-lies inside another, makes no difference and doesn't count.
+Circles that overlap, directly or through others, act as one solid shape, so you can build a wall or
+a hand from up to 32 of them. The breeze doesn't reach air that a ring of them shuts in. A circle
+that's repeated, or lies inside another, makes no difference and doesn't count.
+
+No air crosses the rim of a circle that's by itself. A shape's flow is approximate. This is the
+fastest that air was measured to cross an outline, as a share of the fastest that the breeze and
+whirlpools alone would give there. It leaves out the creases: places that are nearer to another
+circle than a tenth of the smaller one's radius. The wall is seven circles of radius 20, 25 apart.
+
+| Scene | Air that crosses |
+|-|-:|
+| The wall, in a breeze or with a whirlpool at any distance | 1% |
+| Random shapes of up to 32 circles of radius 10 to 40, in a breeze | 2% |
+| The same, with a whirlpool 15 from the outline, 5 from it, or touching it | 4%, 5%, 9% |
+| Circles that overlap by less than a fiftieth of a radius, in a breeze | 2% |
+| The same, with a whirlpool at those three distances | 2%, 8%, 14% |
+| Radii from 2 to 200 in one shape, in a breeze | 3% |
+| The same, with a whirlpool at those three distances | 4%, 10%, 18% |
+| Two walls, with a gap of 40, 20, 10 or 2 | 8%, 13%, 28%, 160% |
+| A lone circle of radius 20, at those gaps from the wall | 2%, 7%, 22%, 110% |
+| A wall of 33 circles, each of which bends the air as if it were alone | 110% |
+
+So have neighbors overlap, or leave a radius or two between them. Smoke that would leak in slides
+along the rim, and may gather in a crease.
 
 A line that's aimed at a lone circle's center goes round it, on the side that a positive turn from
 the breeze leads to. In a breeze along x, that's the side of greater y. One that's aimed a hundredth
 of the radius or more to one side goes on that side. `flow_at` is still zero at the very front, so a
-leaf can stop there.
+leaf can stop there. So can a line that's aimed at the exact middle of a shape.
 
 ## Speed
 A substep's time grows with points times whirlpools. A frame at 60 Hz is one substep, unless
-whirlpools spin very fast or an obstacle is small for the wind. On one core of a Xeon with
+whirlpools spin very fast or an obstacle is small for the wind round it. On one core of a Xeon with
 AVX-512, bench/main.stet gives about:
 
 | Points | Whirlpools | Obstacles | A frame |
@@ -84,7 +105,14 @@ AVX-512, bench/main.stet gives about:
 | 10,000 | 20 | 0 | 1 ms |
 | 10,000 | 200 | 4 | 5 ms |
 | 10,000 | 200 | 30 | 12 ms |
+| 10,000 | 200 | a wall of 7 | 6 ms |
+| 10,000 | 200 | a wall of 32 | 12 ms |
 | 100,000 | 1,000 | 4 | 170 ms |
+
+`set_obstacles` fits each shape that's new or has moved. That takes 1 ms for the wall of 7, 6 ms for
+a ring of 16, and up to 300 ms for 32 circles, so only move small shapes in every frame. Shapes allow
+for one another, which is slow if there are very many: with 300 circles of radius 20 scattered over
+a screen, a frame takes 0.3 s.
 
 ## What's proved
 These are about calls that return. That none panics is only tested.
@@ -122,6 +150,8 @@ panic if it couldn't be met.
 
 ## What's only tested
 - The flow and the motion, against known solutions and plain versions of both.
+- Which circles make a shape, that the air goes round it, and that hidden circles change nothing.
+- That a line which meets a lone circle head on gets round it whole, and on which side.
 - That a source's line follows its path, and that smoke lasts for its lifetime at any speed.
 - The number of substeps, the points' ages, and which line and source each bit of ink belongs to.
 - When and where a segment is split, and which of two equally faint ones goes.

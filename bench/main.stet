@@ -11,12 +11,13 @@ fn small_whirlpool(edit rng: random.Rng) -> Whirlpool {
   Whirlpool { position: anywhere(edit rng), strength: rng.between(-4000, 4000) }
 }
 
-fn time_frames(max_points: Int, max_whirlpools: Int, obstacle_count: Int) {
+// The obstacles are scattered, or else overlap in a wall across the middle.
+fn time_frames(max_points: Int, max_whirlpools: Int, obstacle_count: Int, is_wall: Bool = false) {
   var rng = random.new(1), scene = Scene(Settings { max_points, max_whirlpools })
   scene.set_breeze(vec2(20.0, 0.0))
-  scene.set_obstacles(List.filled_by(obstacle_count, _ => Obstacle {
-    center: anywhere(edit rng),
-    radius: 40.0,
+  scene.set_obstacles(List.filled_by(obstacle_count, i => {
+    if not is_wall { return Obstacle { center: anywhere(edit rng), radius: 40.0 } }
+    Obstacle { center: vec2(960.0, 540.0 + F64(i - obstacle_count / 2) * 25.0), radius: 20.0 }
   }))
 
   for _ in 0..max_whirlpools { scene.add_whirlpool(small_whirlpool(edit rng)) }
@@ -34,8 +35,9 @@ fn time_frames(max_points: Int, max_whirlpools: Int, obstacle_count: Int) {
   }
 
   ms = (Clock.monotonic() - start).float_seconds() * 1000.0 / F64(frames)
+  kind = if is_wall { "circles in a wall" } else { "obstacles" }
   Console.print(
-    "{max_points} points, {max_whirlpools} whirlpools, {obstacle_count} obstacles: {ms.to_fixed(1)} ms"
+    "{max_points} points, {max_whirlpools} whirlpools, {obstacle_count} {kind}: {ms.to_fixed(1)} ms"
   )
 }
 
@@ -44,5 +46,7 @@ fn main() {
   time_frames(10_000, 200, 0)
   time_frames(10_000, 200, 4)
   time_frames(10_000, 200, 30)
+  time_frames(10_000, 200, 7, is_wall: true)
+  time_frames(10_000, 200, 32, is_wall: true)
   time_frames(100_000, 1000, 4)
 }
