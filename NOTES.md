@@ -1,7 +1,9 @@
 # Notes
 
 ## Open questions about the spec
-None.
+- **Should a whirlpool that a ring shuts in be felt outside it?** It is, since the ticket says that a
+  shape is no whirlpool itself, so far away the ring makes no difference. To hide it, the ring would
+  have to spin the other way.
 
 ## Rules that must always hold
 1. Merging never changes the whirlpools' total strength.
@@ -25,7 +27,8 @@ None.
 - A whirlpool of strength 0 is accepted and ignored.
 - A segment is halved at most once in a substep, so one that's stretched very fast can briefly be
   longer than `spacing`. A curved one is split sooner, down to a quarter of `spacing`. The new
-  point is on the curve, but at most a quarter of `spacing` from the segment.
+  point is on the curve, but at most a quarter of `spacing` from the segment. Just in front of a
+  lone circle it's nearer still, so that it goes round on the same side as its neighbors.
 - Of equally faint segments in one ribbon, the older goes first.
 - Dropping a segment from the middle of a ribbon breaks it in two, and the gap never closes. So does
   splitting a segment that's down to its last billionth of ink.
@@ -37,8 +40,7 @@ None.
 - In still air, smoke piles up at its source, in about 16 dense segments.
 - A segment fades by the age of its middle, and is split if its ends' ages are more than an eighth
   of `lifetime` apart. So its older end can outlive `lifetime` by about a sixteenth.
-- A whirlpool that a ring shuts in still turns the air outside it, since the ring is no whirlpool
-  itself. Circles that only touch aren't one shape.
+- Circles that only touch aren't one shape.
 - Whatever an obstacle covers is pushed to the nearest place that none covers.
 - Only points are kept out of obstacles, so the segment between two can cut across a rim. If an
   obstacle is put on a line, one crosses it for a few frames.

@@ -69,10 +69,11 @@ Circles that overlap, directly or through others, act as one solid shape, so you
 a hand from up to 32 of them. The breeze doesn't reach air that a ring of them shuts in. A circle
 that's repeated, or lies inside another, makes no difference and doesn't count.
 
-No air crosses the rim of a circle that's by itself. A shape's flow is approximate. This is the
-fastest that air was measured to cross an outline, as a share of the fastest that the breeze and
-whirlpools alone would give there. It leaves out the creases: places that are nearer to another
-circle than a tenth of the smaller one's radius. The wall is seven circles of radius 20, 25 apart.
+The flow round one circle has no air crossing its rim. With several, or a shape, it's approximate.
+This is the fastest that air was measured to cross an outline, as a share of the fastest that the
+breeze and whirlpools alone would give there. It leaves out the creases: places that are nearer to
+another circle than a tenth of the smaller one's radius. The wall is seven circles of radius 20, 25
+apart, and a whirlpool has the default radius.
 
 | Scene | Air that crosses |
 |-|-:|
