@@ -1,9 +1,10 @@
 # Notes
 
 ## Open questions about the spec
-- **Should a whirlpool that a ring shuts in be felt outside it?** It is, since the ticket says that a
-  shape is no whirlpool itself, so far away the ring makes no difference. To hide it, the ring would
-  have to spin the other way.
+- **Should an obstacle that's taken away between its two eddies still shed the second?** It doesn't,
+  since a circle carries on only from the one that had its place in the list, and an eddy needs an
+  obstacle to be born behind. So a spoon that's dipped in again and again, each time for just one
+  eddy, leaves eddies of one spin. A half-life clears them.
 
 ## Rules that must always hold
 1. Merging never changes the whirlpools' total strength.
@@ -11,15 +12,22 @@
 3. Splitting a segment neither makes nor loses ink.
 4. I never get more points than my budget.
 5. No segment is dropped while a fainter one stays, and visible smoke only goes to meet the budget.
-6. No point of smoke and no whirlpool is ever inside an obstacle.
+6. No point of smoke and no whirlpool is ever inside an obstacle, however obstacles move.
 7. A bad number is refused and changes nothing, so I never get a NaN to draw. Nor do I get one
    however the circles lie.
-8. Getting round an obstacle neither makes nor loses ink, and changes no whirlpool's strength.
+8. Moving an obstacle, or getting round one, neither makes nor loses ink.
+9. Stirring never winds the air up: at birth, an obstacle's eddies cancel exactly, two by two.
+10. A step changes a spin's total strength only by shedding and dying away.
+11. Dying never strengthens a whirlpool or turns its spin round.
 
 ## Other rules that a user would notice
 - The faintest segment is the one of lowest density, and not the one with the least ink.
 - Smoke fades with age, as well as when it thins. An infinite `lifetime` turns that off.
-- A whirlpool dies only when the caller removes it.
+- A whirlpool goes when the caller removes it, or when it has died away. That's once its curve is
+  under two thirds, so that a merged one is gone in time too.
+- A merged whirlpool's curve goes on from the sum of the two curves, but from no further than a half
+  from the sum of the two strengths.
+- A whirlpool that a ring shuts in is still felt outside it.
 - Ink is rounded in each substep, since a source that faint can't be seen: 1e-7 a second comes out
   20% high at 60 Hz, and as nothing at 240 Hz.
 - The pair that merges is the one whose merging least disturbs the smoke: close, weak and far from it.
@@ -41,18 +49,26 @@
 - A segment fades by the age of its middle, and is split if its ends' ages are more than an eighth
   of `lifetime` apart. So its older end can outlive `lifetime` by about a sixteenth.
 - Circles that only touch aren't one shape.
+- A circle can travel out of the range of positions. It goes on, but can't be set again out there.
+- A shape of more than 32 circles sheds as one obstacle too.
+- A circle that's hidden, or isn't the first of its shape, keeps its own count of the wind and its
+  own turn, and goes on from those once it sheds again.
+- The wind that has passed an obstacle is counted as a distance, in any direction, and is held
+  against the obstacle's present width. What's left over after an eddy counts toward the next.
+- An eddy isn't shed if its opposite wouldn't fit in an Int.
 - Whatever an obstacle covers is pushed to the nearest place that none covers.
 - Only points are kept out of obstacles, so the segment between two can cut across a rim. If an
   obstacle is put on a line, one crosses it for a few frames.
-- Smoke that has all but stopped at a lone circle's very front or back, as the breeze has them, is
-  moved on at up to a tenth of the breeze's speed. Whirlpools and the sampled flow get no such help,
-  and with no breeze nor does smoke. If a whirlpool or another obstacle has already turned a line
+- Smoke that has all but stopped at a lone circle's very front or back, as its wind has them, is
+  moved on at up to a tenth of that wind's speed. Whirlpools and the sampled flow get no such help,
+  and with no wind nor does smoke. If a whirlpool or another obstacle has already turned a line
   aside, it goes on that side.
 - A line that's aimed up to about 0.0014 of the radius to the negative side still takes the positive
   one, and up to 0.005 if its source is close. One that's right on that edge, or that whirlpools
   drape across a circle, can go both ways and tear.
 - A circle that pokes out of another by a trillionth of the radius or less counts as inside it.
-- Inside an obstacle, the flow is that at the nearest rim, less any part that leads further in.
+- Inside an obstacle, the flow is that at the nearest rim, less any part that leads further in, as
+  seen from the obstacle.
 - A whirlpool that turns too fast for `shortest_substep` throws the smoke out of its core.
-- A step chooses its substeps from how things are when it starts, so a step of many seconds can be
-  less accurate than the same time in frames.
+- A step chooses its substeps from how things are when it starts, and not from the eddies that it
+  sheds. So a step of many seconds can be less accurate than the same time in frames.
