@@ -55,6 +55,7 @@ pub table Problem    | message: Str {
   bad_seconds        | "a step must be from 0 to 1e9 seconds"
   too_strong         | "the whirlpools of one spin would add up to more than an Int holds"
   unknown_source     | "the scene has no such source"
+  bad_velocity       | "an obstacle's velocity must be within 1e9 of 0 on each axis"
 }
 
 Problem is Shown {
@@ -164,7 +165,9 @@ pub fn Scene.set_breeze(edit self, velocity: Vec) fails Problem {
 // Replaces all the obstacles, and pushes aside any smoke and whirlpools that the new ones cover.
 pub fn Scene.set_obstacles(edit self, circles: [Obstacle]) fails Problem {
   claim succeeds == every circle in circles {
-    is_valid_vector(circle.center) and is_valid_size(circle.radius)
+    is_valid_vector(circle.center)
+      and is_valid_size(circle.radius)
+      and is_valid_vector(circle.velocity)
   }
 
   claim if succeeds { identical(@air.layout.obstacles, circles) }
@@ -173,6 +176,7 @@ pub fn Scene.set_obstacles(edit self, circles: [Obstacle]) fails Problem {
 
   if not circles.all(circle => is_in_range(circle.center)) { fail :bad_position }
   if not circles.all(circle => is_size(circle.radius)) { fail :bad_radius }
+  if not circles.all(circle => is_in_range(circle.velocity)) { fail :bad_velocity }
   @air.layout = Layout(circles, @air.layout.shapes)
   @smoke.move_out_of(circles)
   @pools.move_out_of(circles)

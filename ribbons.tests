@@ -842,6 +842,37 @@ test "a weak whirlpool and smoke both follow the sampled flow round a wall" {
   expect is_near(scene.whirlpools()[0].position, leaf, 0.1) and strengths_in(scene) == [1]
 }
 
+fn moving(circles: [Obstacle], velocity: Vec) -> List<Obstacle> {
+  circles.map(each => Obstacle { ..each, velocity })
+}
+
+const spoon = Obstacle { center: Vec.zero(), radius: 20.0, velocity: vec2(50.0, 0.0) }
+
+test "a circle that moves pushes the air, unless it goes with the breeze" {
+  (breeze, ahead, beside) = each((0.0, 12.5, -12.5), (50.0, 50.0, 50.0))
+  scene = scene_with([spoon], vec2(breeze, 0.0))
+  expect is_near(scene.flow_at(vec2(40.0, 0.0)), vec2(ahead, 0.0), 1e-9)
+  expect is_near(scene.flow_at(vec2(0.0, 40.0)), vec2(beside, 0.0), 1e-9)
+}
+
+test "a wall that moves pushes the air ahead of it" {
+  scene = scene_with(moving(wall, vec2(-50.0, 0.0)), Vec.zero())
+  expect is_near(scene.flow_at(vec2(60.0, 0.0)), vec2(-39.6, 0.0), 3.0)
+}
+
+test "a leaf inside a circle that moves keeps up with the nearest rim" {
+  scene = scene_with([circle(0.0, 500.0, 1.0), spoon], Vec.zero())
+  expect is_near(scene.flow_at(vec2(each(15.0, -15.0), 0.0)), spoon.velocity, 1e-6)
+}
+
+test "a bad velocity is refused, and changes nothing" {
+  bad = each(F64.nan(), F64.infinity(), -2e9)
+  velocity = each(vec2(bad, 0.0), vec2(0.0, bad))
+  var scene = scene_with([spoon])
+  expect scene.set_obstacles([pillar, Obstacle { ..ball, velocity }]) fails :bad_velocity
+  expect scene == scene_with([spoon])
+}
+
 test "a bad obstacle is refused, along with the rest" {
   var scene = Scene()
   expect scene.set_obstacles([pillar, Obstacle { ..pillar, radius: 0.0 }]) fails :bad_radius

@@ -20,6 +20,9 @@ pub fn Air.swirl(self, whirlpool: Whirlpool) -> F64 {
   F64(whirlpool.strength) * @strength_unit / tau
 }
 
+// The breeze, as an obstacle feels it.
+pub fn Air.wind(self, obstacle: Obstacle) -> Vec { @breeze - obstacle.velocity }
+
 // The images that lie near an obstacle's center are summed into one short power series, so each
 // obstacle costs a dozen terms, and not another vortex for every whirlpool. An image that's this
 // share of the radius from the center loses about 1e-5 of its effect on the rim.
@@ -56,7 +59,7 @@ pub fn Flow.new(air: Air, whirlpools: [Whirlpool]) -> Flow {
 
   met = copy flow.vortices
   for obstacle in air.layout.lone {
-    flow.series.push(reflect(air.breeze, met, obstacle, edit flow.vortices))
+    flow.series.push(reflect(air.wind(obstacle), met, obstacle, edit flow.vortices))
   }
 
   if not air.layout.lone.is_empty() { flow.refit(first_barrier) }
@@ -75,9 +78,10 @@ fn Flow.refit(edit self, first_barrier: Int) {
   }
 }
 
-// The air's velocity at each of a shape's probes.
+// The air's velocity at each of a shape's probes, as seen from the shape.
 pub fn Flow.velocities_round(self, shape: Shape) -> List<Vec> {
   @velocities_in_the_open(shape.probes.map(probe => probe.position))
+    .map(velocity => velocity - shape.velocity())
 }
 
 // A fit is too coarse for a whirlpool that's close, so that has an image in each rim that it faces.
@@ -100,9 +104,9 @@ fn shallow_images(real: [Vortex], shape: Shape) -> List<Vortex> {
 
 // Returns an obstacle's series, and adds the images that are too near its rim for that to
 // `shallow`.
-fn reflect(breeze: Vec, met: [Vortex], obstacle: Obstacle, edit shallow: List<Vortex>) -> Series {
+fn reflect(wind: Vec, met: [Vortex], obstacle: Obstacle, edit shallow: List<Vortex>) -> Series {
   var terms = [Vec.zero(); term_count]
-  terms[1] = -conjugate(breeze)
+  terms[1] = -conjugate(wind)
   for vortex in met {
     mirrored = image(vortex, obstacle)
     place = conjugate(mirrored.center - obstacle.center) / obstacle.radius
@@ -141,14 +145,16 @@ fn image(vortex: Vortex, obstacle: Obstacle) -> Vortex {
 }
 
 // Inside an obstacle, the velocity is that at its rim, less any part that leads further in. So a
-// leaf that has strayed inside slides out again.
+// leaf that has strayed inside slides out again, and isn't run over.
 pub fn Flow.velocities(self, positions: [Vec]) -> List<Vec> {
   clear = positions.map(position => outside(@air.layout.obstacles, position))
   var velocities = @velocities_in_the_open(clear)
   for i, position in positions {
     if clear[i] == position { continue }
     outward = (clear[i] - position).normalize_or_zero()
-    velocities[i] -= outward * min(velocities[i].dot(outward), 0.0)
+    rim = @air.layout.circles.min_by(circle => circle.distance_to(clear[i]))
+      else panic("one covers it")
+    velocities[i] -= outward * min((velocities[i] - rim.velocity).dot(outward), 0.0)
   }
 
   velocities

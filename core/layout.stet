@@ -44,10 +44,10 @@ pub fn Layout.new(obstacles: [Obstacle], known: [Frozen<Shape>] = []) -> Layout 
 // this order, a ring comes before whatever is inside it.
 fn leftmost(circle: Obstacle) -> (F64, F64) { (circle.center.x - circle.radius, circle.center.y) }
 
-// Puts together the circles that overlap, directly or through others.
+// Puts together the circles that are joined, directly or through others.
 fn groups(circles: [Obstacle]) -> List<List<Obstacle>> {
   var sets = UnionFind(), members = Map<Size, List<Obstacle>>()
-  for_each_overlap(circles, (first, second) => { _ = sets.union(first, second) })
+  for_each_joint(circles, (first, second) => { _ = sets.union(first, second) })
   for i, circle in circles { members.get_or_insert(sets.find(i), []).push(circle) }
   members.values()
 }
@@ -57,7 +57,7 @@ const rounding = 1e-12
 
 fn without_hidden(circles: [Obstacle]) -> List<Obstacle> {
   var is_hidden = List.filled(circles.size, false)
-  for_each_overlap(circles, (first, second) => {
+  for_each_joint(circles, (first, second) => {
     (inner, outer) = if circles[first].radius < circles[second].radius {
       (first, second)
     } else {
@@ -76,15 +76,18 @@ fn without_hidden(circles: [Obstacle]) -> List<Obstacle> {
   shown
 }
 
-// Visits each two circles that overlap, by their indexes, with the lower first. It sweeps along x,
-// so that a wide field of circles doesn't cost a test for every pair.
-fn for_each_overlap(circles: [Obstacle], visit: fn(Size, Size)) {
+// Circles whose velocities differ are only passing through each other.
+fn are_joined(a: Obstacle, b: Obstacle) -> Bool { a.overlaps(b) and a.velocity == b.velocity }
+
+// Visits each two circles that are joined, by their indexes, with the lower first. It sweeps along
+// x, so that a wide field of circles doesn't cost a test for every pair.
+fn for_each_joint(circles: [Obstacle], visit: fn(Size, Size)) {
   lefts = circles.map(circle => circle.center.x - circle.radius)
   order = List.filled_by(circles.size, i => i).sorted_by(i => lefts[i])
   for at, a in order {
     for b in order[at + 1..] {
       if lefts[b] > circles[a].center.x + circles[a].radius { break }
-      if circles[a].overlaps(circles[b]) { visit(min(a, b), max(a, b)) }
+      if are_joined(circles[a], circles[b]) { visit(min(a, b), max(a, b)) }
     }
   }
 }

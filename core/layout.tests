@@ -37,3 +37,12 @@ test "a shape has at most 32 circles, not counting repeats" {
   layout = Layout(row + row)
   expect layout.shapes.size == shapes and layout.lone.size == count - 32 * shapes
 }
+
+test "circles make a shape, or hide one another, only if their velocities are equal" {
+  (velocity, shown, shapes) = each((vec2(3.0, 0.0), 2, 1), (vec2(3.0, 1e-9), 3, 0))
+  big = Obstacle { ..circle(0.0, 0.0, 5.0), velocity: vec2(3.0, 0.0) }
+  others =
+    [circle(6.0, 0.0, 2.0), circle(-1.0, 0.0, 2.0)].map(each => Obstacle { ..each, velocity })
+  layout = Layout([big] + others[..])
+  expect layout.circles.size == shown and layout.shapes.size == shapes
+}

@@ -62,8 +62,9 @@ pub fn longest_accurate_seconds(air: Air, whirlpools: [Whirlpool]) -> F64 {
 
   // An obstacle has to be followed round in the wind that there would be without it.
   open_air = Flow(Air { ..air, layout: Layout([]) }, whirlpools)
-  for i, wind in open_air.velocities(air.layout.circles.map(obstacle => obstacle.center)) {
-    fastest = max(fastest, wind.length() / air.layout.circles[i].radius)
+  for i, velocity in open_air.velocities(air.layout.circles.map(obstacle => obstacle.center)) {
+    circle = air.layout.circles[i]
+    fastest = max(fastest, (velocity - circle.velocity).length() / circle.radius)
   }
 
   // Air passes a lone circle at twice that wind, but can pass the end of a shape far faster.

@@ -112,3 +112,12 @@ test "in a substep, the air at a wall's end goes no further than at a lone circl
   speed = Flow(air, []).velocities([vec2(0.0, 20.0)])[0].length()
   expect speed > 700.0 and (speed * longest_accurate_seconds(air, [])).is_near(10.0, 0.2)
 }
+
+test "an obstacle that moves gets the substep of one that stands in its wind" {
+  count = each(1, 5)
+  standing = List.filled_by(count, i => Obstacle { ..pillar, center: vec2(0.0, F64(i) * 25.0) })
+  moving = standing.map(circle => Obstacle { ..circle, velocity: vec2(-150.0, 30.0) })
+  windy = Air { strength_unit: tau, breeze: vec2(200.0, 0.0), layout: Layout(standing) }
+  calm = Air { strength_unit: tau, breeze: vec2(50.0, 30.0), layout: Layout(moving) }
+  expect longest_accurate_seconds(calm, []).is_near(longest_accurate_seconds(windy, []), 1e-12)
+}

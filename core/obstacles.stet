@@ -2,11 +2,14 @@
 import vectors { vec2 }
 import ./plane { Vec }
 
-pub data Obstacle { center: Vec, radius: F64 }
+pub data Obstacle { center: Vec, radius: F64, velocity: Vec = Vec.zero() }
 
 pub fn Obstacle.covers(self, position: Vec) -> Bool {
   (position - @center).length_squared() < @radius * @radius
 }
+
+// How far a position is outside the rim.
+pub fn Obstacle.distance_to(self, position: Vec) -> F64 { (position - @center).length() - @radius }
 
 // Circles that only touch don't overlap.
 pub fn Obstacle.overlaps(self, other: Obstacle) -> Bool {

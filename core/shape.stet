@@ -65,6 +65,8 @@ fn balance(vortices: [Vortex], hub: Obstacle) -> Vortex {
   point_vortex(hub.center, -vortices.sum(vortex => vortex.swirl), hub.radius)
 }
 
+pub fn Shape.velocity(self) -> Vec { @hub.velocity }
+
 fn Probe.leak(self, velocity: Vec) -> F64 { velocity.dot(@outward) * @weight }
 
 // Returns these vortices, and one more so that they have no swirl in all.
@@ -72,7 +74,7 @@ pub fn Shape.balanced(self, vortices: [Vortex]) -> List<Vortex> {
   vortices + [balance(vortices, @hub)]
 }
 
-// Given the air's velocity at each probe, returns the vortices that stop it crossing the outline.
+// Given the air's velocity past each probe, returns the vortices that stop it crossing the outline.
 pub fn Shape.barrier(self, velocities: [Vec]) -> List<Vortex> {
   amounts = @fit.solve(List.filled_by(@probes.size, i => -@probes[i].leak(velocities[i])))
   @balanced(List.filled_by(@row.size, i => Vortex { ..@row[i], swirl: @row[i].swirl * amounts[i] }))
