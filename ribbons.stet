@@ -133,7 +133,7 @@ pub type Scene {
   claim every pub method except [add_whirlpool, retain_whirlpools] {
     strengths(@pools.list) == strengths(old @pools.list)
   }
-  claim every pub method except [set_obstacles] { identical(@air.layout, old @air.layout) }
+  claim every pub method except [set_obstacles, step] { identical(@air.layout, old @air.layout) }
   claim every pub method except [set_breeze] { identical(@air.breeze, old @air.breeze) }
   claim every pub method except [add_source, set_source, remove_source] {
     identical(@sources, old @sources)
@@ -180,6 +180,13 @@ pub fn Scene.set_obstacles(edit self, circles: [Obstacle]) fails Problem {
   @air.layout = Layout(circles, @air.layout.shapes)
   @smoke.move_out_of(circles)
   @pools.move_out_of(circles)
+}
+
+// Returns the obstacles where they are now, in the order that they were given.
+pub fn Scene.obstacles(self) -> [Obstacle] {
+  claim identical(result, @air.layout.obstacles)
+
+  @air.layout.obstacles
 }
 
 // Adds a source of smoke. Its id is on each of its ribbons, so that they can have their own color.
@@ -271,6 +278,9 @@ pub fn Scene.step(edit self, seconds: F64) -> ignorable List<Ribbon> fails Probl
 
   claim strengths(@whirlpools()) == strengths((old self).whirlpools())
 
+  // Only the obstacles' centers change, and if none has a velocity, nothing about them does.
+  claim @air.layout.has_traveled_from(old @air.layout)
+
   // All ink is accounted for, and only the faintest segments go, to meet the budget.
   claim if succeeds {
     last Scene.take_substeps returned trims
@@ -309,6 +319,7 @@ fn Scene.take_substeps(edit self, count: Int, seconds: F64) -> ProofOnly<List<Tr
     invariant @smoke.comes_from(old @smoke.nodes, trims, specks_given(@sources, seconds))
 
     motion = Motion(@air, @pools.list, seconds)
+    @air = motion.at_end
     @pools.move_to(motion.carry(@pools.positions()))
     trim = @smoke.advance(motion, @sources)
     spec trims = trims + [trim]

@@ -865,6 +865,60 @@ test "a leaf inside a circle that moves keeps up with the nearest rim" {
   expect is_near(scene.flow_at(vec2(each(15.0, -15.0), 0.0)), spoon.velocity, 1e-6)
 }
 
+test "circles travel through each step, and are read back in the order given" {
+  frames = each(1, 120)
+  var scene =
+    scene_with([pillar, spoon, spoon, Obstacle { ..ball, velocity: vec2(0.0, -30.0) }], Vec.zero())
+  for _ in 0..frames { scene.step(2.0 / F64(frames)) }
+  [standing, first, repeat, last] = scene.obstacles() else panic("there were four")
+  expect standing == pillar and repeat == first
+  expect first == Obstacle { ..spoon, center: first.center }
+  expect is_near(first.center, vec2(100.0, 0.0), 1e-9)
+    and is_near(last.center, vec2(100.0, -60.0), 1e-9)
+}
+
+test "a circle that passes some smoke draws it along, and puts it back on its line" {
+  var scene = Scene()
+  id = scene.add_source(Source { position: vec2(0.0, 10.0) })
+  scene.step(1.0 / 60.0)
+  scene.remove_source(id)
+  scene.set_obstacles(moving([circle(-200.0, 0.0, 20.0)], vec2(100.0, 0.0)))
+  [ribbon] = after_frames(edit scene, 240) else panic("the line broke")
+  expect ribbon.points.all(point => is_near(point.position, vec2(13.7, 10.0), 0.5))
+}
+
+test "the flow round a wall travels with it, whether or not it's set again in each frame" {
+  is_set_again = each(false, true)
+  var scene = scene_with(moving(wall, vec2(-50.0, 0.0)), Vec.zero())
+  for _ in 0..120 {
+    if is_set_again { scene.set_obstacles(copy scene.obstacles()) }
+    scene.step(1.0 / 60.0)
+  }
+
+  expect is_near(scene.flow_at(vec2(-40.0, 0.0)), vec2(-39.6, 0.0), 3.0)
+  expect is_near(
+    scene.flow_at(vec2(-40.0, 0.0)),
+    scene_with(scene.obstacles(), Vec.zero()).flow_at(vec2(-40.0, 0.0)),
+    1e-6,
+  )
+}
+
+test "a ring that moves takes the air inside it along" {
+  var scene = scene_with(moving(ring, vec2(0.0, 40.0)))
+  scene.add_whirlpool(Whirlpool { position: vec2(30.0, 0.0), strength: 1 })
+  scene.step(1.0)
+  expect is_near(scene.whirlpools()[0].position, vec2(30.0, 40.0), 1.0)
+}
+
+test "a source that a circle runs over smokes from its rim" {
+  var scene = scene_with([spoon], Vec.zero())
+  _ = scene.add_source(Source { position: vec2(30.0, 5.0) })
+  for _ in 0..80 {
+    [ribbon] = scene.step(1.0 / 60.0) else panic("the line broke")
+    expect ribbon.points.all(point => is_clear(scene.obstacles(), point.position))
+  }
+}
+
 test "a bad velocity is refused, and changes nothing" {
   bad = each(F64.nan(), F64.infinity(), -2e9)
   velocity = each(vec2(bad, 0.0), vec2(0.0, bad))

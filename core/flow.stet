@@ -20,6 +20,11 @@ pub fn Air.swirl(self, whirlpool: Whirlpool) -> F64 {
   F64(whirlpool.strength) * @strength_unit / tau
 }
 
+// The same air, once its obstacles have traveled for some seconds.
+pub fn Air.after(self, seconds: F64) -> Air {
+  Air { strength_unit: @strength_unit, breeze: @breeze, layout: @layout.after(seconds) }
+}
+
 // The breeze, as an obstacle feels it.
 pub fn Air.wind(self, obstacle: Obstacle) -> Vec { @breeze - obstacle.velocity }
 

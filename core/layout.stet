@@ -1,10 +1,11 @@
-// How the obstacles lie against one another. It's worked out once, when they're set.
+// How the obstacles lie against one another. It's worked out once, when they're set, since circles
+// that are joined travel together.
 import graph { UnionFind }
 import ./obstacles { Obstacle }
 import ./shape { Shape }
 
 pub type Layout {
-  // Just as the caller gave them. Things are kept out of all of these.
+  // In the caller's order. Things are kept out of all of these.
   pub readonly obstacles: List<Obstacle>,
   // Those that the air meets, so none is repeated or lies inside another.
   pub readonly circles: List<Obstacle>,
@@ -38,6 +39,38 @@ pub fn Layout.new(obstacles: [Obstacle], known: [Frozen<Shape>] = []) -> Layout 
 
   shapes.sort_by(shape => leftmost(shape.circles[0]))
   Layout { obstacles, circles, lone, shapes }
+}
+
+// Whether these are the same circles as `before`, apart from their centers. If they were all
+// standing, nothing has changed.
+pub spec fn Layout.has_traveled_from(self, before: Layout) -> Bool {
+  @obstacles.size == before.obstacles.size
+    and (every at, circle in @obstacles {
+      identical(circle, Obstacle { ..before.obstacles[at], center: circle.center })
+    })
+    and if (every circle in before.obstacles {
+      circle.velocity.x == 0.0 and circle.velocity.y == 0.0
+    }) {
+      identical(self, before)
+    }
+}
+
+// The same obstacles, some seconds later.
+pub fn Layout.after(self, seconds: F64) -> Layout {
+  claim result.has_traveled_from(self)
+
+  if not @obstacles.any(Obstacle.is_moving) { return self }
+
+  shapes = @shapes.map(shape => {
+    if shape.circles[0].is_moving() { Frozen.of(shape.after(seconds)) } else { shape }
+  })
+
+  Layout {
+    obstacles: @obstacles.map(circle => circle.after(seconds)),
+    circles: @circles.map(circle => circle.after(seconds)),
+    lone: @lone.map(circle => circle.after(seconds)),
+    shapes: shapes.sorted_by(shape => leftmost(shape.circles[0])),
+  }
 }
 
 // A fit depends a little on the order of circles and shapes, and the caller's shouldn't matter. In

@@ -6,42 +6,46 @@ import ./obstacles { Obstacle, is_outside, outside }
 import ./plane { Vec }
 import ./whirlpools { Whirlpool }
 
-// The whirlpools move too, so the flow halfway through is not the flow at the start.
-pub type Motion { pub readonly seconds: F64, at_start: Flow, halfway: Flow }
-  claim identical(@halfway.air, @at_start.air)
+// The whirlpools and obstacles move too, so the flow halfway through is not the flow at the start.
+pub type Motion {
+  pub readonly seconds: F64,
+  at_start: Flow,
+  halfway: Flow,
+  pub readonly at_end: Air,
+}
 
 pub fn Motion.new(air: Air, whirlpools: [Whirlpool], seconds: F64) -> Motion {
-  claim identical(result.obstacles(), air.layout.obstacles) and identical(result.seconds, seconds)
+  claim identical(result.at_end, air.after(seconds)) and identical(result.seconds, seconds)
 
-  at_start = Flow(air, whirlpools)
+  (at_start, halfway) = (Flow(air, whirlpools), air.after(seconds / 2.0))
   starts = whirlpools.map(whirlpool => whirlpool.position)
   var moved = copy whirlpools
-  for i, position in advanced(starts, at_start.velocities(starts), air, seconds / 2.0) {
+  for i, position in advanced(starts, at_start.velocities(starts), halfway, seconds / 2.0) {
     moved[i].position = position
   }
 
-  Motion { seconds, at_start, halfway: Flow(air, moved) }
+  Motion { seconds, at_start, halfway: Flow(halfway, moved), at_end: air.after(seconds) }
 }
 
-pub fn Motion.air(self) -> read Air { @at_start.air }
-pub fn Motion.obstacles(self) -> [Obstacle] { @at_start.air.layout.obstacles }
+pub fn Motion.obstacles_at_start(self) -> [Obstacle] { @at_start.air.layout.obstacles }
+pub fn Motion.obstacles_at_end(self) -> [Obstacle] { @at_end.layout.obstacles }
 
 // Returns where the air takes each of these positions.
 pub fn Motion.carry(self, starts: [Vec]) -> List<Vec> {
   claim result.size == starts.size
-  claim every position in result { is_outside(@obstacles(), position) }
+  claim every position in result { is_outside(@obstacles_at_end(), position) }
 
-  midpoints = advanced(starts, @at_start.velocities(starts), @air(), @seconds / 2.0)
-  advanced(starts, @halfway.velocities_in_the_open(midpoints), @air(), @seconds)
+  midpoints = advanced(starts, @at_start.velocities(starts), @halfway.air, @seconds / 2.0)
+  advanced(starts, @halfway.velocities_in_the_open(midpoints), @at_end, @seconds)
 }
 
 // Does the same for smoke, which would otherwise stop where it meets a circle head on. A whirlpool
 // needs no such help, since its own image moves it aside.
 pub fn Motion.carry_smoke(self, starts: [Vec]) -> List<Vec> {
   claim result.size == starts.size
-  claim every position in result { is_outside(@obstacles(), position) }
+  claim every position in result { is_outside(@obstacles_at_end(), position) }
 
-  steered(@air(), starts, @carry(starts), @seconds)
+  steered(@at_end, starts, @carry(starts), @seconds)
 }
 
 // Moves each start in a straight line, and then out of any obstacle.

@@ -16,6 +16,13 @@ pub fn Obstacle.overlaps(self, other: Obstacle) -> Bool {
   @grown(other.radius).covers(other.center)
 }
 
+pub fn Obstacle.is_moving(self) -> Bool { @velocity != Vec.zero() }
+
+// The same circle, some seconds later.
+pub fn Obstacle.after(self, seconds: F64) -> Obstacle {
+  Obstacle { ..self, center: @center + @velocity * seconds }
+}
+
 // A position on a rim counts as outside.
 pub spec fn is_outside(obstacles: [Obstacle], position: Vec) -> Bool {
   opaque

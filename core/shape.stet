@@ -18,7 +18,8 @@ pub type Shape {
   row: List<Vortex>,
   // Each vortex is balanced at this circle's center, so that the shape isn't a whirlpool itself.
   hub: Obstacle,
-  fit: LeastSquares,
+  // It's large, and stays the same as the shape travels.
+  fit: Frozen<LeastSquares>,
 }
 
 // A vortex lies this many times its piece's length under it, so that its neighbors blend with it,
@@ -51,7 +52,7 @@ pub fn Shape.new(circles: [Obstacle]) -> Shape {
     )
   })
 
-  Shape { circles, probes, row, hub, fit: LeastSquares(columns) }
+  Shape { circles, probes, row, hub, fit: Frozen.of(LeastSquares(columns)) }
 }
 
 // Its swirl gives the piece a speed of 1, whatever the unit of length.
@@ -66,6 +67,18 @@ fn balance(vortices: [Vortex], hub: Obstacle) -> Vortex {
 }
 
 pub fn Shape.velocity(self) -> Vec { @hub.velocity }
+
+// The same shape, some seconds later.
+pub fn Shape.after(self, seconds: F64) -> Shape {
+  shift = @velocity() * seconds
+  Shape {
+    circles: @circles.map(circle => circle.after(seconds)),
+    probes: @probes.map(probe => Probe { ..probe, position: probe.position + shift }),
+    row: @row.map(vortex => Vortex { ..vortex, center: vortex.center + shift }),
+    hub: @hub.after(seconds),
+    fit: @fit,
+  }
+}
 
 fn Probe.leak(self, velocity: Vec) -> F64 { velocity.dot(@outward) * @weight }
 

@@ -113,13 +113,13 @@ pub fn Smoke.new(budget: Size, spacing: F64, lifetime: F64) -> Smoke {
 
 pub fn Smoke.advance(edit self, motion: Motion, sources: Map<SourceId, Source>) -> ProofOnly<Trim> {
   claim @comes_from(old @nodes, [result], specks_given(sources, motion.seconds))
-  claim are_outside(motion.obstacles(), @nodes)
+  claim are_outside(motion.obstacles_at_end(), @nodes)
 
   drift(edit @nodes, motion.carry_smoke(@nodes.map(node => node.position)), motion.seconds)
   fresh = puffs(sources, motion)
   @nodes = with_corners(@nodes, fresh, @spacing)
   add_puffs(edit @nodes, fresh)
-  nodes = refined(@nodes, @spacing, @lifetime, motion.air())
+  nodes = refined(@nodes, @spacing, @lifetime, motion.at_end)
   kept = brightest(densities(nodes, @spacing, @lifetime), @budget)
   @nodes = only_kept(nodes, kept)
   proof_only(Trim { nodes, kept })
@@ -154,11 +154,15 @@ pub fn Smoke.extent(self) -> Rectangle? {
 fn puffs(sources: Map<SourceId, Source>, motion: Motion) -> List<Puff> {
   claim result.sum(puff => puff.specks) == specks_given(sources, motion.seconds)
   claim every puff in result {
-    is_outside(motion.obstacles(), puff.start) and is_outside(motion.obstacles(), puff.end)
+    is_outside(motion.obstacles_at_end(), puff.start)
+      and is_outside(motion.obstacles_at_end(), puff.end)
   }
 
-  starts = sources.map((_, source) => outside(motion.obstacles(), source.position))
-  ends = motion.carry_smoke(starts)
+  // A source that's covered smokes from the rim, which may have moved on since the puff began.
+  starts = sources.map((_, source) => outside(motion.obstacles_at_end(), source.position))
+  ends = motion.carry_smoke(
+    sources.map((_, source) => outside(motion.obstacles_at_start(), source.position))
+  )
   var out = List<Puff>()
   for i, entry in sources.entry_list() {
     amount = (entry.value.ink_per_second * motion.seconds * specks_per_ink).round()
