@@ -919,6 +919,69 @@ test "a source that a circle runs over smokes from its rim" {
   }
 }
 
+test "a circle that runs straight along a line passes it on the side that its wind gives" {
+  var (scene, id) = breezy_scene()
+  scene.step(1.0)
+  scene.remove_source(id)
+  scene.set_breeze(Vec.zero())
+
+  // The line is from 0 to 50. A second circle, far off, has the opposite wind.
+  (x, speed, side) = each((-100.0, 50.0, -1.0), (150.0, -50.0, 1.0))
+  other = Obstacle { center: vec2(0.0, 1e6), radius: 1.0, velocity: vec2(-speed, 0.0) }
+  scene.set_obstacles([other] + moving([circle(x, 0.0, 20.0)], vec2(speed, 0.0)))
+  [ribbon] = after_frames(edit scene, 480) else panic("the line broke")
+  expect ribbon.points.all(point => point.position.y * side > 0.0)
+  expect ribbon.points.all(
+    point => (scene.obstacles()[1].center.x - point.position.x) / speed > 0.5
+  )
+}
+
+// A line and a whirlpool are blown at some circles for 3 seconds, while all of it drifts. The wind
+// is along the x axis that the circles are given by, so the line meets `ball` head on.
+fn passing(circles: [Obstacle], wind: Vec, drift: Vec, strength: Int) -> Scene {
+  var scene = Scene()
+  scene.set_breeze(wind)
+  id = scene.add_source(Source { position: Vec.zero() })
+  scene.step(0.5)
+  scene.remove_source(id)
+
+  downwind = wind / wind.length()
+  turned = circles.map(each => Obstacle { ..each, center: each.center.rotate(downwind) })
+  scene.set_breeze(wind + drift)
+  scene.set_obstacles(moving(turned, drift))
+  scene.add_whirlpool(Whirlpool { position: vec2(0.0, -40.0).rotate(downwind), strength })
+  scene.step(3.0)
+  scene
+}
+
+test "moving gives the same picture, shifted, as standing in that wind" (
+  angle: u8,
+  velocity: (i8, i8)?,
+  is_shape: Bool,
+  strength: i8?,
+) {
+  set_time_limit(120s)
+  circles = if is_shape { wall[3..5] } else { [ball][..] }
+  wind = direction(F64(angle) / 256.0) * 90.0
+
+  // With no velocity given, the circles move through still air.
+  drift = velocity.map(((x, y)) => vec2(F64(x), F64(y))) else -wind
+  var standing = passing(circles, wind, Vec.zero(), Int(strength else 0) * 10)
+  var moved = passing(circles, wind, drift, Int(strength else 0) * 10)
+  (expected, seen) = (positions_in(edit standing), positions_in(edit moved))
+  expect seen.size == expected.size
+  for i, position in expected {
+    expect is_near(seen[i], position + drift * 3.0, 1e-3)
+    expect is_near(moved.flow_at(seen[i]), standing.flow_at(position) + drift, 1e-3)
+  }
+}
+
+// Where each point of smoke is, and then each whirlpool.
+fn positions_in(edit scene: Scene) -> List<Vec> {
+  smoke = scene.step(0.0).flat_map(ribbon => ribbon.points.map(point => point.position))
+  smoke + scene.whirlpools().map(whirlpool => whirlpool.position)
+}
+
 test "a bad velocity is refused, and changes nothing" {
   bad = each(F64.nan(), F64.infinity(), -2e9)
   velocity = each(vec2(bad, 0.0), vec2(0.0, bad))

@@ -4,8 +4,8 @@
 // round it. So just there, smoke is given a least speed: aside in front, and away behind. That goes
 // by how the air moved it, and not by where it is, so a crosswind carries it freely past.
 //
-// A circle's axis is the line of the breeze through its center. Lengths here are in radii, and
-// speeds in breezes.
+// All is as seen from the circle, whose axis is the line of its wind through its center. Lengths
+// here are in radii, and speeds in winds.
 import ./flow { Air }
 import ./obstacles { Obstacle, is_outside, outside }
 import ./plane { Vec }
@@ -24,7 +24,11 @@ const tie = 0.00137
 
 const least_speed_behind = 0.05
 
-// Returns the ends of these moves, with a little added to each that has stalled at a circle.
+// A circle where it was at the start of a move, and how far its wind goes during that.
+data Target { circle: Obstacle, downwind: Vec, travel: F64 }
+
+// Returns the ends of these moves, with a little added to each that has stalled at a circle. The
+// air is as it is when they end.
 pub fn steered(air: Air, starts: [Vec], take ends: List<Vec>, seconds: F64) -> List<Vec> {
   require starts.size == ends.size
 
@@ -33,32 +37,41 @@ pub fn steered(air: Air, starts: [Vec], take ends: List<Vec>, seconds: F64) -> L
     every end in result { is_outside(air.layout.obstacles, end) }
   }
 
-  downwind = air.breeze.normalize() else return ends
-  (circles, travel) = (air.layout.lone, air.breeze.length() * seconds)
+  targets = air.layout.lone.filter_map(circle => {
+    wind = air.wind(circle)
+    Target {
+      circle: circle.after(-seconds),
+      downwind: try wind.normalize(),
+      travel: wind.length() * seconds,
+    }
+  })
+
+  if targets.is_empty() { return ends }
   var out = ends
   for i, start in starts {
-    if not circles.any(circle => is_near_axis(start, circle, downwind)) { continue }
+    if not targets.any(target => is_near_axis(start, target)) { continue }
 
     // A small circle can stand in front of a large one, and then it's the one that's met.
-    circle =
-      circles.min_by(each => (start - each.center).length() - each.radius) else panic("one is near")
-    if not is_near_axis(start, circle, downwind) { continue }
+    met = targets.min_by(target => target.circle.distance_to(start)) else panic("one is near")
+    if not is_near_axis(start, met) { continue }
 
-    push = extra_move(circle, start, out[i], downwind, travel)
+    push = extra_move(met, start, out[i] - met.circle.velocity * seconds)
     out[i] = outside(air.layout.obstacles, out[i] + push)
   }
 
   out
 }
 
-fn is_near_axis(position: Vec, circle: Obstacle, downwind: Vec) -> Bool {
+fn is_near_axis(position: Vec, target: Target) -> Bool {
+  Target { circle, downwind, .. } = target
   offset = position - circle.center
   offset.cross(downwind).abs() < half_width * circle.radius
     and offset.dot(downwind).abs() < reach * circle.radius
 }
 
-// What to add to a move near a circle's axis, made while the breeze went as far as `travel`.
-fn extra_move(circle: Obstacle, start: Vec, end: Vec, downwind: Vec, travel: F64) -> Vec {
+// What to add to a move near a circle's axis.
+fn extra_move(target: Target, start: Vec, end: Vec) -> Vec {
+  Target { circle, downwind, travel } = target
   if (start - circle.center).dot(downwind) > 0.0 {
     (moved, least) = ((end - start).dot(downwind), least_speed_behind * travel)
     return downwind * if moved.abs() < least { least - moved } else { 0.0 }
@@ -83,8 +96,8 @@ fn sideways_speed(distance: F64) -> F64 {
 // tear the line.
 pub fn leeway(air: Air, position: Vec, spacing: F64) -> F64 {
   var most = F64.infinity()
-  downwind = air.breeze.normalize() else return most
   for circle in air.layout.lone {
+    downwind = air.wind(circle).normalize() else continue
     offset = position - circle.center
     if -reach * circle.radius - 2.0 * spacing < offset.dot(downwind) < 0.0 {
       most = min(most, max(offset.cross(downwind).abs() - least_aim * circle.radius, 0.0) / 4.0)
