@@ -982,6 +982,22 @@ fn positions_in(edit scene: Scene) -> List<Vec> {
   smoke + scene.whirlpools().map(whirlpool => whirlpool.position)
 }
 
+test "what passes through a ring makes no gale, and leaves the far side of it calm" {
+  x = 60.0 + F64(each(0..27)) * 3.0
+  circles = each([circle(x, 0.0, 15.0)][..], [circle(x, 0.0, 15.0), circle(x, 20.0, 15.0)][..])
+  all = ring + moving(circles, vec2(100.0, 0.0))
+  places = List.filled_by(24 * 24, i => vec2(F64(i % 24), F64(i / 24)) * 15.0 - vec2(170.0, 170.0))
+  for i, velocity in scene_with(all, Vec.zero()).flow_at_each(places) {
+    expect velocity.length() < if places[i].x < 0.0 { 25.0 } else { 500.0 }
+  }
+}
+
+test "a circle's center may pass right over a place where a shape's flow is fitted" {
+  probes = scene_with(wall).air.layout.shapes[0].probes
+  over = Obstacle { ..spoon, center: probes[each(0, 5, 40)].position }
+  expect scene_with(wall + [over]).flow_at(vec2(0.0, 0.0)).length() < 100.0
+}
+
 test "a bad velocity is refused, and changes nothing" {
   bad = each(F64.nan(), F64.infinity(), -2e9)
   velocity = each(vec2(bad, 0.0), vec2(0.0, bad))

@@ -6,7 +6,7 @@
 // overlap make a shape, whose flow is fitted instead.
 import math { tau }
 import vectors { vec2 }
-import ./layout { Layout }
+import ./layout { Layout, Owner }
 import ./obstacles { Obstacle, outside }
 import ./plane { Vec }
 import ./shape { Shape }
@@ -38,7 +38,13 @@ const series_reach = 0.4
 // radius * offset / |offset|^2.
 data Series { center: Vec, radius: F64, terms: [Vec; term_count] }
 
-pub type Flow { pub readonly air: Air, vortices: List<Vortex>, series: List<Series> }
+pub type Flow {
+  pub readonly air: Air,
+  vortices: List<Vortex>,
+  // The obstacle that each vortex belongs to. A whirlpool belongs to none.
+  owners: List<Owner?>,
+  series: List<Series>,
+}
 
 pub fn Flow.new(air: Air, whirlpools: [Whirlpool]) -> Flow {
   real = whirlpools.map(whirlpool => Vortex {
@@ -47,28 +53,51 @@ pub fn Flow.new(air: Air, whirlpools: [Whirlpool]) -> Flow {
     radius_squared: whirlpool.radius * whirlpool.radius,
   })
 
-  var flow = Flow { air, vortices: copy real, series: [] }
+  var flow = Flow { air, vortices: copy real, owners: real.map(_ => none), series: [] }
   shapes = air.layout.shapes
-  for shape in shapes {
-    flow.vortices.extend(shape.balanced(shallow_images(real, shape)))
+  for i, shape in shapes {
+    flow.add(shape.balanced(shallow_images(real, shape)), :shape(i))
   }
 
   // Each obstacle turns aside the air as those before it have left it, or one inside a ring would
   // stir it with a breeze that isn't there. A shape is then fitted again to those that came after.
   first_barrier = flow.vortices.size
-  for shape in shapes {
-    flow.vortices.extend(shape.barrier(flow.velocities_round(shape)))
+  for i, shape in shapes {
+    flow.add(shape.barrier(flow.velocities_round(shape)), :shape(i))
   }
 
   if shapes.size > 1 { flow.refit(first_barrier) }
 
   met = copy flow.vortices
-  for obstacle in air.layout.lone {
-    flow.series.push(reflect(air.wind(obstacle), met, obstacle, edit flow.vortices))
+  for i, obstacle in air.layout.lone {
+    (series, shallow) = reflect(air.wind(obstacle), met, obstacle)
+    flow.series.push(series)
+    flow.add(shallow, :lone(i))
   }
 
   if not air.layout.lone.is_empty() { flow.refit(first_barrier) }
   flow
+}
+
+fn Flow.add(edit self, vortices: [Vortex], owner: Owner) {
+  @vortices.extend(vortices)
+  @owners.grow_by(vortices.size, owner)
+}
+
+// The flow that's left when these obstacles add nothing to it.
+fn Flow.without(self, ignored: [Owner]) -> Flow {
+  var rest = Flow { air: @air, vortices: [], owners: [], series: [] }
+  for i, owner in @owners {
+    if owner is some(obstacle) and ignored.has(obstacle) { continue }
+    rest.vortices.push(@vortices[i])
+    rest.owners.push(owner)
+  }
+
+  for i, series in @series {
+    if not ignored.has(:lone(i)) { rest.series.push(series) }
+  }
+
+  rest
 }
 
 // Adds to each shape's barrier what it takes to stop the air that still crosses its outline. The
@@ -84,9 +113,19 @@ fn Flow.refit(edit self, first_barrier: Int) {
 }
 
 // The air's velocity at each of a shape's probes, as seen from the shape.
+//
+// It leaves out any obstacle that's passing through the shape. That one's flow has no limit inside
+// it, and the air that it displaces could only get out by the creases, as jets all round the shape.
 pub fn Flow.velocities_round(self, shape: Shape) -> List<Vec> {
-  @velocities_in_the_open(shape.probes.map(probe => probe.position))
-    .map(velocity => velocity - shape.velocity())
+  (positions, passing) =
+    (shape.probes.map(probe => probe.position), @air.layout.passing_through(shape))
+  velocities = if passing.is_empty() {
+    @velocities_in_the_open(positions)
+  } else {
+    @without(passing).velocities_in_the_open(positions)
+  }
+
+  velocities.map(velocity => velocity - shape.velocity())
 }
 
 // A fit is too coarse for a whirlpool that's close, so that has an image in each rim that it faces.
@@ -107,10 +146,9 @@ fn shallow_images(real: [Vortex], shape: Shape) -> List<Vortex> {
   images
 }
 
-// Returns an obstacle's series, and adds the images that are too near its rim for that to
-// `shallow`.
-fn reflect(wind: Vec, met: [Vortex], obstacle: Obstacle, edit shallow: List<Vortex>) -> Series {
-  var terms = [Vec.zero(); term_count]
+// Returns an obstacle's series, and the images that are too near its rim for that.
+fn reflect(wind: Vec, met: [Vortex], obstacle: Obstacle) -> (Series, List<Vortex>) {
+  var terms = [Vec.zero(); term_count], shallow = List<Vortex>()
   terms[1] = -conjugate(wind)
   for vortex in met {
     mirrored = image(vortex, obstacle)
@@ -129,7 +167,7 @@ fn reflect(wind: Vec, met: [Vortex], obstacle: Obstacle, edit shallow: List<Vort
     }
   }
 
-  Series { center: obstacle.center, radius: obstacle.radius, terms }
+  (Series { center: obstacle.center, radius: obstacle.radius, terms }, shallow)
 }
 
 fn conjugate(vector: Vec) -> Vec { vec2(vector.x, -vector.y) }

@@ -73,6 +73,23 @@ pub fn Layout.after(self, seconds: F64) -> Layout {
   }
 }
 
+// A lone circle or a shape, by its index in the layout.
+pub type Owner = lone(Int) | shape(Int)
+
+// The obstacles that overlap a shape, but have another velocity.
+pub fn Layout.passing_through(self, shape: Shape) -> List<Owner> {
+  var passing = List<Owner>()
+  for i, circle in @lone {
+    if shape.is_crossed_by(circle) { passing.push(:lone(i)) }
+  }
+
+  for i, other in @shapes {
+    if other.circles.any(circle => shape.is_crossed_by(circle)) { passing.push(:shape(i)) }
+  }
+
+  passing
+}
+
 // A fit depends a little on the order of circles and shapes, and the caller's shouldn't matter. In
 // this order, a ring comes before whatever is inside it.
 fn leftmost(circle: Obstacle) -> (F64, F64) { (circle.center.x - circle.radius, circle.center.y) }

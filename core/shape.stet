@@ -68,6 +68,10 @@ fn balance(vortices: [Vortex], hub: Obstacle) -> Vortex {
 
 pub fn Shape.velocity(self) -> Vec { @hub.velocity }
 
+pub fn Shape.is_crossed_by(self, circle: Obstacle) -> Bool {
+  circle.velocity != @velocity() and @circles.any(own => own.overlaps(circle))
+}
+
 // The same shape, some seconds later.
 pub fn Shape.after(self, seconds: F64) -> Shape {
   shift = @velocity() * seconds
