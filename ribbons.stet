@@ -11,6 +11,7 @@ import ./core/motion { Motion, longest_accurate_seconds }
 import ./core/obstacles { is_outside }
 import ./core/plane { is_amount, is_in_range, is_size }
 import ./core/smoke { Smoke, Trim, point_count, speck_count, specks_given }
+import ./core/wake { Wake, Wakes }
 import ./core/whirlpools { Whirlpools, negative_total, positive_total, strengths, totals_fit }
 
 pub type Obstacle = obstacles.Obstacle
@@ -38,6 +39,8 @@ pub data Settings {
   longest_substep: F64 = 0.02,
   // A fast whirlpool or a small obstacle needs shorter ones. This limits what that can cost.
   shortest_substep: F64 = 0.002,
+  // How strong the eddies are that obstacles shed, from 0, for none, to 1,000. 1 looks natural.
+  wake: F64 = 0.0,
 }
 
 // A call that fails changes nothing.
@@ -56,6 +59,7 @@ pub table Problem    | message: Str {
   too_strong         | "the whirlpools of one spin would add up to more than an Int holds"
   unknown_source     | "the scene has no such source"
   bad_velocity       | "an obstacle's velocity must be within 1e9 of 0 on each axis"
+  bad_wake           | "wake must be from 0 to 1,000"
 }
 
 Problem is Shown {
@@ -70,6 +74,7 @@ fn Settings.check(self) fails Problem {
   if not is_size(@strength_unit) { fail :bad_strength_unit }
   if not is_size(@shortest_substep) or not is_size(@longest_substep) { fail :bad_substep }
   if @shortest_substep > @longest_substep { fail :bad_substep }
+  if not (0.0 <= @wake <= 1000.0) { fail :bad_wake }
 }
 
 // What a caller may give. The claims use these, and not the tests that the code makes, so that a
@@ -85,6 +90,7 @@ spec fn are_valid_settings(settings: Settings) -> Bool {
     and is_valid_size(settings.spacing)
     and is_valid_size(settings.strength_unit)
     and 1e-9 <= settings.shortest_substep <= settings.longest_substep <= 1e9
+    and 0.0 <= settings.wake <= 1000.0
 }
 
 spec fn is_valid_source(source: Source, settings: Settings) -> Bool {
@@ -110,6 +116,7 @@ pub type Scene {
   air: Air,
   pools: Whirlpools,
   smoke: Smoke,
+  wakes: Wakes,
   sources: Map<SourceId, Source> = Map(),
   sources_added: Int = 0,
 }
@@ -125,12 +132,14 @@ pub type Scene {
     if fails { identical(self, old self) }
   }
   claim every pub method { identical(@settings, old @settings) }
-  // Only a step changes the ink, and only adding or removing whirlpools changes a strength.
+  // Only a step changes the ink, and only that or adding or removing whirlpools changes a strength.
   claim every pub method except [step] {
     total_specks(@smoke.nodes) == total_specks(old @smoke.nodes)
   }
-  claim every pub method except [step, set_obstacles] { identical(@smoke, old @smoke) }
-  claim every pub method except [add_whirlpool, retain_whirlpools] {
+  claim every pub method except [step, set_obstacles] {
+    identical(@smoke, old @smoke) and identical(@wakes, old @wakes)
+  }
+  claim every pub method except [add_whirlpool, retain_whirlpools, step] {
     strengths(@pools.list) == strengths(old @pools.list)
   }
   claim every pub method except [set_obstacles, step] { identical(@air.layout, old @air.layout) }
@@ -150,6 +159,7 @@ pub fn Scene.new(settings: Settings = Settings {}) -> Scene fails Problem {
     air: Air { strength_unit: settings.strength_unit },
     pools: Whirlpools(settings.max_whirlpools),
     smoke: Smoke(settings.max_points, settings.spacing, settings.lifetime),
+    wakes: Wakes(),
   }
 }
 
@@ -163,6 +173,7 @@ pub fn Scene.set_breeze(edit self, velocity: Vec) fails Problem {
 }
 
 // Replaces all the obstacles, and pushes aside any smoke and whirlpools that the new ones cover.
+// Each circle goes on shedding where the one that had its place in the list left off.
 pub fn Scene.set_obstacles(edit self, circles: [Obstacle]) fails Problem {
   claim succeeds == every circle in circles {
     is_valid_vector(circle.center)
@@ -173,11 +184,16 @@ pub fn Scene.set_obstacles(edit self, circles: [Obstacle]) fails Problem {
   claim if succeeds { identical(@air.layout.obstacles, circles) }
   claim if succeeds { @smoke.is_pushed_from(old @smoke.nodes, circles) }
   claim if succeeds { @pools.are_pushed_from(old @pools.list, circles) }
+  claim if succeeds {
+    @wakes.list.size == circles.size
+      and every at, wake in @wakes.list { identical(wake, (old @wakes.list).get(at) else Wake {}) }
+  }
 
   if not circles.all(circle => is_in_range(circle.center)) { fail :bad_position }
   if not circles.all(circle => is_size(circle.radius)) { fail :bad_radius }
   if not circles.all(circle => is_in_range(circle.velocity)) { fail :bad_velocity }
   @air.layout = Layout(circles, @air.layout.shapes)
+  @wakes.resize(circles.size)
   @smoke.move_out_of(circles)
   @pools.move_out_of(circles)
 }
@@ -276,19 +292,26 @@ pub fn Scene.step(edit self, seconds: F64) -> ignorable List<Ribbon> fails Probl
     @smoke.is_shown_by(result) and speck_count(result) == total_specks(@smoke.nodes)
   }
 
-  claim strengths(@whirlpools()) == strengths((old self).whirlpools())
+  claim if @settings.wake == 0.0 {
+    strengths(@whirlpools()) == strengths((old self).whirlpools())
+  }
+
+  // Each spin's total changes only by what's shed.
+  claim if succeeds {
+    last Scene.take_substeps returned log and @is_stirred_from(old self, log.eddies)
+  }
 
   // Only the obstacles' centers change, and if none has a velocity, nothing about them does.
   claim @air.layout.has_traveled_from(old @air.layout)
 
   // All ink is accounted for, and only the faintest segments go, to meet the budget.
   claim if succeeds {
-    last Scene.take_substeps returned trims
-      and trims.size == (old self).substep_count(seconds)
+    last Scene.take_substeps returned log
+      and log.trims.size == (old self).substep_count(seconds)
       and @smoke.comes_from(
         old @smoke.nodes,
-        trims,
-        specks_given(@sources, seconds / F64(trims.size)),
+        log.trims,
+        specks_given(@sources, seconds / F64(log.trims.size)),
       )
   }
 
@@ -307,25 +330,44 @@ fn Scene.substep_count(self, seconds: F64) -> Int {
   (seconds / longest).ceil().to_int(0) else panic("the ranges allow at most 1e18 substeps")
 }
 
-fn Scene.take_substeps(edit self, count: Int, seconds: F64) -> ProofOnly<List<Trim>> {
-  claim result.size == max(count, 0)
-  claim @smoke.comes_from(old @smoke.nodes, result, specks_given(@sources, seconds))
+// What happened in a step. Only proofs have this.
+spec data StepLog { trims: List<Trim>, eddies: List<Whirlpool> }
+
+// Whether each spin's total has changed by just these eddies. They cancel, apart from those whose
+// opposites were owed before, or are now.
+spec fn Scene.is_stirred_from(self, before: Scene, eddies: [Whirlpool]) -> Bool {
+  positive_total(@pools.list) == positive_total(before.pools.list) + positive_total(eddies)
+    and negative_total(@pools.list) == negative_total(before.pools.list) + negative_total(eddies)
+    and positive_total(eddies) + negative_total(eddies) == before.wakes.owed() - @wakes.owed()
+}
+
+fn Scene.take_substeps(edit self, count: Int, seconds: F64) -> ProofOnly<StepLog> {
+  claim result.trims.size == max(count, 0)
+  claim @smoke.comes_from(old @smoke.nodes, result.trims, specks_given(@sources, seconds))
+  claim @is_stirred_from(old self, result.eddies)
 
   spec var trims = List<Trim>()
+  spec var eddies = List<Whirlpool>()
   for done in 0..count {
     invariant trims.size == done
 
     // Each substep's account of the ink adds to those before it.
     invariant @smoke.comes_from(old @smoke.nodes, trims, specks_given(@sources, seconds))
 
+    invariant @is_stirred_from(old self, eddies)
+
     motion = Motion(@air, @pools.list, seconds)
     @air = motion.at_end
     @pools.move_to(motion.carry(@pools.positions()))
     trim = @smoke.advance(motion, @sources)
     spec trims = trims + [trim]
+    if @settings.wake > 0.0 {
+      born = @wakes.shed(@settings.wake, @air, seconds, edit @pools, @smoke.extent())
+      spec eddies = eddies + born
+    }
   }
 
-  proof_only(trims)
+  proof_only(StepLog { trims, eddies })
 }
 
 // Returns the air's velocity at a position, as for moving a leaf or a spark.

@@ -1015,6 +1015,77 @@ test "a bad obstacle is refused, along with the rest" {
   expect scene == Scene()
 }
 
+fn shedding(circles: [Obstacle], settings: Settings = Settings { wake: 1.0 }) -> Scene {
+  var scene = Scene(settings)
+  scene.set_breeze(vec2(50.0, 0.0))
+  scene.set_obstacles(circles)
+  scene
+}
+
+test "a circle sheds eddies in opposite pairs, even if the wind changes between the two" {
+  var scene = shedding([ball])
+  _ = after_frames(edit scene, 114)
+  expect scene.whirlpools() == []
+  _ = after_frames(edit scene, 12)
+  [eddy] = scene.whirlpools() else panic("there should be one")
+  expect eddy.strength == -4000 and eddy.radius == 10.0
+  expect is_near(eddy.position, vec2(144.0, 10.0), 2.0)
+
+  scene.set_breeze(vec2(100.0, 0.0))
+  _ = after_frames(edit scene, 126)
+  expect strengths_in(scene) == [-4000, 4000, -8000]
+}
+
+test "eddies merge to meet the budget, and setting a circle again or twice changes nothing" {
+  (circles, is_set_again) = (each([ball][..], [ball, ball][..]), each(false, true))
+  var scene = shedding(circles, Settings { wake: 1.0, max_whirlpools: 2 })
+  for _ in 0..21 * 60 {
+    if is_set_again { scene.set_obstacles(circles) }
+    scene.step(1.0 / 60.0)
+  }
+
+  expect strengths_in(scene) == [-20_000, 20_000]
+}
+
+test "a wall sheds as one obstacle" {
+  var scene = shedding(wall)
+  _ = after_frames(edit scene, 564)
+  expect scene.whirlpools() == []
+  _ = after_frames(edit scene, 12)
+  [eddy] = scene.whirlpools() else panic("there should be one")
+  expect eddy.strength == -19_000 and eddy.radius == 47.5
+  expect is_near(eddy.position, vec2(219.0, 47.0), 3.0)
+}
+
+test "nothing is shed with no wake, or by a circle that goes with the breeze" {
+  var scene = each(shedding([ball], Settings {}), shedding([spoon]))
+  _ = after_frames(edit scene, 600)
+  expect scene.whirlpools() == []
+}
+
+test "a spoon runs out through a ring, with nothing inside either, and no ink lost" {
+  set_time_limit(120s)
+  var scene = Scene(Settings { wake: 1.0, lifetime: F64.infinity(), max_points: 100_000 })
+  scene.set_obstacles(ring + moving([circle(0.0, 0.0, 15.0)], vec2(100.0, 0.0)))
+  _ = scene.add_source(Source { position: vec2(40.0, 5.0) })
+  for _ in 0..120 {
+    points = scene.step(1.0 / 60.0).flat_map(ribbon => ribbon.points)
+    expect points.all(point => point.age.is_finite() and point.density.is_finite())
+    for position in positions_in(edit scene) {
+      expect position.is_finite() and is_clear(scene.obstacles(), position)
+    }
+  }
+
+  // Ink is rounded in each substep, and some frames have several.
+  expect (F64(specks_in(scene.step(0.0))) / 1e9).is_near(100.0, 1e-6)
+  expect strengths_in(scene) == [-6000, 6000]
+}
+
+test "a bad wake is refused" {
+  expect Scene(Settings { wake: each(-1e-9, 1000.001, F64.nan(), F64.infinity()) }) fails :bad_wake
+  expect Scene(Settings { wake: 1000.0 }).settings.wake == 1000.0
+}
+
 test "after a long time in a breeze, it's the far whirlpools that merge, and not those in the smoke" {
   var (scene, _) = breezy_scene(Settings {
     max_whirlpools: 16,

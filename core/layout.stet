@@ -9,7 +9,9 @@ pub type Layout {
   pub readonly obstacles: List<Obstacle>,
   // Those that the air meets, so none is repeated or lies inside another.
   pub readonly circles: List<Obstacle>,
-  // Each of those either bends the air by itself, or is part of a shape. Shapes are large, and each
+  // Those circles, with the ones that are joined put together, by their places in `obstacles`.
+  pub readonly bodies: List<List<Size>>,
+  // Each circle either bends the air by itself, or is part of a shape. Shapes are large, and each
   // substep copies the layout, so they're shared.
   pub readonly lone: List<Obstacle>,
   pub readonly shapes: List<Frozen<Shape>>,
@@ -24,9 +26,12 @@ const most_in_shape = 32
 pub fn Layout.new(obstacles: [Obstacle], known: [Frozen<Shape>] = []) -> Layout {
   claim identical(result.obstacles, obstacles)
 
-  circles = without_hidden(obstacles)
+  shown = places_shown(obstacles)
+  circles = shown.map(place => obstacles[place])
+  bodies = groups(circles).map(group => group.map(i => shown[i]))
   var lone = List<Obstacle>(), shapes = List<Frozen<Shape>>()
-  for group in groups(circles) {
+  for body in bodies {
+    group = body.map(place => obstacles[place])
     if 2 <= group.size <= most_in_shape {
       members = group.sorted_by(leftmost)
       shapes.push(
@@ -38,7 +43,7 @@ pub fn Layout.new(obstacles: [Obstacle], known: [Frozen<Shape>] = []) -> Layout 
   }
 
   shapes.sort_by(shape => leftmost(shape.circles[0]))
-  Layout { obstacles, circles, lone, shapes }
+  Layout { obstacles, circles, bodies, lone, shapes }
 }
 
 // Whether these are the same circles as `before`, apart from their centers. If they were all
@@ -68,6 +73,7 @@ pub fn Layout.after(self, seconds: F64) -> Layout {
   Layout {
     obstacles: @obstacles.map(circle => circle.after(seconds)),
     circles: @circles.map(circle => circle.after(seconds)),
+    bodies: @bodies,
     lone: @lone.map(circle => circle.after(seconds)),
     shapes: shapes.sorted_by(shape => leftmost(shape.circles[0])),
   }
@@ -94,18 +100,19 @@ pub fn Layout.passing_through(self, shape: Shape) -> List<Owner> {
 // this order, a ring comes before whatever is inside it.
 fn leftmost(circle: Obstacle) -> (F64, F64) { (circle.center.x - circle.radius, circle.center.y) }
 
-// Puts together the circles that are joined, directly or through others.
-fn groups(circles: [Obstacle]) -> List<List<Obstacle>> {
-  var sets = UnionFind(), members = Map<Size, List<Obstacle>>()
+// Puts together the indexes of circles that are joined, directly or through others.
+fn groups(circles: [Obstacle]) -> List<List<Size>> {
+  var sets = UnionFind(), members = Map<Size, List<Size>>()
   for_each_joint(circles, (first, second) => { _ = sets.union(first, second) })
-  for i, circle in circles { members.get_or_insert(sets.find(i), []).push(circle) }
+  for i in 0..circles.size { members.get_or_insert(sets.find(i), []).push(i) }
   members.values()
 }
 
 // A circle that pokes out of another by this share of the radius is only doing so by rounding.
 const rounding = 1e-12
 
-fn without_hidden(circles: [Obstacle]) -> List<Obstacle> {
+// The indexes of the circles that aren't hidden.
+fn places_shown(circles: [Obstacle]) -> List<Size> {
   var is_hidden = List.filled(circles.size, false)
   for_each_joint(circles, (first, second) => {
     (inner, outer) = if circles[first].radius < circles[second].radius {
@@ -118,9 +125,9 @@ fn without_hidden(circles: [Obstacle]) -> List<Obstacle> {
     if reach <= circles[outer].radius * (1.0 + rounding) { is_hidden[inner] = true }
   })
 
-  var shown = List<Obstacle>()
-  for i, circle in circles {
-    if not is_hidden[i] { shown.push(circle) }
+  var shown = List<Size>()
+  for i in 0..circles.size {
+    if not is_hidden[i] { shown.push(i) }
   }
 
   shown

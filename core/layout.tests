@@ -46,3 +46,9 @@ test "circles make a shape, or hide one another, only if their velocities are eq
   layout = Layout([big] + others[..])
   expect layout.circles.size == shown and layout.shapes.size == shapes
 }
+
+test "a body starts with its first circle that isn't hidden" {
+  (hidden, apart) = (circle(9.0, 0.0, 1.0), circle(50.0, 0.0, 5.0))
+  layout = Layout([hidden, apart, circle(9.0, 0.0, 5.0), apart, circle(0.0, 0.0, 5.0)])
+  expect layout.bodies == [[1], [2, 4]]
+}
