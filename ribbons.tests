@@ -1081,6 +1081,29 @@ test "a spoon runs out through a ring, with nothing inside either, and no ink lo
   expect strengths_in(scene) == [-6000, 6000]
 }
 
+test "an eddy is born at the end of its substep, behind where the circle is by then" {
+  var scene = Scene(Settings { wake: 0.5, strength_unit: 4.0, shortest_substep: 0.02 })
+  scene.set_obstacles([spoon])
+  scene.step(1.99)
+  expect scene.whirlpools() == []
+  scene.step(0.02)
+  [eddy] = scene.whirlpools() else panic("there should be one")
+  expect eddy.strength == -500 and is_near(eddy.position, vec2(60.5, -10.0), 1e-9)
+}
+
+test "a spoon that follows a pointer sheds by how far it has gone, however it turns" {
+  var scene = Scene(Settings { wake: 1.0 })
+  for frame in 0..9 * 60 {
+    outward = direction(F64(frame) / 60.0 * 50.0 / 200.0 / tau)
+    scene.set_obstacles([
+      Obstacle { ..spoon, center: outward * 200.0, velocity: outward.perpendicular() * 50.0 },
+    ])
+    scene.step(1.0 / 60.0)
+  }
+
+  expect strengths_in(scene) == [-4000, 4000, -4000, 4000]
+}
+
 test "a bad wake is refused" {
   expect Scene(Settings { wake: each(-1e-9, 1000.001, F64.nan(), F64.infinity()) }) fails :bad_wake
   expect Scene(Settings { wake: 1000.0 }).settings.wake == 1000.0
