@@ -41,6 +41,8 @@ pub data Settings {
   shortest_substep: F64 = 0.002,
   // How strong the eddies are that obstacles shed, from 0, for none, to 1,000. 1 looks natural.
   wake: F64 = 0.0,
+  // Every whirlpool's strength halves in this many seconds, until it's gone.
+  half_life: F64 = F64.infinity(),
 }
 
 // A call that fails changes nothing.
@@ -60,6 +62,7 @@ pub table Problem    | message: Str {
   unknown_source     | "the scene has no such source"
   bad_velocity       | "an obstacle's velocity must be within 1e9 of 0 on each axis"
   bad_wake           | "wake must be from 0 to 1,000"
+  bad_half_life      | "half_life must be more than 0"
 }
 
 Problem is Shown {
@@ -75,6 +78,7 @@ fn Settings.check(self) fails Problem {
   if not is_size(@shortest_substep) or not is_size(@longest_substep) { fail :bad_substep }
   if @shortest_substep > @longest_substep { fail :bad_substep }
   if not (0.0 <= @wake <= 1000.0) { fail :bad_wake }
+  if not (@half_life > 0.0) { fail :bad_half_life }
 }
 
 // What a caller may give. The claims use these, and not the tests that the code makes, so that a
@@ -91,6 +95,7 @@ spec fn are_valid_settings(settings: Settings) -> Bool {
     and is_valid_size(settings.strength_unit)
     and 1e-9 <= settings.shortest_substep <= settings.longest_substep <= 1e9
     and 0.0 <= settings.wake <= 1000.0
+    and settings.half_life > 0.0
 }
 
 spec fn is_valid_source(source: Source, settings: Settings) -> Bool {
@@ -292,11 +297,11 @@ pub fn Scene.step(edit self, seconds: F64) -> ignorable List<Ribbon> fails Probl
     @smoke.is_shown_by(result) and speck_count(result) == total_specks(@smoke.nodes)
   }
 
-  claim if @settings.wake == 0.0 {
+  claim if @settings.wake == 0.0 and @settings.half_life == F64.infinity() {
     strengths(@whirlpools()) == strengths((old self).whirlpools())
   }
 
-  // Each spin's total changes only by what's shed.
+  // Each spin's total changes only by shedding and dying away.
   claim if succeeds {
     last Scene.take_substeps returned log and @is_stirred_from(old self, log.eddies)
   }
@@ -333,11 +338,16 @@ fn Scene.substep_count(self, seconds: F64) -> Int {
 // What happened in a step. Only proofs have this.
 spec data StepLog { trims: List<Trim>, eddies: List<Whirlpool> }
 
-// Whether each spin's total has changed by just these eddies. They cancel, apart from those whose
-// opposites were owed before, or are now.
+// Whether each spin's total has gained just these eddies, and has lost nothing unless whirlpools
+// die away. The eddies cancel, apart from those whose opposites were owed before, or are now.
 spec fn Scene.is_stirred_from(self, before: Scene, eddies: [Whirlpool]) -> Bool {
-  positive_total(@pools.list) == positive_total(before.pools.list) + positive_total(eddies)
-    and negative_total(@pools.list) == negative_total(before.pools.list) + negative_total(eddies)
+  positive_lost =
+    positive_total(before.pools.list) + positive_total(eddies) - positive_total(@pools.list)
+  negative_lost =
+    negative_total(before.pools.list) + negative_total(eddies) - negative_total(@pools.list)
+  negative_lost <= 0 <= positive_lost
+    and (if @settings.half_life == F64.infinity() { positive_lost == 0 and negative_lost == 0 })
+    and (if @settings.wake == 0.0 { eddies.is_empty() })
     and positive_total(eddies) + negative_total(eddies) == before.wakes.owed() - @wakes.owed()
 }
 
@@ -361,6 +371,9 @@ fn Scene.take_substeps(edit self, count: Int, seconds: F64) -> ProofOnly<StepLog
     @pools.move_to(motion.carry(@pools.positions()))
     trim = @smoke.advance(motion, @sources)
     spec trims = trims + [trim]
+
+    // An eddy is born at the very end, so it has its full strength.
+    if @settings.half_life.is_finite() { @pools.weaken((-seconds / @settings.half_life).exp2()) }
     if @settings.wake > 0.0 {
       born = @wakes.shed(@settings.wake, @air, seconds, edit @pools, @smoke.extent())
       spec eddies = eddies + born

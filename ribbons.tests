@@ -1109,6 +1109,61 @@ test "a bad wake is refused" {
   expect Scene(Settings { wake: 1000.0 }).settings.wake == 1000.0
 }
 
+test "whirlpools die away by their half-life, at any frame rate" {
+  frames = each(120, 480, 1)
+  var scene = Scene(Settings { half_life: 2.0 })
+  scene.add_whirlpool(Whirlpool { position: Vec.zero(), strength: 8000 })
+  scene.add_whirlpool(Whirlpool { position: vec2(500.0, 0.0), strength: -3 })
+  for half_lives in 1..=15 {
+    for _ in 0..frames { scene.step(2.0 / F64(frames)) }
+    if half_lives == 1 {
+      expect strengths_in(scene)[0] == 4000 and strengths_in(scene)[1] < 0
+    }
+
+    if half_lives == 3 { expect strengths_in(scene) == [1000] }
+  }
+
+  expect scene.whirlpools() == []
+}
+
+test "a bad half-life is refused" {
+  expect Scene(Settings {
+    half_life: each(0.0, -1.0, F64.nan(), -F64.infinity()),
+  }) fails :bad_half_life
+}
+
+test "an eddy is born at its full strength, and cancels the first as that was at birth" {
+  var scene = shedding([ball], Settings { wake: 1.0, half_life: 2.0 })
+  for _ in 0..200 { scene.step(0.02) }
+  expect strengths_in(scene) == [-2000, 4000]
+}
+
+// Each step is from a millionth of a second to a quarter of one.
+type Cuts = List<(u8, u8)> where it.size <= 40
+
+test "however time is cut, a strength stays near its true curve, and is gone in time" (
+  large: Int,
+  shift: u8,
+  half_life: u8,
+  cuts: Cuts,
+) {
+  (strength, seconds_to_halve) = (large >> (Int(shift) % 64), (F64(half_life) + 1.0).powi(3) / 1e5)
+  var scene = Scene(Settings { half_life: seconds_to_halve, shortest_substep: 0.02 })
+  scene.add_whirlpool(Whirlpool { position: Vec.zero(), strength })
+  var time = 0.0, last = strength
+  for (size, power) in cuts {
+    seconds = (F64(size) + 1.0) / (10.0).powi(3 + Int(power) % 4)
+    scene.step(seconds)
+    time += seconds
+
+    (now, curve) = (strengths_in(scene).sum(), F64(strength) * (0.5).pow(time / seconds_to_halve))
+    expect F64(now).is_near(curve, max(1.0, curve.abs() / 1e6))
+    expect 0 <= now <= last or last <= now <= 0
+    if curve.abs() < 0.5 { expect scene.whirlpools() == [] }
+    last = now
+  }
+}
+
 test "after a long time in a breeze, it's the far whirlpools that merge, and not those in the smoke" {
   var (scene, _) = breezy_scene(Settings {
     max_whirlpools: 16,

@@ -1,4 +1,4 @@
-// Whirlpools, and merging them to stay within a budget.
+// Whirlpools, their dying away, and merging them to stay within a budget.
 import ./obstacles { Obstacle, is_pushed_aside, outside }
 import ./plane { Rectangle, Vec }
 
@@ -16,8 +16,11 @@ pub type WhirlpoolBudget = Int where it >= 2
 pub type Whirlpools {
   pub readonly budget: WhirlpoolBudget,
   pub readonly list: List<Whirlpool> = [],
+  // Each one's strength before it's rounded. Without these, one that lost less than a half in each
+  // substep would never weaken.
+  curves: List<F64> = [],
 }
-  claim @list.size <= @budget
+  claim @list.size <= @budget and @curves.size == @list.size
   claim every whirlpool in @list { whirlpool.strength != 0 }
 
 pub spec fn strengths(list: [Whirlpool]) -> [Int] { list.map(each => each.strength) }
@@ -56,14 +59,74 @@ pub fn Whirlpools.add(edit self, whirlpool: Whirlpool, smoke: Rectangle?) {
 
   if whirlpool.strength == 0 { return }
   @list.push(whirlpool)
+  @curves.push(F64(whirlpool.strength))
   if @list.size <= @budget { return }
 
   (first, second) = cheapest_merge(@list, smoke)
   @list[first] = merged(@list[first], @list[second])
   @list.remove(second)
+
+  // What was rounded off is kept, or one that merged in every frame would never weaken. But it
+  // mustn't pile up, since the whirlpool goes on from the sum of the strengths.
+  sum = F64(@list[first].strength)
+  @curves[first] = (@curves[first] + @curves[second]).clamp(sum - 0.5, sum + 0.5)
+  @curves.remove(second)
 }
 
-pub fn Whirlpools.retain(edit self, keep: fn(Whirlpool) -> Bool) { @list.retain(keep) }
+pub fn Whirlpools.retain(edit self, keep: fn(Whirlpool) -> Bool) {
+  var list = List<Whirlpool>(), curves = List<F64>()
+  for i, whirlpool in @list {
+    if keep(whirlpool) {
+      list.push(whirlpool)
+      curves.push(@curves[i])
+    }
+  }
+
+  (@list, @curves) = (list, curves)
+}
+
+// Leaves each whirlpool this share of its strength, and removes those that have died away.
+pub fn Whirlpools.weaken(edit self, share: F64) {
+  claim positive_total(@list) <= positive_total(old @list)
+  claim negative_total(@list) >= negative_total(old @list)
+  claim every whirlpool in @list {
+    any before in old @list {
+      identical(whirlpool, Whirlpool { ..before, strength: whirlpool.strength })
+        and is_no_stronger(whirlpool.strength, before.strength)
+    }
+  }
+
+  var list = List<Whirlpool>(), curves = List<F64>()
+  for i, whirlpool in @list {
+    curve = @curves[i] * share
+    strength = weakened(whirlpool.strength, curve)
+    if strength != 0 {
+      list.push(Whirlpool { ..whirlpool, strength })
+      curves.push(curve)
+    }
+  }
+
+  (@list, @curves) = (list, curves)
+}
+
+// Whether a strength is no further from 0 than it was, and hasn't changed its sign.
+spec fn is_no_stronger(strength: Int, before: Int) -> Bool {
+  0 <= strength <= before or before <= strength <= 0
+}
+
+// A whirlpool has to be gone when its true curve is under a half. A merged one's curve can be a
+// quarter above that, so they all go a little sooner.
+const faintest = 2.0 / 3.0
+
+// The strength that a whirlpool has once it's come down to this curve, or 0 if it has died away.
+fn weakened(strength: Int, curve: F64) -> Int {
+  claim is_no_stronger(result, strength)
+
+  if curve.abs() < faintest { return 0 }
+
+  // A curve can round to more than the strength, if that's merged or is too large for a float.
+  curve.round().to_int_clamped(min(strength, 0), max(strength, 0))
+}
 
 // Gives each whirlpool its new position.
 pub fn Whirlpools.move_to(edit self, positions: [Vec]) {

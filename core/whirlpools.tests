@@ -57,3 +57,54 @@ test "a pair that's twice as far from the smoke may be up to the root of 8 times
 
   expect whirlpools.list.map(each => each.strength) == expected
 }
+
+test "a merged whirlpool dies away from the sum, however each of the two was rounded" (
+  strengths: (u8, u8),
+  share: u8,
+) {
+  sign = each(1, -1)
+  var whirlpools = Whirlpools(2)
+  for strength in [strengths.0, strengths.1] {
+    whirlpools.add(at(0.0, sign * (Int(strength) % 9 + 2)), none)
+  }
+
+  whirlpools.weaken(0.4 + F64(share) / 500.0)
+  whirlpools.add(at(0.0, -sign * 1_000_000), none)
+
+  var curve = F64(whirlpools.list[0].strength)
+  for _ in 0..100 {
+    whirlpools.weaken(0.95)
+    curve *= 0.95
+    left = whirlpools.list.sum(each => max(each.strength * sign, 0)) * sign
+    expect F64(left).is_near(curve, 1.0) and (left == 0 or curve.abs() >= 0.5)
+  }
+}
+
+test "a whirlpool that merges in every substep still dies away" {
+  var whirlpools = Whirlpools(2), curve = 1000.0
+  for strength in [1000, -1000] { whirlpools.add(at(0.0, strength), none) }
+  for _ in 0..1000 {
+    whirlpools.weaken(0.9998)
+    whirlpools.add(at(0.0, 1), none)
+    curve = curve * 0.9998 + 1.0
+  }
+
+  expect F64(whirlpools.list[0].strength).is_near(curve, 1.0)
+}
+
+test "removing one whirlpool leaves the others on their own curves" {
+  var whirlpools = Whirlpools(3)
+  for strength in [800, -80, 10] { whirlpools.add(at(0.0, strength), none) }
+  whirlpools.weaken(0.96)
+  whirlpools.retain(each => each.strength > 0)
+  whirlpools.weaken(0.96)
+  expect whirlpools.list.map(each => each.strength) == [737, 9]
+}
+
+test "a strength at the end of an Int's range gets no stronger by rounding" {
+  strength = each(Int.max_value(), Int.max_value() - 1, Int.min_value(), Int.min_value() + 1)
+  var whirlpools = Whirlpools(2)
+  whirlpools.add(at(0.0, strength), none)
+  whirlpools.weaken(1.0)
+  expect whirlpools.list == [at(0.0, strength)]
+}
