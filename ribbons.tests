@@ -1441,4 +1441,71 @@ test "however circles lie, all is finite and clear of them, and no ink is made o
   expect scene.flow_at_each(circles.map(each => each.center)).all(Vec.is_finite)
 }
 
+// Circles that pick the same velocity can make a shape.
+data Mover { place: Place, radius: Magnitude, velocity: Int where 0 <= it <= 2 }
+
+type Movers = List<Mover> where it.size <= 6
+
+test "however circles move and shed, all is finite and clear of them, and the budgets hold" (
+  movers: Movers,
+  velocities: [Place; 3],
+  wind: Place,
+  unit: Magnitude,
+  seconds: Magnitude,
+  wake: Magnitude?,
+  half_life: Magnitude?,
+  is_roomy: Bool,
+) {
+  set_time_limit(120s)
+  substep = min(seconds.value, 1e9 / 4.0)
+  max_points = if is_roomy { 100_000 } else { 9 }
+  var scene = Scene(Settings {
+    max_points,
+    max_whirlpools: 3,
+    lifetime: F64.infinity(),
+    strength_unit: unit.value,
+    longest_substep: substep,
+    shortest_substep: substep,
+    wake: min(wake?.value else 0.0, 1000.0),
+    half_life: half_life?.value else F64.infinity(),
+  })
+
+  scene.set_breeze(wind.position())
+  scene.set_obstacles(movers.map(mover => Obstacle {
+    center: mover.place.position(),
+    radius: mover.radius.value,
+    velocity: velocities[mover.velocity].position(),
+  }))
+
+  scene.add_whirlpool(Whirlpool { position: Vec.zero(), strength: 5000 })
+  for mover in movers {
+    _ = scene.add_source(Source {
+      position: mover.place.position(),
+      ink_per_second: 0.5 / max(substep, 1e-6),
+    })
+  }
+
+  given = (0.5 / max(substep, 1e-6) * substep * 1e9).round().to_int() else panic("it's small")
+  for count in 1..=6 {
+    ribbons = scene.step(substep)
+    expect points_in(ribbons) <= max_points and scene.whirlpools().size <= 3
+    if is_roomy { expect specks_in(ribbons) == count * movers.size * given }
+    expect ribbons.all(ribbon => ribbon.points.all(point => point.density.is_finite()))
+    for position in positions_in(edit scene) {
+      expect position.is_finite() and is_clear(scene.obstacles(), position)
+    }
+
+    centers = scene.obstacles().map(each => each.center).filter(is_in_range)
+    expect scene.flow_at_each(centers + [Vec.zero()]).all(Vec.is_finite)
+  }
+}
+
+test "tiny circles that go so far that they round to one spot give no NaN" {
+  tiny = [circle(0.0, 0.0, 1e-9), circle(1e-9, 0.0, 1e-9), circle(9e-9, 0.0, 1e-9)]
+  var scene = Scene(Settings { longest_substep: 0.5, shortest_substep: 0.5 })
+  scene.set_obstacles(moving(tiny, vec2(1e9, 1e9)))
+  scene.step(0.5)
+  expect scene.flow_at(Vec.zero()).is_finite()
+}
+
 expect "{Problem.unknown_source}" == "the scene has no such source"

@@ -252,11 +252,15 @@ inline fn add_vortices(a: Vortex, b: Vortex, x: Row, y: Row, edit u: Row, edit v
   }
 }
 
+// Far from 0, rounding can bring a shape's probe to the very center of a tiny circle that travels
+// with it. This keeps the flow finite there, and is too small to change it anywhere else.
+const core_squared = 1e-100
+
 inline fn add_series(series: Series, x: Row, y: Row, edit u: Row, edit v: Row) {
   var s_x = [0.0; lanes], s_y = [0.0; lanes], sum_x = [0.0; lanes], sum_y = [0.0; lanes]
   for k in 0..lanes {
     (dx, dy) = (x[k] - series.center.x, y[k] - series.center.y)
-    scale = series.radius / (dx * dx + dy * dy)
+    scale = series.radius / (dx * dx + dy * dy + core_squared)
     (s_x[k], s_y[k]) = (dx * scale, dy * scale)
   }
 
