@@ -3,6 +3,7 @@ import markup
 import random
 import ribbons { Obstacle, Ribbon, Scene, Settings, Source, Vec, Whirlpool }
 import vectors { vec2 }
+import ./drawing { circle, pair, strokes }
 
 const frame_seconds = 1.0 / 60.0
 const tip = vec2(300.0, 840.0)  // In SVG, y points down.
@@ -42,20 +43,6 @@ fn eddy(edit rng: random.Rng, is_left: Bool) -> Whirlpool {
 }
 
 fn picture(smoke: [Ribbon], sparks: [Vec]) -> Html {
-  var strokes = List<Html>()
-  for ribbon in smoke {
-    for i in 1..ribbon.points.size {
-      (a, b) = (ribbon.points[i - 1], ribbon.points[i])
-
-      // Each layer of smoke hides a share of what's behind it, and older smoke has spread wider.
-      opacity = 1.0 - (-1.5 * (a.density + b.density)).exp()
-      width = 0.8 + b.age * 0.08
-      strokes.push("""
-        <path d="M{pair(a.position)} {pair(b.position)}" opacity="{opacity.to_fixed(2)}" stroke-width="{width.to_fixed(1)}"/>
-        """)
-    }
-  }
-
   var dots = List<Html>()
   for spark in sparks { dots.push(circle(spark, 1.5, "#ffa040")) }
 
@@ -64,16 +51,8 @@ fn picture(smoke: [Ribbon], sparks: [Vec]) -> Html {
     <rect width="600" height="900" fill="#0c0e14"/>
     <path d="M{pair(tip)} 290,900" stroke="#6b4a32" stroke-width="6"/>
     {circle(ball.center, ball.radius, "#303848")}
-    <g stroke="#cfdcf0">{strokes}</g>
+    <g stroke="#cfdcf0">{strokes(smoke)}</g>
     {dots}{circle(tip, 4.0, "#ff6a2a")}
     </svg>
-    """
-}
-
-fn pair(position: Vec) -> Text { "{position.x.to_fixed(2)},{position.y.to_fixed(2)}" }
-
-fn circle(center: Vec, radius: F64, color: Str) -> Html {
-  """
-    <circle cx="{center.x.to_fixed(2)}" cy="{center.y.to_fixed(2)}" r="{radius}" fill="{color}"/>
     """
 }
