@@ -98,6 +98,8 @@ spec fn are_valid_settings(settings: Settings) -> Bool {
     and settings.half_life > 0.0
 }
 
+spec fn Settings.keeps_strengths(self) -> Bool { @wake == 0.0 and @half_life == F64.infinity() }
+
 spec fn is_valid_source(source: Source, settings: Settings) -> Bool {
   is_valid_vector(source.position)
     and 0.0 <= source.ink_per_second <= 1e9
@@ -137,7 +139,7 @@ pub type Scene {
     if fails { identical(self, old self) }
   }
   claim every pub method { identical(@settings, old @settings) }
-  // Only a step changes the ink, and only that or adding or removing whirlpools changes a strength.
+  // Only a step changes the ink. Only that, or adding or removing whirlpools, changes a strength.
   claim every pub method except [step] {
     total_specks(@smoke.nodes) == total_specks(old @smoke.nodes)
   }
@@ -297,7 +299,7 @@ pub fn Scene.step(edit self, seconds: F64) -> ignorable List<Ribbon> fails Probl
     @smoke.is_shown_by(result) and speck_count(result) == total_specks(@smoke.nodes)
   }
 
-  claim if @settings.wake == 0.0 and @settings.half_life == F64.infinity() {
+  claim if @settings.keeps_strengths() {
     strengths(@whirlpools()) == strengths((old self).whirlpools())
   }
 
@@ -355,6 +357,8 @@ fn Scene.take_substeps(edit self, count: Int, seconds: F64) -> ProofOnly<StepLog
   claim result.trims.size == max(count, 0)
   claim @smoke.comes_from(old @smoke.nodes, result.trims, specks_given(@sources, seconds))
   claim @is_stirred_from(old self, result.eddies)
+  claim @air.layout.has_traveled_from(old @air.layout) and identical(@air.breeze, old @air.breeze)
+  claim if @settings.keeps_strengths() { strengths(@pools.list) == strengths(old @pools.list) }
 
   spec var trims = List<Trim>()
   spec var eddies = List<Whirlpool>()
@@ -365,6 +369,14 @@ fn Scene.take_substeps(edit self, count: Int, seconds: F64) -> ProofOnly<StepLog
     invariant @smoke.comes_from(old @smoke.nodes, trims, specks_given(@sources, seconds))
 
     invariant @is_stirred_from(old self, eddies)
+    invariant if @settings.keeps_strengths() {
+      strengths(@pools.list) == strengths(old @pools.list)
+    }
+
+    invariant @air.layout.has_traveled_from(old @air.layout)
+    invariant every whirlpool in @pools.list {
+      is_outside(@air.layout.obstacles, whirlpool.position)
+    }
 
     motion = Motion(@air, @pools.list, seconds)
     @air = motion.at_end

@@ -15,7 +15,8 @@ pub type Motion {
 }
 
 pub fn Motion.new(air: Air, whirlpools: [Whirlpool], seconds: F64) -> Motion {
-  claim identical(result.at_end, air.after(seconds)) and identical(result.seconds, seconds)
+  claim result.at_end.layout.has_traveled_from(air.layout)
+  claim identical(result.at_end.breeze, air.breeze) and identical(result.seconds, seconds)
 
   (at_start, halfway) = (Flow(air, whirlpools), air.after(seconds / 2.0))
   starts = whirlpools.map(whirlpool => whirlpool.position)

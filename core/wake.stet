@@ -1,7 +1,7 @@
 // The eddies that obstacles shed, on one side and then the other.
 import vectors { vec2 }
 import ./flow { Air }
-import ./obstacles { Obstacle }
+import ./obstacles { Obstacle, is_outside }
 import ./plane { Rectangle, Vec }
 import ./whirlpools { Whirlpool, Whirlpools, negative_total, positive_total }
 
@@ -97,6 +97,7 @@ pub fn Wakes.shed(
   claim positive_total(pools.list) == positive_total(old pools.list) + positive_total(result)
   claim negative_total(pools.list) == negative_total(old pools.list) + negative_total(result)
   claim positive_total(result) + negative_total(result) == (old self).owed() - @owed()
+  claim every whirlpool in pools.list { is_outside(air.layout.obstacles, whirlpool.position) }
 
   spec var eddies = List<Whirlpool>()
   for body in air.layout.bodies {
