@@ -1,7 +1,8 @@
 # ribbons
 Curling ribbons of smoke, for Stet programs. You place sources, a breeze, round obstacles and small
 whirlpools in a plane. The whirlpools carry one another along and drag the smoke, whose lines gain
-points where they stretch or curl, and fade as they thin. Each step returns ribbons for you to draw.
+points where they stretch or curl, and fade as they thin. Obstacles can move, and shed whirlpools of
+their own. Each step returns ribbons for you to draw.
 The package uses no ports, and the same calls always give the same smoke.
 
 Add it with `stet add PATH/TO/THIS/FOLDER smoke/ribbons`, and then:
@@ -38,9 +39,10 @@ fn main() {
 }
 ```
 
-demo/main.stet draws a stick of incense:
+demo/main.stet draws a stick of incense, and demo/spoon.stet a spoon that stirs cream in a ring:
 
     stet build demo/main.stet -o tmp/demo && tmp/demo > tmp/incense.svg
+    stet build demo/spoon.stet -o tmp/spoon && tmp/spoon > tmp/spoon.svg
 
 ## Calls
 Times are in seconds. Lengths are in any unit, and the defaults suit pixels. For meters, scale
@@ -49,11 +51,12 @@ Times are in seconds. Lengths are in any unit, and the defaults suit pixels. For
 | Call | What it does |
 |-|-|
 | `Scene(settings)` | Makes still, clear air. `Settings` in ribbons.stet explains each budget and default. |
-| `set_breeze(velocity)` | Sets the wind. |
+| `set_breeze(velocity)` | Sets the air's velocity, far from everything. |
 | `set_obstacles(circles)` | Replaces the obstacles, and pushes aside what they now cover. |
+| `obstacles()` | Lists them where they are now, in your order. |
 | `add_source(source)` | Returns an id, for `set_source` and `remove_source`. Its ribbons carry that id. |
 | `add_whirlpool(whirlpool)` | A positive strength turns x toward y. Over budget, two of one spin merge. |
-| `whirlpools()`, `retain_whirlpools(keep)` | Lists them, and removes some. They never die by themselves. |
+| `whirlpools()`, `retain_whirlpools(keep)` | Lists them, and removes some. With a `half_life`, they also die away. |
 | `step(seconds)` | Moves everything, and returns the ribbons. `step(0.0)` only returns them. |
 | `flow_at(position)`, `flow_at_each(positions)` | The air's velocity, for leaves and sparks. |
 
@@ -62,12 +65,13 @@ and also fades to 0 over the smoke's `lifetime`. It can be over 1, so a good opa
 `1 - exp(-density)`. If your ribbons break into bright scraps, raise `max_points` or `spacing`.
 
 A call fails with a `Problem` if a number is a NaN or out of range, and then changes nothing.
-Positions may be up to 1e9 from 0, and sizes from 1e-9 to 1e9.
+Positions and velocities may be up to 1e9 from 0, and sizes from 1e-9 to 1e9.
 
 ## Obstacles
 Circles that overlap, directly or through others, act as one solid shape, so you can build a wall or
 a hand from up to 32 of them. The breeze doesn't reach air that a ring of them shuts in. A circle
-that's repeated, or lies inside another, makes no difference and doesn't count.
+that's repeated, or lies inside another, is hidden: it makes no difference and doesn't count. All of
+that is only so for circles whose velocities are equal.
 
 The flow round one circle has no air crossing its rim. With several, or a shape, it's approximate.
 This is the fastest that air was measured to cross an outline, as a share of the fastest that the
@@ -92,9 +96,33 @@ So have neighbors overlap, or leave a radius or two between them. Smoke that wou
 along the rim, and may gather in a crease.
 
 A line that's aimed at a lone circle's center goes round it, on the side that a positive turn from
-the breeze leads to. In a breeze along x, that's the side of greater y. One that's aimed a hundredth
-of the radius or more to one side goes on that side. `flow_at` is still zero at the very front, so a
-leaf can stop there. So can a line that's aimed at the exact middle of a shape.
+its wind leads to. In a wind along x, that's the side of greater y. One that's aimed a hundredth of
+the radius or more to one side goes on that side. `flow_at` is still the circle's own velocity at
+the very front, so a leaf can stop there. So can a line that's aimed at the exact middle of a shape.
+
+## Stirring
+A circle with a `velocity` travels through each step, and pushes the air. Its *wind* is the breeze
+less its velocity, and moving gives the same picture, shifted, as standing in that wind. Obstacles
+whose velocities differ pass through each other. While they overlap, air leaks through both.
+
+To follow a pointer, set the obstacles again in each frame, as demo/spoon.stet does. Give the circle
+the velocity that takes it to the pointer by the end of the frame, since one that's only put in a
+new place doesn't push the air. Each circle carries on shedding from the one that had its place in
+the list, and a shape goes by its first circle that isn't hidden.
+
+With a `wake` above 0, obstacles shed eddies, which are ordinary whirlpools. A shape sheds as one.
+Where R is half of an obstacle's width across its wind:
+
+- An eddy is due each time the wind has gone another 5R, but at most once in a substep.
+- Its radius is R/2. It's born R behind the obstacle, and R/2 to one side of the middle.
+- The first is on the side that a positive turn from the wind leads to, and has a strength of
+  -4 × `wake` × wind speed × R / `strength_unit`, rounded. The second is on the other side, and has
+  exactly the opposite strength. Then it starts over.
+- One that rounds to 0, or would overflow its spin's total, keeps its turn for the next time.
+
+With a finite `half_life`, every whirlpool's strength halves in that time. It stays within 1 or a
+millionth of the true curve, and is gone by the time that's under a half. Without one, eddies pile
+up until they merge to meet the budget.
 
 ## Speed
 A substep's time grows with points times whirlpools. A frame at 60 Hz is one substep, unless
@@ -110,17 +138,31 @@ AVX-512, bench/main.stet gives about:
 | 10,000 | 200 | a wall of 32 | 12 ms |
 | 100,000 | 1,000 | 4 | 170 ms |
 
-`set_obstacles` fits each shape that's new or has moved. That takes 1 ms for the wall of 7, 6 ms for
-a ring of 16, and up to 300 ms for 32 circles, so only move small shapes in every frame. Shapes allow
-for one another, which is slow if there are very many: with 300 circles of radius 20 scattered over
-a screen, a frame takes 0.3 s.
+An obstacle that moves needs as many substeps as one that stands in its wind. So a frame takes about
+twice as long if the wall of 7 moves at 200, with a wake, and is set again each time.
+
+`set_obstacles` fits each shape that isn't just as `obstacles()` has it. That takes 1 ms for the
+wall of 7, 6 ms for a ring of 16, and up to 300 ms for 32 circles, so only steer small shapes in
+every frame. One that travels by its velocity needs no new fit. Shapes allow for one another, which
+is slow if there are very many: with 300 circles of radius 20 scattered over a screen, a frame takes
+0.3 s.
 
 ## What's proved
 These are about calls that return. That none panics is only tested.
 
 - **Strength.** Adding a whirlpool, with any merge that it causes, changes the total strength of
-  each spin by just what was added. So opposite spins never cancel in a merge. No other call changes
-  a strength, though `retain_whirlpools` removes those that you tell it to.
+  each spin by just what was added. So opposite spins never cancel in a merge. A step adds just its
+  eddies to each spin's total, and takes nothing from it unless there's a half-life. With no wake and
+  no half-life, it changes no strength. Nor does any other call, though `retain_whirlpools` removes
+  those that you tell it to.
+- **Eddies cancel.** At each place in the list of obstacles, a negative eddy is followed by exactly
+  its opposite, before any other. So what a step sheds adds up to 0, apart from pairs that are open
+  when it starts or ends. Setting the obstacles again keeps the count and turn of each place that's
+  still there. With no wake, nothing is shed.
+- **Dying away** never strengthens a whirlpool or turns its spin round, and changes nothing else
+  about those that are left.
+- **Moving.** A step changes nothing about the obstacles but their centers, and not those if none has
+  a velocity.
 - **Budgets.** There are never more than `max_whirlpools`. None is merged while there's room, and
   merging leaves just that many. A step never returns more than `max_points` points. (It works on a longer
   list inside, between splitting and dropping.)
@@ -144,14 +186,18 @@ These are about calls that return. That none panics is only tested.
 Each of these is proved from a check that the code makes on every call, and that would end in a
 panic if it couldn't be met.
 
-- No point and no whirlpool is inside an obstacle, after any call. Each new position is checked
-  against them all.
+- No point and no whirlpool is inside an obstacle, after any call, however obstacles move. Each new
+  position is checked against them all.
 - Visible smoke only goes to meet the budget: there's no room for the next brightest segment. The
   order that `sorted.select_nth` gives is checked for this.
 
 ## What's only tested
 - The flow and the motion, against known solutions and plain versions of both.
 - Which circles make a shape, that the air goes round it, and that hidden circles change nothing.
+- How far a circle travels, that moving looks like standing in a wind, and that the flow stays calm
+  where obstacles pass through each other.
+- That an eddy is shed when it's due, which circle it goes by, and its place, radius and strength.
+- That a strength follows its half-life, and that the whirlpool is gone in time.
 - That a line which meets a lone circle head on gets round it whole, and on which side.
 - That a source's line follows its path, and that smoke lasts for its lifetime at any speed.
 - The number of substeps, the points' ages, and which line and source each bit of ink belongs to.

@@ -39,7 +39,7 @@ pub data Settings {
   longest_substep: F64 = 0.02,
   // A fast whirlpool or a small obstacle needs shorter ones. This limits what that can cost.
   shortest_substep: F64 = 0.002,
-  // How strong the eddies are that obstacles shed, from 0, for none, to 1,000. 1 looks natural.
+  // How strong the eddies are that obstacles shed, from 0, for none, to 1,000. At 1, smoke curls.
   wake: F64 = 0.0,
   // Every whirlpool's strength halves in this many seconds, until it's gone.
   half_life: F64 = F64.infinity(),
