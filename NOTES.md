@@ -1,10 +1,11 @@
 # Notes
 
 ## Open questions about the spec
-- **Should an obstacle that's taken away between its two eddies still shed the second?** It doesn't,
-  since a circle carries on only from the one that had its place in the list, and an eddy needs an
-  obstacle to be born behind. So a spoon that's dipped in again and again, each time for just one
-  eddy, leaves eddies of one spin. A half-life clears them.
+- **What should a line do that has more segments than billionths of ink?** It can't be one ribbon,
+  since a segment holds at least a billionth. It keeps its cuts and all its ink, and has gaps where
+  a segment got none. It's far too faint to see.
+- **Should a line that doesn't fit the point budget be refused?** It isn't. The faintest segments
+  go, whether they're its own or older smoke's, so an even line can come out in scraps.
 
 ## Rules that must always hold
 1. Merging never changes the whirlpools' total strength.
@@ -17,8 +18,12 @@
    however the circles lie.
 8. Moving an obstacle, or getting round one, neither makes nor loses ink.
 9. Stirring never winds the air up: at birth, an obstacle's eddies cancel exactly, two by two.
+   That's so even if it's taken away between the two, and another is later put in its place.
 10. A step changes a spin's total strength only by shedding and dying away.
 11. Dying never strengthens a whirlpool or turns its spin round.
+12. A line's ink is shared among its segments exactly, with none made or lost in rounding.
+13. Laying a line takes no time, so nothing drifts or ages.
+14. A line's id is never given to a source or another line in the scene.
 
 ## Other rules that a user would notice
 - The faintest segment is the one of lowest density, and not the one with the least ink.
@@ -42,9 +47,14 @@
   splitting a segment that's down to its last billionth of ink.
 - A source that's moved while it's on draws a straight line to its new position. Turn it off for a
   step to make it jump. A source inside an obstacle smokes from the rim.
-- A source's id belongs to its scene. Another scene may take it for one of its own.
+- A source's or a line's id belongs to its scene. Another scene may take it for one of its own.
 - A source's line goes on through a step that's too short to give any ink. A source that gives less
   than a billionth of ink in a second counts as off.
+- A line that's laid across an obstacle is cut and given its ink first, and then pushed aside.
+- However short a piece of a path is, it gets a billionth of the ink, so that the ribbon doesn't
+  break there.
+- A line with no ink still gets an id, and its path is still checked.
+- A ring's two ends aren't joined. They stay together because the same air carries both.
 - In still air, smoke piles up at its source, in about 16 dense segments.
 - A segment fades by the age of its middle, and is split if its ends' ages are more than an eighth
   of `lifetime` apart. So its older end can outlive `lifetime` by about a sixteenth.
@@ -53,6 +63,8 @@
 - A shape of more than 32 circles sheds as one obstacle too.
 - A circle that's hidden, or isn't the first of its shape, keeps its own count of the wind and its
   own turn, and goes on from those once it sheds again.
+- A place in the list of obstacles owes its eddy for as long as it takes. The next circle there
+  sheds just that strength, whatever its own size and wind.
 - The wind that has passed an obstacle is counted as a distance, in any direction, and is held
   against the obstacle's present width. What's left over after an eddy counts toward the next.
 - An eddy isn't shed if its opposite wouldn't fit in an Int.
