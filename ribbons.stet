@@ -11,7 +11,7 @@ import ./core/motion { Motion, longest_accurate_seconds }
 import ./core/obstacles { is_outside }
 import ./core/plane { is_amount, is_in_range, is_size }
 import ./core/smoke { Smoke, Trim, point_count, speck_count, specks_given }
-import ./core/wake { Wake, Wakes }
+import ./core/wake { Wakes }
 import ./core/whirlpools { Whirlpools, negative_total, positive_total, strengths, totals_fit }
 
 pub type Obstacle = obstacles.Obstacle
@@ -149,6 +149,8 @@ pub type Scene {
   claim every pub method except [add_whirlpool, retain_whirlpools, step] {
     strengths(@pools.list) == strengths(old @pools.list)
   }
+  // An eddy that's owed is only ever paid, by a step, and never forgotten.
+  claim every pub method except [step] { @wakes.owed() == (old @wakes).owed() }
   claim every pub method except [set_obstacles, step] { identical(@air.layout, old @air.layout) }
   claim every pub method except [set_breeze] { identical(@air.breeze, old @air.breeze) }
   claim every pub method except [add_source, set_source, remove_source] {
@@ -180,7 +182,8 @@ pub fn Scene.set_breeze(edit self, velocity: Vec) fails Problem {
 }
 
 // Replaces all the obstacles, and pushes aside any smoke and whirlpools that the new ones cover.
-// Each circle goes on shedding where the one that had its place in the list left off.
+// Each circle goes on shedding where the one that had its place in the list left off. A place
+// remembers the eddy that it owes, even while the list is too short to have it.
 pub fn Scene.set_obstacles(edit self, circles: [Obstacle]) fails Problem {
   claim succeeds == every circle in circles {
     is_valid_vector(circle.center)
@@ -191,10 +194,7 @@ pub fn Scene.set_obstacles(edit self, circles: [Obstacle]) fails Problem {
   claim if succeeds { identical(@air.layout.obstacles, circles) }
   claim if succeeds { @smoke.is_pushed_from(old @smoke.nodes, circles) }
   claim if succeeds { @pools.are_pushed_from(old @pools.list, circles) }
-  claim if succeeds {
-    @wakes.list.size == circles.size
-      and every at, wake in @wakes.list { identical(wake, (old @wakes.list).get(at) else Wake {}) }
-  }
+  claim if succeeds { @wakes.carry_on_from(old @wakes, circles.size) }
 
   if not circles.all(circle => is_in_range(circle.center)) { fail :bad_position }
   if not circles.all(circle => is_size(circle.radius)) { fail :bad_radius }

@@ -1104,6 +1104,18 @@ test "a spoon that follows a pointer sheds by how far it has gone, however it tu
   expect strengths_in(scene) == [-4000, 4000, -4000, 4000]
 }
 
+test "a spoon that's dipped again and again doesn't wind the air up" {
+  var scene = Scene(Settings { wake: 1.0 })
+  for _ in 0..20 {
+    scene.set_obstacles(moving([circle(0.0, 0.0, 18.0)], vec2(150.0, 0.0)))
+    _ = after_frames(edit scene, 45)
+    scene.set_obstacles([])
+    _ = after_frames(edit scene, 10)
+  }
+
+  expect strengths_in(scene) == List.filled_by(20, n => if n % 2 == 0 { -10_800 } else { 10_800 })
+}
+
 test "a bad wake is refused" {
   expect Scene(Settings { wake: each(-1e-9, 1000.001, F64.nan(), F64.infinity()) }) fails :bad_wake
   expect Scene(Settings { wake: 1000.0 }).settings.wake == 1000.0

@@ -71,17 +71,32 @@ fn Wake.take_turn(edit self, size: F64, pools: Whirlpools) -> Int {
   strength
 }
 
-// There's a wake for each circle, in the caller's order. A shape uses its first circle's.
+// There's a wake for each circle, in the caller's order. A shape uses its first circle's. The list
+// goes on past the circles, as far as the last empty place that still owes an eddy.
 pub type Wakes { pub readonly list: List<Wake> = [] }
 
 pub fn Wakes.new() -> Wakes { Wakes {} }
 
 pub spec fn Wakes.owed(self) -> Int { @list.sum(wake => wake.owed) }
 
-// Makes room for a new list of circles. Each carries on from the one that had its place.
+pub spec fn Wakes.at(self, place: Int) -> Wake { @list.get(place) else Wake {} }
+
+// Whether every place owes what it did, and only those past the circles have lost their count.
+pub spec fn Wakes.carry_on_from(self, before: Wakes, circles: Int) -> Bool {
+  @list.size >= circles and every place: Int {
+    @at(place).owed == before.at(place).owed
+      and identical(@at(place).passed, if place < circles { before.at(place).passed } else { 0.0 })
+  }
+}
+
+// Makes room for a new list of circles. Each carries on from the one that had its place. A place
+// that's left empty forgets the wind that has passed, but not the eddy that it owes.
 pub fn Wakes.resize(edit self, count: Size) {
-  @list.truncate(count)
+  claim @carry_on_from(old self, count) and @owed() == (old self).owed()
+
   @list.grow_to(count, Wake {})
+  while @list.size > count and @list[@list.size - 1].owed == 0 { _ = @list.pop() }
+  for place in count..@list.size { @list[place].passed = 0.0 }
 }
 
 // Adds the eddies that are due after some more seconds, and returns them. The air is as it is by

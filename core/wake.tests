@@ -60,13 +60,45 @@ test "an eddy that's too strong for an Int, or whose opposite is, isn't shed" {
   expect rig.substep(6.0) == []
 }
 
-test "each circle carries on from the one that had its place, and a new place starts afresh" {
+test "each circle carries on from the one that had its place, and an empty place keeps its turn" {
   (near, far) = (circle(0.0, 200.0, 10.0), circle(0.0, 400.0, 20.0))
   var rig = rig_of([ball, far])
   expect rig.substep(2.5) == [-4000, -4000]
   rig.set([near])
   rig.set([near, far])
-  expect rig.substep(0.5) == [4000] and rig.substep(1.0) == [-2000] and rig.substep(0.5) == [-4000]
+  expect rig.substep(0.5) == [4000] and rig.substep(1.0) == [-2000] and rig.substep(0.5) == [4000]
+}
+
+test "an owed eddy waits at its own place, and is shed whole by a circle of any size" {
+  (large, small) = (circle(0.0, 400.0, 100.0), circle(0.0, 200.0, 10.0))
+  var rig = rig_of([large, ball])
+  expect rig.substep(3.9) == [-4000]
+  rig.set([])
+  rig.set([small])
+  expect rig.substep(0.9) == [] and rig.substep(0.2) == [-2000]
+  rig.set([large, small])
+  expect rig.substep(0.9) == [] and rig.substep(0.2) == [4000] and rig.substep(1.0) == [-2000]
+}
+
+// How many circles there are, their size, and for how many tenths of a second.
+type Dips = List<(u8, u8, u8)> where it.size <= 30
+
+test "however circles come and go, no more than one eddy for each place is left uncanceled" (
+  dips: Dips,
+) {
+  var rig = rig_of([]), unpaired = List<Int>()
+  for (count, size, tenths) in dips {
+    rig.set(List.filled_by(Int(count % 4), i => circle(0.0, F64(i) * 900.0, F64(size) + 1.0)))
+    for strength in rig.substep(F64(tenths) / 10.0) {
+      if strength < 0 {
+        unpaired.push(strength)
+      } else {
+        _ = unpaired.remove(unpaired.find(-strength) else panic("it cancels no eddy"))
+      }
+    }
+
+    expect unpaired.size <= 3
+  }
 }
 
 test "a shape goes by its first circle that isn't hidden, and the others keep their turns" {
