@@ -6,7 +6,7 @@ pub module
 
 import ./core/flow { Air, Flow }
 import ./core/layout { Layout }
-import ./core/lines { are_outside, id_number, source_id, total_specks }
+import ./core/lines { are_outside, id_number, source_id, specks_per_ink, total_specks }
 import ./core/motion { Motion, longest_accurate_seconds }
 import ./core/obstacles { is_outside }
 import ./core/plane { is_amount, is_in_range, is_size }
@@ -56,13 +56,14 @@ pub table Problem    | message: Str {
   bad_position       | "a position must be within 1e9 of 0 on each axis"
   bad_radius         | "a radius must be from 1e-9 to 1e9"
   bad_breeze         | "the breeze must be within 1e9 of 0 on each axis"
-  bad_ink            | "a source must give from 0 to 1e9 of ink, in a second and in the longest substep"
+  bad_ink            | "ink must be from 0 to 1e9, in a line, or a source's second or longest substep"
   bad_seconds        | "a step must be from 0 to 1e9 seconds"
   too_strong         | "the whirlpools of one spin would add up to more than an Int holds"
   unknown_source     | "the scene has no such source"
   bad_velocity       | "an obstacle's velocity must be within 1e9 of 0 on each axis"
   bad_wake           | "wake must be from 0 to 1,000"
   bad_half_life      | "half_life must be more than 0"
+  bad_path           | "a path must have two different positions"
 }
 
 Problem is Shown {
@@ -125,13 +126,13 @@ pub type Scene {
   smoke: Smoke,
   wakes: Wakes,
   sources: Map<SourceId, Source> = Map(),
-  sources_added: Int = 0,
+  ids_given: Int = 0,
 }
   claim @smoke.budget == @settings.max_points and @pools.budget == @settings.max_whirlpools
   claim identical(@smoke.spacing, @settings.spacing)
     and identical(@smoke.lifetime, @settings.lifetime)
   claim every id: SourceId {
-    if @sources.has(id) { id_number(id) < @sources_added }
+    if @sources.has(id) { id_number(id) < @ids_given }
   }
   claim are_outside(@air.layout.obstacles, @smoke.nodes)
   claim every whirlpool in @pools.list { is_outside(@air.layout.obstacles, whirlpool.position) }
@@ -139,13 +140,13 @@ pub type Scene {
     if fails { identical(self, old self) }
   }
   claim every pub method { identical(@settings, old @settings) }
-  // Only a step changes the ink. Only that, or adding or removing whirlpools, changes a strength.
-  claim every pub method except [step] {
+  // Only a step or a new line changes the ink.
+  claim every pub method except [step, add_line] {
     total_specks(@smoke.nodes) == total_specks(old @smoke.nodes)
   }
-  claim every pub method except [step, set_obstacles] {
-    identical(@smoke, old @smoke) and identical(@wakes, old @wakes)
-  }
+  claim every pub method except [step, set_obstacles, add_line] { identical(@smoke, old @smoke) }
+  claim every pub method except [step, set_obstacles] { identical(@wakes, old @wakes) }
+  // Only a step, or adding or removing whirlpools, changes a strength.
   claim every pub method except [add_whirlpool, retain_whirlpools, step] {
     strengths(@pools.list) == strengths(old @pools.list)
   }
@@ -219,8 +220,8 @@ pub fn Scene.add_source(edit self, source: Source) -> SourceId fails Problem {
   claim if succeeds { is_only_change(old @sources, @sources, result, source) }
 
   @check_source(source)
-  id = source_id(@sources_added)
-  @sources_added += 1
+  id = source_id(@ids_given)
+  @ids_given += 1
   @sources[id] = source
   id
 }
@@ -247,6 +248,20 @@ fn Scene.check_source(self, source: Source) fails Problem {
   if not is_in_range(source.position) { fail :bad_position }
   if not is_amount(source.ink_per_second) { fail :bad_ink }
   if not is_amount(source.ink_per_second * @settings.longest_substep) { fail :bad_ink }
+}
+
+// Lays a line of fresh smoke along a path, with this much ink spread evenly over its length. It
+// takes no time. Returns a new id, which is on each of the line's ribbons, but is no source's.
+pub fn Scene.add_line(edit self, path: [Vec], ink: F64) -> ignorable SourceId fails Problem {
+  if not path.all(is_in_range) { fail :bad_position }
+  if not is_amount(ink) { fail :bad_ink }
+  if path.all(position => position == path[0]) { fail :bad_path }
+
+  id = source_id(@ids_given)
+  @ids_given += 1
+  specks = (ink * specks_per_ink).round().to_int(0) else panic("the ink is at most 1e9")
+  if specks > 0 { @smoke.lay(path, specks, id, @air.layout.obstacles) }
+  id
 }
 
 pub fn Scene.whirlpools(self) -> [Whirlpool] {

@@ -6,6 +6,7 @@ import ./lines {
 }
 import ./motion { Motion }
 import ./obstacles { Obstacle, is_outside, is_pushed_aside, outside }
+import ./path { line_along }
 import ./plane { Rectangle, Vec }
 import ./refine { refined }
 
@@ -17,7 +18,7 @@ pub data Source {
 
 pub data Point {
   position: Vec,
-  // Seconds since this smoke left its source.
+  // Seconds since this smoke left its source, or was laid.
   age: F64,
   // Ink for each unit of length, faded by age, and averaged over the segments that meet here.
   density: F64,
@@ -25,7 +26,8 @@ pub data Point {
   specks: Specks,
 }
 
-// An unbroken line of two or more points, from its oldest smoke to its newest.
+// An unbroken line of two or more points, from its oldest smoke to its newest. One that was laid
+// runs the way that its path did, and has that line's id as its `source`.
 pub data Ribbon { source: SourceId, points: List<Point> }
 
 pub spec fn point_count(ribbons: [Ribbon]) -> Int { ribbons.sum(ribbon => ribbon.points.size) }
@@ -123,6 +125,16 @@ pub fn Smoke.advance(edit self, motion: Motion, sources: Map<SourceId, Source>) 
   kept = brightest(densities(nodes, @spacing, @lifetime), @budget)
   @nodes = only_kept(nodes, kept)
   proof_only(Trim { nodes, kept })
+}
+
+// Adds a line of fresh smoke, and then drops the faintest segments, old or new, to meet the budget.
+pub fn Smoke.lay(edit self, path: [Vec], specks: Specks, id: SourceId, obstacles: [Obstacle]) {
+  var line = line_along(path, specks, @spacing, id)
+  for edit node in line { node.position = outside(obstacles, node.position) }
+
+  nodes = @nodes + line
+  kept = brightest(densities(nodes, @spacing, @lifetime), @budget)
+  @nodes = only_kept(nodes, kept)
 }
 
 // Whether this is the same smoke as `before`, apart from the positions that the obstacles covered.
