@@ -51,6 +51,8 @@
 - A source's line goes on through a step that's too short to give any ink. A source that gives less
   than a billionth of ink in a second counts as off.
 - A line that's laid across an obstacle is cut and given its ink first, and then pushed aside.
+- A line with over 100,000 more segments than `max_points` loses the faintest of that excess first,
+  by their densities as they're cut, before any position is rounded or pushed aside.
 - However short a piece of a path is, it gets a billionth of the ink, so that the ribbon doesn't
   break there.
 - A line with no ink still gets an id, and its path is still checked.

@@ -1307,6 +1307,28 @@ test "over budget, the fainter of an old line and a new one loses its first poin
   expect ribbons.map(ribbon => ribbon.points[0].position.x) == starts
 }
 
+test "a line of far more segments than memory holds fills the budget, and spares denser smoke" {
+  set_time_limit(120s)
+  spacing = each(4.0, 1e-9)
+  var scene = Scene(Settings { spacing, max_points: 100 })
+  scene.add_line([Vec.zero(), vec2(spacing, 0.0)], 1e9)
+  before = scene.step(0.0)
+  scene.add_line(List.filled_by(9, n => vec2(1e9, 1e9) * if n % 2 == 0 { 1.0 } else { -1.0 }), 1e9)
+  ribbons = scene.step(0.0)
+  expect ribbons[..1] == before and 99 <= points_in(ribbons) <= 100
+}
+
+test "a very long line keeps all its ink, if the few segments that have any fit the budget" {
+  var scene = Scene()
+  scene.add_line([vec2(-1e9, 0.0), vec2(1e9, 0.0)], 1e-6)
+  ribbons = scene.step(0.0)
+  expect specks_in(ribbons) == 1000 and ribbons.size == 1000
+  for i, ribbon in ribbons {
+    end = vec2(F64(i + 1) * 2e6 - 1e9, 0.0)
+    expect ribbon.points.map(point => point.position) == [end - vec2(4.0, 0.0), end]
+  }
+}
+
 test "a line that was laid fades with age, and is gone at the end of its lifetime" {
   var scene = Scene(Settings { lifetime: 2.0 })
   scene.add_line(stripe, 50.0)

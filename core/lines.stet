@@ -7,6 +7,10 @@ pub type Specks = Int where it >= 0
 
 pub const specks_per_ink = 1e9
 
+// In still air, smoke piles up on one spot. A segment counts as at least this long, which keeps its
+// density finite.
+pub fn shortest_length(spacing: F64) -> F64 { spacing / 1000.0 }
+
 pub type SourceId { number: Int }
 
 pub SourceId is Equal

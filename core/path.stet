@@ -1,5 +1,5 @@
 // Cuts a path into segments, and shares some ink among them.
-import ./lines { Node, SourceId, Specks, total_specks }
+import ./lines { Node, SourceId, Specks, shortest_length, total_specks }
 import ./plane { Vec }
 
 // A straight piece of a path, which is cut into `count` equal segments.
@@ -34,11 +34,30 @@ fn Piece.node(self, segment: Int, source: SourceId) -> Node {
   Node { position: @position_after(segment + 1), age: 0.0, specks, source }
 }
 
-// Returns a line of fresh smoke along a path, which has to have two different positions.
-pub fn line_along(path: [Vec], specks: Specks, spacing: F64, source: SourceId) -> List<Node> {
+// Returns a line of fresh smoke along a path, which has to have two different positions. If
+// it has more than `most` segments, only that many of the densest are made.
+pub fn line_along(
+  path: [Vec],
+  specks: Specks,
+  spacing: F64,
+  source: SourceId,
+  most: Int,
+) -> List<Node> {
   var pieces = pieces_of(path, spacing)
   share(specks, edit pieces)
-  whole_line(pieces, source)
+  if segment_count(pieces) <= most { return whole_line(pieces, source) }
+
+  var nodes = List<Node>()
+  for (at, segment) in densest_segments(pieces, spacing, most) {
+    start = pieces[at].position_after(segment)
+    if nodes.last()?.position != start {
+      nodes.push(Node { position: start, age: 0.0, specks: 0, source })
+    }
+
+    nodes.push(pieces[at].node(segment, source))
+  }
+
+  nodes
 }
 
 fn pieces_of(path: [Vec], spacing: F64) -> List<Piece> {
@@ -87,4 +106,42 @@ fn whole_line(pieces: [Piece], source: SourceId) -> List<Node> {
   }
 
   nodes
+}
+
+// The segments of one piece that hold the same ink. Each piece has two tiers, since the specks that
+// are left over from equal shares go to some of its segments, which are the rich ones.
+data Tier { piece: Size, is_rich: Bool, count: Int, density: F64 }
+
+// Returns the piece and the place in it of each of the densest segments, in the path's order. Of
+// two that are equally dense, it takes the later. The work doesn't grow with those that are left.
+fn densest_segments(pieces: [Piece], spacing: F64, most: Int) -> List<(Size, Int)> {
+  var tiers = List<Tier>()
+  for at, piece in pieces {
+    (specks, rich) = (piece.specks / piece.count, piece.specks % piece.count)
+    length = max(piece.length() / F64(piece.count), shortest_length(spacing))
+    tiers.push(Tier { piece: at, is_rich: true, count: rich, density: F64(specks + 1) / length })
+    if specks > 0 {
+      count = piece.count - rich
+      tiers.push(Tier { piece: at, is_rich: false, count, density: F64(specks) / length })
+    }
+  }
+
+  var chosen = List<(Size, Int)>()
+  for tier in tiers.sorted_by(tier => (-tier.density, -tier.piece)) {
+    room = most - chosen.size
+    for nth in max(tier.count - room, 0)..tier.count {
+      chosen.push((tier.piece, tier.segment(nth, pieces[tier.piece])))
+    }
+  }
+
+  chosen.sorted()
+}
+
+// Where one of the tier's segments is in its piece, as `Piece.specks_after` spreads them.
+fn Tier.segment(self, nth: Int, piece: Piece) -> Int {
+  if @is_rich {
+    (piece.count.mul_div(nth + 1, @count, :ceiling) else panic("it's in the piece")) - 1
+  } else {
+    piece.count.mul_div(nth, @count, :floor) else panic("it's in the piece")
+  }
 }

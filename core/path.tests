@@ -1,8 +1,8 @@
 import vectors { vec2 }
 import ./lines { source_id }
 
-fn line(path: [Vec], specks: Specks, spacing: F64 = 4.0) -> List<Node> {
-  line_along(path, specks, spacing, source_id(0))
+fn line(path: [Vec], specks: Specks, spacing: F64 = 4.0, most: Int = 10_000) -> List<Node> {
+  line_along(path, specks, spacing, source_id(0), most)
 }
 
 fn shares(xs: [F64], specks: Specks) -> List<Int> {
@@ -61,4 +61,38 @@ test "a line has the fewest equal segments, and shares all its ink by length" (
   if specks < lengths.size or fair.all(each => each >= 1.0) {
     for i, each in fair { expect F64(nodes[i + 1].specks).is_near(each, 1.001) }
   }
+}
+
+// The start, end and ink of each segment that has any.
+fn segments_of(nodes: [Node]) -> List<(Vec, Vec, Int)> {
+  List
+    .filled_by(nodes.size, i => i)
+    .filter(i => nodes[i].specks > 0)
+    .map(i => (nodes[i - 1].position, nodes[i].position, Int(nodes[i].specks)))
+}
+
+// Each piece has up to 20 segments. Their length is a power of two, so no density is rounded.
+type Strides = List<(u8, u8)> where 1 <= it.size <= 6
+
+test "making only the densest segments is the same as making all, and dropping the faintest" (
+  strides: Strides,
+  amount: u32,
+  shift: u8,
+  room: u8,
+) {
+  var path: List<Vec> = [Vec.zero()]
+  for (count, halvings) in strides {
+    length = if halvings % 2 == 0 { F64(count % 20 + 1) * 4.0 } else { (0.5).powi(halvings % 16) }
+    path.push(path[path.size - 1] + vec2(length, 0.0))
+  }
+
+  specks = Int(amount) >> (shift % 32)
+  var model = segments_of(line(path, specks))
+  most = Int(room) % (model.size + 2)
+  while model.size > most {
+    faintest = model.find_min_by(((start, end, ink)) => F64(ink) / max(end.x - start.x, 0.004))
+    _ = model.remove(faintest else panic("there are some"))
+  }
+
+  expect segments_of(line(path, specks, most: most)) == model
 }

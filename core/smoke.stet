@@ -1,8 +1,8 @@
 // All of a scene's smoke, and the ribbons that callers see of it.
 import ./budget { are_brightest, brightest, dropped_specks, kept_nodes, only_kept }
 import ./lines {
-  Node, Puff, SourceId, Specks, add_puffs, are_outside, are_whole_lines, drift, specks_per_ink,
-  total_specks, with_corners,
+  Node, Puff, SourceId, Specks, add_puffs, are_outside, are_whole_lines, drift, shortest_length,
+  specks_per_ink, total_specks, with_corners,
 }
 import ./motion { Motion }
 import ./obstacles { Obstacle, is_outside, is_pushed_aside, outside }
@@ -127,9 +127,14 @@ pub fn Smoke.advance(edit self, motion: Motion, sources: Map<SourceId, Source>) 
   proof_only(Trim { nodes, kept })
 }
 
+// A path can have more segments than any memory holds, and the budget would drop nearly all of
+// them. So no more than this many beyond the budget are made. There are some to spare because
+// rounding and obstacles change a segment's density once it's made.
+const spare_segments = 100_000
+
 // Adds a line of fresh smoke, and then drops the faintest segments, old or new, to meet the budget.
 pub fn Smoke.lay(edit self, path: [Vec], specks: Specks, id: SourceId, obstacles: [Obstacle]) {
-  var line = line_along(path, specks, @spacing, id)
+  var line = line_along(path, specks, @spacing, id, @budget + spare_segments)
   for edit node in line { node.position = outside(obstacles, node.position) }
 
   nodes = @nodes + line
@@ -203,8 +208,7 @@ fn densities(nodes: [Node], spacing: F64, lifetime: F64) -> List<F64> {
     if density > 0.0 { at > 0 and nodes[at].specks > 0 }
   }
 
-  // In still air, smoke piles up on one spot. This keeps its density finite.
-  shortest = spacing / 1000.0
+  shortest = shortest_length(spacing)
   List.filled_by(nodes.size, i => {
     if i == 0 { return 0.0 }
     (start, end) = (nodes[i - 1], nodes[i])
