@@ -1484,6 +1484,7 @@ type Action =
   | remove_source(u8)
   | remove_negative_whirlpools
   | remove_obstacles
+  | line([Place; 3], Magnitude)
 
 type Actions = List<Action> where it.size <= 48
 
@@ -1539,6 +1540,17 @@ test "whatever is done, the budgets hold, and all is finite and clear of obstacl
       :remove_obstacles => {
         circles.clear()
         scene.set_obstacles(circles)
+      }
+      :line(places, ink) => {
+        // It stays within 30 spacings of its start. test/long_line.stet lays longer ones.
+        start = places[0].position()
+        path = places.map(place => {
+          offset = place.position() - start
+          if offset.length() <= 30.0 * spacing.value { return place.position() }
+          start + offset * (30.0 * spacing.value / offset.length())
+        })
+
+        scene.add_line(path, ink.value) catch :bad_path { continue }
       }
     }
 
