@@ -1,7 +1,7 @@
 // Prints an SVG picture of a spoon that stirs nine lines of cream, inside a ring of circles.
 import markup
 import math { tau }
-import ribbons { Obstacle, Ribbon, Scene, Settings, Source, Vec }
+import ribbons { Obstacle, Ribbon, Scene, Settings, Vec }
 import vectors { vec2 }
 import ./drawing { circle, strokes }
 
@@ -33,17 +33,10 @@ fn main() {
   Console.print(picture(cream, scene.obstacles()).text())
 }
 
-// Draws a line of cream across the cup.
+// Lays a stripe of cream across the cup, with a density of 4.
 fn pour(edit scene: Scene, y: F64) {
   reach = (225.0 * 225.0 - y * y).sqrt()
-  id = scene.add_source(Source { position: vec2(-reach, y) })
-  for n in 0..=20 {
-    position = vec2(reach * (F64(n) / 10.0 - 1.0), y)
-    scene.set_source(id, Source { position, ink_per_second: reach * 24.0 })
-    scene.step(frame_seconds)
-  }
-
-  scene.remove_source(id)
+  scene.add_line([vec2(-reach, y), vec2(reach, y)], 2.0 * reach * 4.0)
 }
 
 fn picture(cream: [Ribbon], obstacles: [Obstacle]) -> Html {
