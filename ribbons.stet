@@ -107,6 +107,11 @@ spec fn is_valid_source(source: Source, settings: Settings) -> Bool {
     and 0.0 <= source.ink_per_second * settings.longest_substep <= 1e9
 }
 
+spec fn is_valid_path(path: [Vec]) -> Bool {
+  (every position in path { is_valid_vector(position) })
+    and any position in path { position != path[0] }
+}
+
 // Whether this id now has this source, or has none, and every other id has what it had.
 spec fn is_only_change(
   before: Map<SourceId, Source>,
@@ -139,7 +144,9 @@ pub type Scene {
   claim every pub method {
     if fails { identical(self, old self) }
   }
-  claim every pub method { identical(@settings, old @settings) }
+  claim every pub method {
+    identical(@settings, old @settings) and @ids_given >= old @ids_given
+  }
   // Only a step or a new line changes the ink.
   claim every pub method except [step, add_line] {
     total_specks(@smoke.nodes) == total_specks(old @smoke.nodes)
@@ -157,6 +164,11 @@ pub type Scene {
   claim every pub method except [add_source, set_source, remove_source] {
     identical(@sources, old @sources)
   }
+
+// Whether this id is above all that were given before, and below all that will be.
+spec fn Scene.is_new_id(self, before: Scene, id: SourceId) -> Bool {
+  before.ids_given <= id_number(id) < @ids_given
+}
 
 // Makes a scene of still, clear air.
 pub fn Scene.new(settings: Settings = Settings {}) -> Scene fails Problem {
@@ -216,7 +228,10 @@ pub fn Scene.obstacles(self) -> [Obstacle] {
 // Adds a source of smoke. Its id is on each of its ribbons, so that they can have their own color.
 pub fn Scene.add_source(edit self, source: Source) -> SourceId fails Problem {
   claim succeeds == is_valid_source(source, @settings)
-  claim if succeeds { not (old @sources).has(result) }
+  claim if succeeds {
+    @is_new_id(old self, result) and not (old @sources).has(result)
+  }
+
   claim if succeeds { is_only_change(old @sources, @sources, result, source) }
 
   @check_source(source)
@@ -253,6 +268,19 @@ fn Scene.check_source(self, source: Source) fails Problem {
 // Lays a line of fresh smoke along a path, with this much ink spread evenly over its length. It
 // takes no time. Returns a new id, which is on each of the line's ribbons, but is no source's.
 pub fn Scene.add_line(edit self, path: [Vec], ink: F64) -> ignorable SourceId fails Problem {
+  spec rounded = (ink * 1e9).round().to_int(0) else 0
+
+  claim succeeds == (is_valid_path(path) and 0.0 <= ink <= 1e9)
+  claim if succeeds { @is_new_id(old self, result) and not @sources.has(result) }
+  claim if rounded == 0 { identical(@smoke, old @smoke) }
+  claim if succeeds and rounded > 0 {
+    last Smoke.lay returned trim
+      and @smoke.is_laid_after(old @smoke.nodes, trim, path, rounded, result)
+  }
+
+  // It takes no time, so nothing else changes.
+  claim identical(self, Scene { ..old self, smoke: @smoke, ids_given: @ids_given })
+
   if not path.all(is_in_range) { fail :bad_position }
   if not is_amount(ink) { fail :bad_ink }
   if path.all(position => position == path[0]) { fail :bad_path }
@@ -260,7 +288,7 @@ pub fn Scene.add_line(edit self, path: [Vec], ink: F64) -> ignorable SourceId fa
   id = source_id(@ids_given)
   @ids_given += 1
   specks = (ink * specks_per_ink).round().to_int(0) else panic("the ink is at most 1e9")
-  if specks > 0 { @smoke.lay(path, specks, id, @air.layout.obstacles) }
+  if specks > 0 { _ = @smoke.lay(path, specks, id, @air.layout.obstacles) }
   id
 }
 

@@ -30,8 +30,38 @@ fn Piece.specks_after(self, segments: Int) -> Int {
 
 // The node that ends one of the piece's segments.
 fn Piece.node(self, segment: Int, source: SourceId) -> Node {
+  claim if segment >= 0 and @specks >= @count { result.specks > 0 }
+
   specks = @specks_after(segment + 1) - @specks_after(segment)
   Node { position: @position_after(segment + 1), age: 0.0, specks, source }
+}
+
+// How many segments a path is cut into.
+pub spec fn segments_along(path: [Vec], spacing: F64) -> Int {
+  range_list(1, path.size).sum(at => segments_between(path[at - 1], path[at], spacing))
+}
+
+spec fn segments_between(a: Vec, b: Vec, spacing: F64) -> Int {
+  opaque
+  if b == a { return 0 }
+  max(((b.x - a.x).hypot(b.y - a.y) / spacing).ceil().to_int(0) else 0, 1)
+}
+
+// Whether this is all new smoke with this id, that's joined to nothing before it, and to no source.
+pub spec fn is_fresh(nodes: [Node], id: SourceId) -> Bool {
+  every at, node in nodes {
+    node.age == 0.0 and node.source == id and not node.is_head and if at == 0 { node.specks == 0 }
+  }
+}
+
+// Whether these are just so many segments, with just this ink. If there's a speck for each, they're
+// one unbroken line.
+pub spec fn is_shared_exactly(nodes: [Node], segments: Int, specks: Int) -> Bool {
+  nodes.size == segments + 1
+    and total_specks(nodes) == specks
+    and if specks >= segments {
+      every at in 1..nodes.size { nodes[at].specks > 0 }
+    }
 }
 
 // Returns a line of fresh smoke along a path, which has to have two different positions. If
@@ -43,6 +73,11 @@ pub fn line_along(
   source: SourceId,
   most: Int,
 ) -> List<Node> {
+  claim is_fresh(result, source)
+  claim if segments_along(path, spacing) <= most {
+    is_shared_exactly(result, segments_along(path, spacing), specks)
+  }
+
   var pieces = pieces_of(path, spacing)
   share(specks, edit pieces)
   if segment_count(pieces) <= most { return whole_line(pieces, source) }
@@ -61,8 +96,13 @@ pub fn line_along(
 }
 
 fn pieces_of(path: [Vec], spacing: F64) -> List<Piece> {
+  claim result.sum(piece => piece.count) == segments_along(path, spacing)
+
   var pieces = List<Piece>()
   for i in 1..path.size {
+    invariant pieces.sum(piece => piece.count)
+      == range_list(1, i).sum(at => segments_between(path[at - 1], path[at], spacing))
+
     if path[i] != path[i - 1] { pieces.push(Piece(path[i - 1], path[i], spacing)) }
   }
 
@@ -77,12 +117,25 @@ fn share(specks: Specks, edit pieces: [Piece]) {
   require not pieces.is_empty()
 
   claim pieces.sum(piece => piece.specks) == specks
+  claim pieces.sum(piece => piece.count) == (old pieces).sum(piece => piece.count)
+  claim if specks >= pieces.sum(piece => piece.count) {
+    every piece in pieces { piece.specks >= piece.count }
+  }
 
   length = pieces.sum(Piece.length)
   segments = segment_count(pieces)
   least = if segments <= specks { 1 } else { 0 }
   var covered = 0.0, given = 0, reserved = Int(segments * least)
   for at in 0..pieces.size {
+    invariant given == pieces[..at].sum(piece => piece.specks)
+    invariant if at == pieces.size { given == specks }
+    invariant pieces.sum(piece => piece.count) == segments
+    invariant reserved == if least == 1 { pieces[at..].sum(piece => piece.count) } else { 0 }
+    invariant given + reserved <= specks
+    invariant if least == 1 {
+      every piece in pieces[..at] { piece.specks >= piece.count }
+    }
+
     covered += pieces[at].length()
     reserved -= pieces[at].count * least
     fair = (F64(specks) * (covered / length)).round().to_int() else panic("it's a part of the ink")
@@ -99,10 +152,21 @@ fn share(specks: Specks, edit pieces: [Piece]) {
 
 fn whole_line(pieces: [Piece], source: SourceId) -> List<Node> {
   claim total_specks(result) == pieces.sum(piece => piece.specks)
+  claim result.size == pieces.sum(piece => piece.count) + 1 and is_fresh(result, source)
+  claim if every piece in pieces { piece.specks >= piece.count } {
+    every at in 1..result.size { result[at].specks > 0 }
+  }
 
   var nodes: List<Node> = [Node { position: pieces[0].start, age: 0.0, specks: 0, source }]
-  for piece in pieces {
-    for segment in 0..piece.count { nodes.push(piece.node(segment, source)) }
+  for at, piece in pieces {
+    invariant total_specks(nodes) == pieces[..at].sum(each => each.specks)
+
+    for segment in 0..piece.count {
+      invariant total_specks(nodes)
+        == pieces[..at].sum(each => each.specks) + segment * piece.specks / piece.count
+
+      nodes.push(piece.node(segment, source))
+    }
   }
 
   nodes

@@ -6,7 +6,7 @@ import ./lines {
 }
 import ./motion { Motion }
 import ./obstacles { Obstacle, is_outside, is_pushed_aside, outside }
-import ./path { line_along }
+import ./path { is_fresh, is_shared_exactly, line_along, segments_along }
 import ./plane { Rectangle, Vec }
 import ./refine { refined }
 
@@ -132,14 +132,42 @@ pub fn Smoke.advance(edit self, motion: Motion, sources: Map<SourceId, Source>) 
 // rounding and obstacles change a segment's density once it's made.
 const spare_segments = 100_000
 
+// Whether this smoke is `before`, just as it was, and a new line, less what the budget dropped.
+pub spec fn Smoke.is_laid_after(
+  self,
+  before: [Node],
+  trim: Trim,
+  path: [Vec],
+  specks: Int,
+  id: SourceId,
+) -> Bool {
+  if trim.nodes.size < before.size { return false }
+  line = trim.nodes[before.size..]
+  segments = segments_along(path, @spacing)
+  identical(trim.nodes[..before.size], before)
+    and is_fresh(line, id)
+    and (if segments <= @budget + 100_000 { is_shared_exactly(line, segments, specks) })
+    and @comes_from(before, [trim], total_specks(line))
+}
+
 // Adds a line of fresh smoke, and then drops the faintest segments, old or new, to meet the budget.
-pub fn Smoke.lay(edit self, path: [Vec], specks: Specks, id: SourceId, obstacles: [Obstacle]) {
+pub fn Smoke.lay(
+  edit self,
+  path: [Vec],
+  specks: Specks,
+  id: SourceId,
+  obstacles: [Obstacle],
+) -> ProofOnly<Trim> {
+  claim @is_laid_after(old @nodes, result, path, specks, id)
+  claim if are_outside(obstacles, old @nodes) { are_outside(obstacles, @nodes) }
+
   var line = line_along(path, specks, @spacing, id, @budget + spare_segments)
   for edit node in line { node.position = outside(obstacles, node.position) }
 
   nodes = @nodes + line
   kept = brightest(densities(nodes, @spacing, @lifetime), @budget)
   @nodes = only_kept(nodes, kept)
+  proof_only(Trim { nodes, kept })
 }
 
 // Whether this is the same smoke as `before`, apart from the positions that the obstacles covered.
