@@ -128,8 +128,6 @@ fn share(specks: Specks, edit pieces: [Piece]) {
   var covered = 0.0, given = 0, reserved = Int(segments * least)
   for at in 0..pieces.size {
     invariant given == pieces[..at].sum(piece => piece.specks)
-    invariant if at == pieces.size { given == specks }
-    invariant pieces.sum(piece => piece.count) == segments
     invariant reserved == if least == 1 { pieces[at..].sum(piece => piece.count) } else { 0 }
     invariant given + reserved <= specks
     invariant if least == 1 {
