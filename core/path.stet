@@ -6,11 +6,15 @@ import ./plane { Vec }
 data Piece { start: Vec, end: Vec, count: Int where it >= 1, specks: Specks = 0 }
 
 fn Piece.new(start: Vec, end: Vec, spacing: F64) -> Piece {
-  count = (distance(start, end) / spacing).ceil().to_int(0)
-    else panic("the ranges allow at most 3e18 segments")
-
-  // Dividing a tiny length can round it to 0.
-  Piece { start, end, count: max(count, 1) }
+  // Rounding the quotient up would give one too many where it's whole but for an error, as in
+  // 21 / 1.4.
+  length = distance(start, end)
+  whole = (length / spacing).to_int(0) else panic("the ranges allow at most 3e18 segments")
+  Piece {
+    start,
+    end,
+    count: if whole > 0 and length / F64(whole) <= spacing { whole } else { whole + 1 },
+  }
 }
 
 // Unlike a vector's `length`, this is never 0 for two different positions.
@@ -44,7 +48,9 @@ pub spec fn segments_along(path: [Vec], spacing: F64) -> Int {
 spec fn segments_between(a: Vec, b: Vec, spacing: F64) -> Int {
   opaque
   if b == a { return 0 }
-  max(((b.x - a.x).hypot(b.y - a.y) / spacing).ceil().to_int(0) else 0, 1)
+  length = (b.x - a.x).hypot(b.y - a.y)
+  whole = (length / spacing).to_int(0) else 0
+  if whole > 0 and length / F64(whole) <= spacing { whole } else { whole + 1 }
 }
 
 // Whether this is all new smoke with this id, that's joined to nothing before it, and to no source.

@@ -23,6 +23,9 @@ test shares {
   [0.0, 24.0], 2                 => [0, 0, 1, 0, 0, 1]
 }
 
+// In floats, 21 / 1.4 is a little over 15.
+expect line([Vec.zero(), vec2(21.0, 0.0)], 100, spacing: 1.4).size == 16
+
 type Corners = List<(i8, i8)> where it.size <= 8
 
 test "a line has the fewest equal segments, and shares all its ink by length" (
@@ -43,8 +46,9 @@ test "a line has the fewest equal segments, and shares all its ink by length" (
   var at = 0, lengths = List<F64>()
   for i in 1..path.size {
     chord = path[i] - path[i - 1]
-    var count = 0
-    while chord.length() > F64(count) * spacing + 1e-9 { count += 1 }
+    if chord == Vec.zero() { continue }
+    var count = 1
+    while chord.length() / F64(count) > spacing { count += 1 }
     for _ in 0..count {
       at += 1
       expect (nodes[at].position - nodes[at - 1].position - chord / F64(count)).length() < 1e-9
