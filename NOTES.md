@@ -42,7 +42,8 @@
   longer than `spacing`. A curved one is split sooner, down to a quarter of `spacing`. The new
   point is on the curve, but at most a quarter of `spacing` from the segment. Just in front of a
   lone circle it's nearer still, so that it goes round on the same side as its neighbors.
-- Of equally faint segments in one ribbon, the older goes first.
+- Of equally faint segments in one ribbon, the older goes first. In a line that was laid, that's
+  the one nearer to the path's start.
 - Dropping a segment from the middle of a ribbon breaks it in two, and the gap never closes. So does
   splitting a segment that's down to its last billionth of ink.
 - A source that's moved while it's on draws a straight line to its new position. Turn it off for a

@@ -1,8 +1,8 @@
 # ribbons
-Curling ribbons of smoke, for Stet programs. You place sources, a breeze, round obstacles and small
-whirlpools in a plane. The whirlpools carry one another along and drag the smoke, whose lines gain
-points where they stretch or curl, and fade as they thin. Obstacles can move, and shed whirlpools of
-their own. Each step returns ribbons for you to draw.
+Curling ribbons of smoke, for Stet programs. You place sources or whole lines of smoke, a breeze,
+round obstacles and small whirlpools in a plane. The whirlpools carry one another along and drag the
+smoke, whose lines gain points where they stretch or curl, and fade as they thin. Obstacles can
+move, and shed whirlpools of their own. Each step returns ribbons for you to draw.
 The package uses no ports, and the same calls always give the same smoke.
 
 Add it with `stet add PATH/TO/THIS/FOLDER smoke/ribbons`, and then:
@@ -46,7 +46,7 @@ demo/main.stet draws a stick of incense, and demo/spoon.stet a spoon that stirs 
 
 ## Calls
 Times are in seconds. Lengths are in any unit, and the defaults suit pixels. For meters, scale
-`spacing`, `strength_unit`, each whirlpool's `radius` and each source's `ink_per_second`.
+`spacing`, `strength_unit`, each whirlpool's `radius`, and the ink of each source and line.
 
 | Call | What it does |
 |-|-|
@@ -55,6 +55,7 @@ Times are in seconds. Lengths are in any unit, and the defaults suit pixels. For
 | `set_obstacles(circles)` | Replaces the obstacles, and pushes aside what they now cover. |
 | `obstacles()` | Lists them where they are now, in your order. |
 | `add_source(source)` | Returns an id, for `set_source` and `remove_source`. Its ribbons carry that id. |
+| `add_line(path, ink)` | Lays smoke along a list of positions, at once. Returns a new id, which its ribbons carry. |
 | `add_whirlpool(whirlpool)` | A positive strength turns x toward y. Over budget, two of one spin merge. |
 | `whirlpools()`, `retain_whirlpools(keep)` | Lists them, and removes some. With a `half_life`, they also die away. |
 | `step(seconds)` | Moves everything, and returns the ribbons. `step(0.0)` only returns them. |
@@ -66,6 +67,19 @@ and also fades to 0 over the smoke's `lifetime`. It can be over 1, so a good opa
 
 A call fails with a `Problem` if a number is a NaN or out of range, and then changes nothing.
 Positions and velocities may be up to 1e9 from 0, and sizes from 1e-9 to 1e9.
+
+## Laying a line
+`scene.add_line([vec2(0.0, 0.0), vec2(100.0, 0.0)], 50.0)` lays a stripe with a density of 0.5. It's
+ordinary smoke of age 0, in one ribbon from the first position to the last, and `step(0.0)` shows
+it. For a ring, end the path where it began.
+
+- Each straight piece is cut into the fewest equal segments that are no longer than `spacing`. A
+  position that repeats the one before is skipped, and a path needs two different ones.
+- The ink, from 0 to 1e9, is rounded to a billionth and spread evenly by length. With none, nothing
+  is laid. With less than a billionth for each segment, the line has gaps.
+- The id is in each ribbon's `source`, but `set_source` and `remove_source` refuse it.
+- Obstacles push the line aside. Over `max_points`, the faintest segments go at once, whether they're
+  new or old. So a path of any length is safe: the work goes by its positions and the budget.
 
 ## Obstacles
 Circles that overlap, directly or through others, act as one solid shape, so you can build a wall or
@@ -108,7 +122,9 @@ whose velocities differ pass through each other. While they overlap, air leaks t
 To follow a pointer, set the obstacles again in each frame, as demo/spoon.stet does. Give the circle
 the velocity that takes it to the pointer by the end of the frame, since one that's only put in a
 new place doesn't push the air. Each circle carries on shedding from the one that had its place in
-the list, and a shape goes by its first circle that isn't hidden.
+the list, and a shape goes by its first circle that isn't hidden. A place remembers the eddy
+that it owes, even while the list is too short to have it. The next circle there counts its wind
+from 0, and sheds that eddy first, so dipping a spoon again and again doesn't wind the air up.
 
 With a `wake` above 0, obstacles shed eddies, which are ordinary whirlpools. A shape sheds as one.
 Where R is half of an obstacle's width across its wind:
@@ -157,8 +173,9 @@ These are about calls that return. That none panics is only tested.
   those that you tell it to.
 - **Eddies cancel.** At each place in the list of obstacles, a negative eddy is followed by exactly
   its opposite, before any other. So what a step sheds adds up to 0, apart from pairs that are open
-  when it starts or ends. Setting the obstacles again keeps the count and turn of each place that's
-  still there. With no wake, nothing is shed.
+  when it starts or ends. Setting the obstacles again never changes what a place owes, even one that
+  the list no longer has. Only such a place's count of the wind goes back to 0. With no wake, nothing
+  is shed.
 - **Dying away** never strengthens a whirlpool or turns its spin round, and changes nothing else
   about those that are left.
 - **Moving.** A step changes nothing about the obstacles but their centers, and not those if none has
@@ -166,21 +183,27 @@ These are about calls that return. That none panics is only tested.
 - **Budgets.** There are never more than `max_whirlpools`. None is merged while there's room, and
   merging leaves just that many. A step never returns more than `max_points` points. (It works on a longer
   list inside, between splitting and dropping.)
-- **Sources.** Adding, changing or removing a source does just that, and leaves the others alone. A
-  new one never gets the id of another that's in the scene.
+- **Sources.** Adding, changing or removing a source does just that, and leaves the others alone.
+- **Ids.** No id is given twice in a scene, to a source or a line, and a line's is never a source's.
+- **Laying a line** takes no time: it adds smoke of age 0 with the new id, drops what the budget
+  calls for, and changes nothing else. Before that drop, the line has as many segments as its pieces
+  call for, and they hold exactly its ink. It's unbroken if there's a billionth for each. Those three
+  are proved for lines of up to 100,000 more segments than `max_points`. With no ink, the smoke
+  doesn't change.
 - **Ink.** The ribbons that a step returns hold the ink that there was, plus what the sources gave,
-  less what was on the segments that were dropped. No other call changes the total. Ink is counted
-  in whole billionths, and a source's is rounded to that in each substep. A split gives each part
-  half, and an odd one goes to one of the parts.
-- **The faintest go first.** In each substep of a step, no segment is dropped while one of lower
-  density stays, and one of no density never stays.
+  less what was on the segments that were dropped. No other call but `add_line` changes the total.
+  Ink is counted in whole billionths, and a source's is rounded to that in each substep. A split
+  gives each part half, and an odd one goes to one of the parts.
+- **The faintest go first.** In each substep of a step, and when a line within that size is laid, no
+  segment is dropped while one of lower density stays, and one of no density never stays.
 - **Ribbons.** A step returns every point that the scene keeps, in order, with a ribbon of two or
   more points for each line. A point's density is the average of the segments that meet there, and
   a segment's is its ink over its length, faded by age. Its length counts as at least a thousandth
   of `spacing`.
 - **New obstacles** only move what they cover, and change nothing else about a point or a whirlpool.
-- **Refusals.** A call fails just when a number is a NaN or out of range, the source is unknown, or
-  a spin's total would overflow. A call that fails changes nothing.
+- **Refusals.** A call fails just when a number is a NaN or out of range, the source is unknown, a
+  path lacks two different positions, or a spin's total would overflow. A call that fails changes
+  nothing.
 
 ## What's checked as it runs
 Each of these is proved from a check that the code makes on every call, and that would end in a
@@ -200,6 +223,9 @@ panic if it couldn't be met.
 - That a strength follows its half-life, and that the whirlpool is gone in time.
 - That a line which meets a lone circle head on gets round it whole, and on which side.
 - That a source's line follows its path, and that smoke lasts for its lifetime at any speed.
+- That a laid line's points are evenly spaced along its path, that its ink is spread by length, and
+  that a ring's ends stay together.
+- Which segments are kept of a line with over 100,000 more than `max_points`, and their ink.
 - The number of substeps, the points' ages, and which line and source each bit of ink belongs to.
 - When and where a segment is split, and which of two equally faint ones goes.
 - That a merge touches only one pair, which pair that is, and the result's position and radius.
