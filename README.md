@@ -166,40 +166,43 @@ is slow if there are very many: with 300 circles of radius 20 scattered over a s
 ## What's proved
 These are about calls that return. That none panics is only tested.
 
+If you lay a line that has over 100,000 more segments than `max_points`, which of them are kept, and
+how much ink they hold, is only tested. That limits this section and the next.
+
 - **Strength.** Adding a whirlpool, with any merge that it causes, changes the total strength of
   each spin by just what was added. So opposite spins never cancel in a merge. A step adds just its
   eddies to each spin's total, and takes nothing from it unless there's a half-life. With no wake and
   no half-life, it changes no strength. Nor does any other call, though `retain_whirlpools` removes
   those that you tell it to.
-- **Eddies cancel.** At each place in the list of obstacles, a negative eddy is followed by exactly
-  its opposite, before any other. So what a step sheds adds up to 0, apart from pairs that are open
-  when it starts or ends. Setting the obstacles again never changes what a place owes, even one that
-  the list no longer has. Only such a place's count of the wind goes back to 0. With no wake, nothing
-  is shed.
+- **Eddies cancel.** The eddies that a step sheds add up to 0, apart from any whose opposite was shed
+  in an earlier step, or is still owed. Each place in the list of obstacles gives a negative eddy,
+  and then exactly its opposite. That each obstacle sheds from its own place is only tested. Setting
+  the obstacles again never changes what a place owes, even one that the list no longer has. Only
+  such a place's count of the wind goes back to 0. With no wake, nothing is shed.
 - **Dying away** never strengthens a whirlpool or turns its spin round, and changes nothing else
   about those that are left.
 - **Moving.** A step changes nothing about the obstacles but their centers, and not those if none has
   a velocity.
 - **Budgets.** There are never more than `max_whirlpools`. None is merged while there's room, and
-  merging leaves just that many. A step never returns more than `max_points` points. (It works on a longer
-  list inside, between splitting and dropping.)
+  merging leaves just that many. A step never returns more than `max_points` points, though it can
+  hold more while it works.
 - **Sources.** Adding, changing or removing a source does just that, and leaves the others alone.
 - **Ids.** No id is given twice in a scene, to a source or a line, and a line's is never a source's.
-- **Laying a line** takes no time: it adds smoke of age 0 with the new id, drops what the budget
-  calls for, and changes nothing else. Before that drop, the line has as many segments as its pieces
-  call for, and they hold exactly its ink. It's unbroken if there's a billionth for each. Those three
-  are proved for lines of up to 100,000 more segments than `max_points`. With no ink, the smoke
-  doesn't change.
+  That each ribbon carries the right id is only tested.
+- **Laying a line** takes no time: it adds smoke of age 0, drops what the budget calls for, and
+  changes nothing else. With no ink, the smoke doesn't change. Before that drop, the line's segments
+  hold exactly its ink, and it's unbroken if there's a billionth for each. That it follows your path,
+  with its ink spread evenly, is only tested.
 - **Ink.** The ribbons that a step returns hold the ink that there was, plus what the sources gave,
   less what was on the segments that were dropped. No other call but `add_line` changes the total.
   Ink is counted in whole billionths, and a source's is rounded to that in each substep. A split
   gives each part half, and an odd one goes to one of the parts.
-- **The faintest go first.** In each substep of a step, and when a line within that size is laid, no
-  segment is dropped while one of lower density stays, and one of no density never stays.
-- **Ribbons.** A step returns every point that the scene keeps, in order, with a ribbon of two or
-  more points for each line. A point's density is the average of the segments that meet there, and
-  a segment's is its ink over its length, faded by age. Its length counts as at least a thousandth
-  of `spacing`.
+- **The faintest go first.** In each substep of a step, and when a line is laid, no segment is
+  dropped while one of lower density stays, and one of no density never stays.
+- **Ribbons.** A step returns every point that the scene keeps, in order. Each unbroken stretch of
+  smoke is one ribbon, of two or more points. A point's density is the average of the segments that
+  meet there. A segment's is its ink over its length, faded by age, and that length counts as at
+  least a thousandth of `spacing`.
 - **New obstacles** only move what they cover, and change nothing else about a point or a whirlpool.
 - **Refusals.** A call fails just when a number is a NaN or out of range, the source is unknown, a
   path lacks two different positions, or a spin's total would overflow. A call that fails changes
@@ -210,11 +213,13 @@ Each of these is proved from a check that the code makes on every call, and that
 panic if it couldn't be met.
 
 - No point and no whirlpool is inside an obstacle, after any call, however obstacles move. Each new
-  position is checked against them all.
+  position is checked against them all. The segment between two points can still cross one.
 - Visible smoke only goes to meet the budget: there's no room for the next brightest segment. The
   order that `sorted.select_nth` gives is checked for this.
 
 ## What's only tested
+Besides the gaps that are named above:
+
 - The flow and the motion, against known solutions and plain versions of both.
 - Which circles make a shape, that the air goes round it, and that hidden circles change nothing.
 - How far a circle travels, that moving looks like standing in a wind, and that the flow stays calm
@@ -223,9 +228,8 @@ panic if it couldn't be met.
 - That a strength follows its half-life, and that the whirlpool is gone in time.
 - That a line which meets a lone circle head on gets round it whole, and on which side.
 - That a source's line follows its path, and that smoke lasts for its lifetime at any speed.
-- That a laid line's points are evenly spaced along its path, that its ink is spread by length, and
-  that a ring's ends stay together.
-- Which segments are kept of a line with over 100,000 more than `max_points`, and their ink.
+- That a laid line is cut into the fewest equal segments that are no longer than `spacing`, and that
+  a ring's ends stay together.
 - The number of substeps, the points' ages, and which line and source each bit of ink belongs to.
 - When and where a segment is split, and which of two equally faint ones goes.
 - That a merge touches only one pair, which pair that is, and the result's position and radius.
