@@ -362,6 +362,61 @@ test "however a source moves, its line is its path, blown along by the breeze" (
   expect path.all(each => is_near_line(line, each, 6.0))
 }
 
+fn everlasting(max_points: Int = 10_000) -> Scene {
+  Scene(Settings { max_points, lifetime: F64.infinity() })
+}
+
+// Whether there are points between these two values of x, and all have a density near 1.
+fn is_even_between(ribbon: Ribbon, low: F64, high: F64) -> Bool {
+  points = ribbon.points.filter(point => low <= point.position.x <= high)
+  not points.is_empty() and points.all(point => point.density.is_near(1.0, 0.01))
+}
+
+test "a dragged source draws no beads, at 30 Hz or with a strong whirlpool far away" {
+  (frames, strength, breeze) = each((60, 0, 0.0), (60, 40_000, 0.0), (30, 0, 0.0), (30, 0, 50.0))
+  var scene = everlasting()
+  scene.set_breeze(vec2(0.0, breeze))
+  scene.add_whirlpool(Whirlpool { position: vec2(1e6, 0.0), strength })
+  id = scene.add_source(Source { position: Vec.zero(), ink_per_second: 600.0 })
+  for frame in 0..frames {
+    position = vec2(F64(600 / frames * frame), 0.0)
+    scene.set_source(id, Source { position, ink_per_second: 600.0 })
+    scene.step(1.0 / F64(frames))
+  }
+
+  [ribbon] = scene.step(0.0) else panic("the line broke")
+  expect (F64(specks_in([ribbon])) / 1e9).is_near(600.0, 1e-6)
+  expect is_even_between(ribbon, 100.0, 400.0)
+}
+
+test "a source travels to its last position through the next step that takes any time" {
+  var scene = everlasting()
+  id = scene.add_source(Source { position: Vec.zero(), ink_per_second: 600.0 })
+  scene.step(1.0 / 60.0)
+  for position in [vec2(0.0, 500.0), vec2(600.0, 0.0)] {
+    scene.set_source(id, Source { position, ink_per_second: 600.0 })
+  }
+
+  scene.step(0.0)
+  [ribbon] = scene.step(1.0) else panic("the line broke")
+  expect specks_in([ribbon]) == 610_000_000_000
+  expect ribbon.points.all(point => point.position.y == 0.0)
+  expect is_even_between(ribbon, 100.0, 500.0)
+  middle = ribbon.points.min_by(point => (point.position.x - 300.0).abs()) else panic("it's empty")
+  expect middle.age.is_near(0.5, 0.01)
+}
+
+test "a source that was off for a step starts at its new position" {
+  var scene = everlasting()
+  id = scene.add_source(Source { position: Vec.zero(), ink_per_second: 600.0 })
+  scene.step(1.0 / 60.0)
+  scene.set_source(id, Source { position: Vec.zero(), ink_per_second: 0.0 })
+  scene.step(1.0 / 60.0)
+  scene.set_source(id, Source { position: vec2(600.0, 0.0), ink_per_second: 600.0 })
+  expect scene.step(1.0).map(ribbon => ribbon.points.map(point => point.position.x))
+    == [[0.0, 0.0], [600.0, 600.0]]
+}
+
 test "in still air, smoke piles up, and only takes more points so as to fade" {
   // The first 5 seconds are cut into parts of a sixteenth of 15 seconds, and a last, longer one.
   (lifetime, points) = each((F64.infinity(), 2), (15.0, 6))
