@@ -417,6 +417,40 @@ test "a source that was off for a step starts at its new position" {
     == [[0.0, 0.0], [600.0, 600.0]]
 }
 
+// A frame's length, in 240ths of a second. It has up to 14 substeps.
+type FrameTime = Int where 1 <= it <= 64
+type FrameTimes = List<FrameTime> where 1 <= it.size <= 4
+
+test "a source that's dragged evenly draws an even line, however time is cut into frames" (
+  times: FrameTimes,
+  drag: (i8, i8),
+  wind: (i8, i8),
+) {
+  velocity = vec2(F64(drag.0) + 0.5, F64(drag.1)) * 8.0
+  breeze = vec2(F64(wind.0), F64(wind.1))
+  ink_per_second = (breeze - velocity).length()
+  if ink_per_second == 0.0 { return }
+
+  // It starts in a step that's too short to leave a dot.
+  var scene = everlasting(), time = 0.0, frame = 0
+  scene.set_breeze(breeze)
+  id = scene.add_source(Source { position: Vec.zero(), ink_per_second })
+  scene.step(1e-300)
+  while time < 0.5 {
+    seconds = F64(times[frame % times.size]) / 240.0
+    (time, frame) = (time + seconds, frame + 1)
+    scene.set_source(id, Source { position: velocity * time, ink_per_second })
+    scene.step(seconds)
+  }
+
+  // Each point was made where the source was at the time, and has drifted since.
+  [ribbon] = scene.step(0.0) else panic("the line broke")
+  for point in ribbon.points {
+    expect point.density.is_near(1.0, 1e-6)
+    expect is_near(point.position, velocity * (time - point.age) + breeze * point.age, 1e-6)
+  }
+}
+
 test "in still air, smoke piles up, and only takes more points so as to fade" {
   // The first 5 seconds are cut into parts of a sixteenth of 15 seconds, and a last, longer one.
   (lifetime, points) = each((F64.infinity(), 2), (15.0, 6))
