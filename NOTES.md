@@ -24,6 +24,7 @@
 12. A line's ink is shared among its segments exactly, with none made or lost in rounding.
 13. Laying a line takes no time, so nothing drifts or ages.
 14. A line's id is never given to a source or another line in the scene.
+15. A source that's dragged evenly draws an even line, at any frame rate.
 
 ## Other rules that a user would notice
 - The faintest segment is the one of lowest density, and not the one with the least ink.
@@ -46,8 +47,9 @@
   the one nearer to the path's start.
 - Dropping a segment from the middle of a ribbon breaks it in two, and the gap never closes. So does
   splitting a segment that's down to its last billionth of ink.
-- A source that's moved while it's on draws a straight line to its new position. Turn it off for a
-  step to make it jump. A source inside an obstacle smokes from the rim.
+- A source is new, or was off, unless it was on in the last step that took any time. So turning it
+  off and on again between steps doesn't make it jump.
+- A source inside an obstacle smokes from the rim.
 - A source's or a line's id belongs to its scene. Another scene may take it for one of its own.
 - A source's line goes on through a step that's too short to give any ink. A source that gives less
   than a billionth of ink in a second counts as off.

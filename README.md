@@ -68,6 +68,12 @@ and also fades to 0 over the smoke's `lifetime`. It can be over 1, so a good opa
 A call fails with a `Problem` if a number is a NaN or out of range, and then changes nothing.
 Positions and velocities may be up to 1e9 from 0, and sizes from 1e-9 to 1e9.
 
+## Dragging a source
+A source that you move with `set_source` travels to its new position in a straight line, at an even
+speed, through the next step that takes any time. So if you drag it evenly, it draws an even line at
+any frame rate. Only the last position that you give before that step counts. One that's new, or was
+off, starts at its new position, so turn it off for a step to make it jump.
+
 ## Laying a line
 `scene.add_line([vec2(0.0, 0.0), vec2(100.0, 0.0)], 50.0)` lays a stripe with a density of 0.5. It's
 ordinary smoke of age 0, in one ribbon from the first position to the last, and `step(0.0)` shows
@@ -227,7 +233,8 @@ Besides the gaps that are named above:
 - That an eddy is shed when it's due, which circle it goes by, and its place, radius and strength.
 - That a strength follows its half-life, and that the whirlpool is gone in time.
 - That a line which meets a lone circle head on gets round it whole, and on which side.
-- That a source's line follows its path, and that smoke lasts for its lifetime at any speed.
+- That a source's line follows its path, that an even drag draws an even line, and that smoke lasts
+  for its lifetime at any speed.
 - That a laid line is cut into the fewest equal segments that are no longer than `spacing`, and that
   a ring's ends stay together.
 - The number of substeps, the points' ages, and which line and source each bit of ink belongs to.

@@ -241,7 +241,8 @@ pub fn Scene.add_source(edit self, source: Source) -> SourceId fails Problem {
   id
 }
 
-// Moves a source, or turns it up or down. If it's on, it draws its line to the new position.
+// Moves a source, or turns it up or down. If it's on, it travels to the new position at an even
+// speed, through the next step that takes any time.
 pub fn Scene.set_source(edit self, id: SourceId, source: Source) fails Problem {
   claim succeeds == ((old @sources).has(id) and is_valid_source(source, @settings))
   claim if succeeds { is_only_change(old @sources, @sources, id, source) }
@@ -424,7 +425,7 @@ fn Scene.take_substeps(edit self, count: Int, seconds: F64) -> ProofOnly<StepLog
     motion = Motion(@air, @pools.list, seconds)
     @air = motion.at_end
     @pools.move_to(motion.carry(@pools.positions()))
-    trim = @smoke.advance(motion, @sources)
+    trim = @smoke.advance(motion, @sources, count - done)
     spec trims = trims + [trim]
 
     // An eddy is born at the very end, so it has its full strength.

@@ -42,8 +42,17 @@ pub spec fn are_outside(obstacles: [Obstacle], nodes: [Node]) -> Bool {
   every node in nodes { is_outside(obstacles, node.position) }
 }
 
-// What a source gave off in one substep. The first of it has drifted from `start` to `end`.
-pub data Puff { source: SourceId, start: Vec, end: Vec, seconds: F64, specks: Specks }
+// What a source gave off in one substep. The last of it is at `start`, and the first has drifted to
+// `end`.
+pub data Puff {
+  source: SourceId,
+  // Where the source has got to. That's `start`, unless an obstacle covers it.
+  reached: Vec,
+  start: Vec,
+  end: Vec,
+  seconds: F64,
+  specks: Specks,
+}
 
 // Gives each node its new position.
 pub fn drift(edit nodes: [Node], positions: [Vec], seconds: F64) {

@@ -73,6 +73,8 @@ pub type Smoke {
   pub readonly spacing: F64,
   pub readonly lifetime: F64,
   pub readonly nodes: List<Node> = [],
+  // Where each source that was on in the last substep had got to by its end.
+  reached: Map<SourceId, Vec> = Map(),
 }
   claim @nodes.size <= @budget
   claim are_whole_lines(@nodes)
@@ -113,12 +115,20 @@ pub fn Smoke.new(budget: Size, spacing: F64, lifetime: F64) -> Smoke {
   Smoke { budget, spacing, lifetime }
 }
 
-pub fn Smoke.advance(edit self, motion: Motion, sources: Map<SourceId, Source>) -> ProofOnly<Trim> {
+// Takes one substep. `substeps_left` counts this one and the rest of its step.
+pub fn Smoke.advance(
+  edit self,
+  motion: Motion,
+  sources: Map<SourceId, Source>,
+  substeps_left: Int,
+) -> ProofOnly<Trim> {
   claim @comes_from(old @nodes, [result], specks_given(sources, motion.seconds))
   claim are_outside(motion.obstacles_at_end(), @nodes)
 
   drift(edit @nodes, motion.carry_smoke(@nodes.map(node => node.position)), motion.seconds)
-  fresh = puffs(sources, motion)
+  legs = sources.map((id, source) => Leg(@reached.get(id), source.position, substeps_left))
+  fresh = puffs(sources, legs, motion)
+  @reached = Map.of(fresh, puff => (puff.source, puff.reached))
   @nodes = with_corners(@nodes, fresh, @spacing)
   add_puffs(edit @nodes, fresh)
   nodes = refined(@nodes, @spacing, @lifetime, motion.at_end)
@@ -195,8 +205,17 @@ pub fn Smoke.extent(self) -> Rectangle? {
   Rectangle { low, high }
 }
 
+// How a source travels in one substep.
+data Leg { from: Vec, to: Vec }
+
+// It goes an equal share of the way in each. One that's new, or was off, is there from the start.
+fn Leg.new(reached: Vec?, goal: Vec, substeps_left: Int) -> Leg {
+  from = reached else goal
+  Leg { from, to: if substeps_left > 1 { from + (goal - from) / F64(substeps_left) } else { goal } }
+}
+
 // A source that's on has a puff even if the time is too short for it to hold a speck.
-fn puffs(sources: Map<SourceId, Source>, motion: Motion) -> List<Puff> {
+fn puffs(sources: Map<SourceId, Source>, legs: [Leg], motion: Motion) -> List<Puff> {
   claim result.sum(puff => puff.specks) == specks_given(sources, motion.seconds)
   claim every puff in result {
     is_outside(motion.obstacles_at_end(), puff.start)
@@ -204,10 +223,8 @@ fn puffs(sources: Map<SourceId, Source>, motion: Motion) -> List<Puff> {
   }
 
   // A source that's covered smokes from the rim, which may have moved on since the puff began.
-  starts = sources.map((_, source) => outside(motion.obstacles_at_end(), source.position))
-  ends = motion.carry_smoke(
-    sources.map((_, source) => outside(motion.obstacles_at_start(), source.position))
-  )
+  starts = legs.map(leg => outside(motion.obstacles_at_end(), leg.to))
+  ends = motion.carry_smoke(legs.map(leg => outside(motion.obstacles_at_start(), leg.from)))
   var out = List<Puff>()
   for i, entry in sources.entry_list() {
     amount = (entry.value.ink_per_second * motion.seconds * specks_per_ink).round()
@@ -215,6 +232,7 @@ fn puffs(sources: Map<SourceId, Source>, motion: Motion) -> List<Puff> {
     if entry.value.ink_per_second * specks_per_ink < 1.0 and specks == 0 { continue }
     out.push(Puff {
       source: entry.key,
+      reached: legs[i].to,
       start: starts[i],
       end: ends[i],
       seconds: motion.seconds,
