@@ -1321,6 +1321,25 @@ test "a ring drifts whole, with its ends together" {
   expect ribbon.points.all(point => point.age.is_near(3.0, 1e-9))
 }
 
+test "stripes whose length is a multiple of the spacing stay whole in an even breeze" {
+  set_time_limit(120s)
+  var scene = everlasting()
+  scene.set_breeze(vec2(50.0, 0.0))
+  for n in 0..20 {
+    scene.add_line([vec2(0.0, F64(n) * 50.0), vec2(1920.0, F64(n) * 50.0)], 1920.0)
+  }
+
+  ribbons = after_frames(edit scene, 1800)
+  expect ribbons.size == 20 and points_in(ribbons) == 9620
+  expect specks_in(ribbons) == 38_400_000_000_000
+}
+
+test "a slanting stripe gains no points in an even breeze" {
+  var scene = scene_with([], vec2(50.0, 30.0))
+  scene.add_line([Vec.zero(), vec2(60.0, 80.0)], 50.0)
+  expect points_in(after_frames(edit scene, 600)) == 26
+}
+
 test "a ring that's closed again after a rounding error is still one ribbon" {
   var scene = Scene()
   round = List.filled_by(33, n => direction(F64(n) / 32.0) * 40.0)
