@@ -1340,6 +1340,39 @@ test "a slanting stripe gains no points in an even breeze" {
   expect points_in(after_frames(edit scene, 600)) == 26
 }
 
+// A place on a straight line, at a whole number of spacings along it, or a hair past that.
+data Stop { spacings: Int where -6 <= it <= 6, hair: Int where 0 <= it <= 2 }
+
+type Stops = List<Stop> where it.size <= 4
+
+test "a straight line that's only carried along gains no points, even if it doubles back" (
+  stops: Stops,
+  start: (i8, i8),
+  angle: u8,
+  wind: (i8, i8),
+  tenths: u8,
+) {
+  spacing = F64(tenths) / 10.0 + 0.1
+  (origin, along) = (vec2(F64(start.0), F64(start.1)), direction(F64(angle) / 256.0) * spacing)
+  lengths = [-7.0, 0.0] + stops.map(stop => F64(stop.spacings) + F64(stop.hair) * 1e-14)
+  var scene = Scene(Settings { spacing })
+  scene.set_breeze(vec2(F64(wind.0), F64(wind.1)))
+  scene.add_line(lengths.map(length => origin + along * length), 100.0)
+  laid = points_in(scene.step(0.0))
+  expect points_in(after_frames(edit scene, 60)) == laid
+}
+
+test "a source's straight line gains no points, if each substep gives just the most for a segment" (
+  angle: u8,
+  hundredths: u8,
+) {
+  // In a substep, the air goes one spacing, and the smoke lives an eighth of its lifetime.
+  seconds = (F64(hundredths) + 1.0) / 100.0
+  var (scene, _) = breezy_scene(Settings { longest_substep: seconds, lifetime: 8.0 * seconds })
+  scene.set_breeze(direction(F64(angle) / 256.0) * 4.0 / seconds)
+  for segments in 1..=8 { expect points_in(scene.step(seconds)) == segments + 1 }
+}
+
 test "a ring that's closed again after a rounding error is still one ribbon" {
   var scene = Scene()
   round = List.filled_by(33, n => direction(F64(n) / 32.0) * 40.0)
