@@ -25,6 +25,7 @@
 13. Laying a line takes no time, so nothing drifts or ages.
 14. A line's id is never given to a source or another line in the scene.
 15. A source that's dragged evenly draws an even line, at any frame rate.
+16. Rounding alone never adds points to a straight line.
 
 ## Other rules that a user would notice
 - The faintest segment is the one of lowest density, and not the one with the least ink.
@@ -43,6 +44,8 @@
   longer than `spacing`. A curved one is split sooner, down to a quarter of `spacing`. The new
   point is on the curve, but at most a quarter of `spacing` from the segment. Just in front of a
   lone circle it's nearer still, so that it goes round on the same side as its neighbors.
+- A segment isn't split for being up to a thousandth over its limit of length or of age. Two points
+  that are within a thousandth of `spacing` of each other don't make a curve.
 - Of equally faint segments in one ribbon, the older goes first. In a line that was laid, that's
   the one nearer to the path's start.
 - Dropping a segment from the middle of a ribbon breaks it in two, and the gap never closes. So does

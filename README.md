@@ -81,6 +81,8 @@ it. For a ring, end the path where it began.
 
 - Each straight piece is cut into the fewest equal segments that are no longer than `spacing`. A
   position that repeats the one before is skipped, and a path needs two different ones.
+- A straight line that's only carried along gains no points. To allow for rounding, a segment can
+  grow up to a thousandth longer than `spacing` before it's split.
 - The ink, from 0 to 1e9, is rounded to a billionth and spread evenly by length. With none, nothing
   is laid. With less than a billionth for each segment, the line has gaps.
 - The id is in each ribbon's `source`, but `set_source` and `remove_source` refuse it.
@@ -238,6 +240,7 @@ Besides the gaps that are named above:
 - That a laid line is cut into the fewest equal segments that are no longer than `spacing`, and that
   a ring's ends stay together.
 - The number of substeps, the points' ages, and which line and source each bit of ink belongs to.
+- That a straight line which is only carried along gains no points.
 - When and where a segment is split, and which of two equally faint ones goes.
 - That a merge touches only one pair, which pair that is, and the result's position and radius.
 - That what's pushed out of an obstacle goes to the nearest clear place, and that the unit of

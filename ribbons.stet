@@ -28,7 +28,7 @@ pub data Settings {
   max_points: Int = 10_000,
   // Whirlpools are merged to keep them to this many.
   max_whirlpools: Int = 200,
-  // A segment of smoke is split when it grows longer than this.
+  // A segment of smoke is split when it grows longer than this, give or take a thousandth.
   spacing: F64 = 4.0,
   // Smoke fades evenly with age, and is gone after this many seconds. It may be infinite.
   lifetime: F64 = 15.0,

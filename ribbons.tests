@@ -205,7 +205,7 @@ fn plainly_moved(bodies: [Whirlpool], probes: [Whirlpool], seconds: F64) -> List
 
 test "smoke among moving whirlpools goes where a plain, slow version takes it" {
   var (scene, id) = breezy_scene(Settings { spacing: 10.0 })
-  scene.step(2.0)
+  scene.step(2.04)  // The last segment is now 9 long, so it will soon be split.
   scene.remove_source(id)
   for (x, y, strength) in [
     (20.0, 9.0, 2000),

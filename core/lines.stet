@@ -11,6 +11,11 @@ pub const specks_per_ink = 1e9
 // density finite.
 pub fn shortest_length(spacing: F64) -> F64 { spacing / 1000.0 }
 
+// Whether a segment's length or age is over a limit, by more than rounding. Segments are often made
+// right at their limit, so the slack is a number that nobody would type, of just under a
+// thousandth.
+pub fn exceeds(amount: F64, limit: F64) -> Bool { amount > limit * 1.000937 }
+
 pub type SourceId { number: Int }
 
 pub SourceId is Equal
@@ -81,8 +86,10 @@ pub fn with_corners(nodes: [Node], puffs: [Puff], spacing: F64) -> List<Node> {
     is_corner = node.is_head
       and starts.get(node.source) is some(start)
       and out.last() is some(previous)
-      and max((start - node.position).length(), (node.position - previous.position).length())
-        > spacing
+      and exceeds(
+        max((start - node.position).length(), (node.position - previous.position).length()),
+        spacing,
+      )
 
     if is_corner {
       out.push(Node { ..node, is_head: false })

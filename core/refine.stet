@@ -1,7 +1,7 @@
 // Adds points to lines of smoke where they stretch, curl or pile up.
 import ./flow { Air }
 import ./head_on { leeway }
-import ./lines { Node, are_outside, total_specks }
+import ./lines { Node, are_outside, exceeds, shortest_length, total_specks }
 import ./obstacles { outside }
 import ./plane { Vec }
 
@@ -58,24 +58,24 @@ fn split_position(nodes: [Node], i: Int, spacing: F64, lifetime: F64, air: Air) 
   (start, end) = (nodes[i - 1].position, nodes[i].position)
   chord = end - start
   length = chord.length()
-  is_mixed = nodes[i - 1].age - nodes[i].age > lifetime * max_age_gap
+  is_mixed = exceeds(nodes[i - 1].age - nodes[i].age, lifetime * max_age_gap)
   if length * max_crowding <= spacing {
     return if is_mixed { start.mix(end, 0.5) } else { none }
   }
 
   var curvatures = 0.0, neighbors = 0.0
   if i >= 2 and nodes[i - 1].specks > 0 {
-    curvatures += curvature(start - nodes[i - 2].position, chord)
+    curvatures += curvature(start - nodes[i - 2].position, chord, spacing)
     neighbors += 1.0
   }
 
   if i + 1 < nodes.size and nodes[i + 1].specks > 0 {
-    curvatures += curvature(chord, nodes[i + 1].position - end)
+    curvatures += curvature(chord, nodes[i + 1].position - end, spacing)
     neighbors += 1.0
   }
 
   turn = if neighbors > 0.0 { length * curvatures / neighbors } else { 0.0 }
-  if length <= spacing and turn.abs() <= max_turn and not is_mixed { return none }
+  if not exceeds(length, spacing) and turn.abs() <= max_turn and not is_mixed { return none }
 
   // A corner at the end of a long segment suggests a wide arc, where there never was any smoke.
   middle = start.mix(end, 0.5)
@@ -84,8 +84,10 @@ fn split_position(nodes: [Node], i: Int, spacing: F64, lifetime: F64, air: Air) 
 }
 
 // The signed curvature of the circle through the ends of two joined segments. Both are chords of
-// it, so neither turns by more than 2 here, however sharp the fold.
-fn curvature(a: Vec, b: Vec) -> F64 {
-  sides = (a.length_squared() * b.length_squared() * (a + b).length_squared()).sqrt()
-  if sides > 0.0 { 2.0 * a.cross(b) / sides } else { 0.0 }
+// it, so neither turns by more than 2 here, however sharp the fold. If two of the three ends are on
+// one spot, any such circle would come from rounding, so there's none.
+fn curvature(a: Vec, b: Vec, spacing: F64) -> F64 {
+  (first, second, across) = (a.length_squared(), b.length_squared(), (a + b).length_squared())
+  if min(min(first, second), across) < shortest_length(spacing).powi(2) { return 0.0 }
+  2.0 * a.cross(b) / (first * second * across).sqrt()
 }
