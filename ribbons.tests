@@ -1448,6 +1448,44 @@ test "over budget, the fainter of an old line and a new one loses its first poin
   expect ribbons.map(ribbon => ribbon.points[0].position.x) == starts
 }
 
+test "an even line that's over budget loses just its start, however long it is" {
+  set_time_limit(120s)
+  (max_points, length, ink, segments) =
+    each((250, 1001.0, 500.0, 251.0), (10_000, 1_000_001.0, 500_000.0, 250_001.0))
+  var scene = Scene(Settings { max_points })
+  scene.add_line([Vec.zero(), vec2(length, 0.0)], ink)
+  [ribbon] = scene.step(0.0) else panic("the line broke")
+  share = F64(max_points - 1) / segments
+  expect ribbon.points.size == max_points and ribbon.points.last()?.position == vec2(length, 0.0)
+  expect ribbon.points[0].position.x.is_near(length * (1.0 - share), 1e-6)
+  expect (F64(specks_in([ribbon])) / 1e9).is_near(ink * share, 1e-6)
+}
+
+test "of even stripes that are over budget, those that were laid first go first" {
+  var scene = Scene()
+  ids = List.filled_by(45, n => {
+    scene.add_line([vec2(0.0, F64(n) * 10.0), vec2(1001.0, F64(n) * 10.0)], 500.0)
+  })
+
+  ribbons = scene.step(0.0)
+  expect ribbons.map(ribbon => ribbon.source) == ids[5..]
+  expect ribbons.map(ribbon => ribbon.points.size) == [172] + List.filled(39, 252)
+  expect ribbons.all(ribbon => ribbon.points.last()?.position.x == 1001.0)
+}
+
+test "steady sources keep their newest smoke, in one piece each, once the budget is full" {
+  var scene = everlasting(1000)
+  scene.set_breeze(vec2(50.0, 0.0))
+  places = [Vec.zero(), vec2(0.0, 100.0)]
+  for position in places { _ = scene.add_source(Source { position }) }
+
+  ribbons = after_frames(edit scene, 3600)
+  expect ribbons.size == 2
+  for i, ribbon in ribbons {
+    expect ribbon.points.last()?.position == places[i] and ribbon.points[0].position.x >= 900.0
+  }
+}
+
 test "a line of far more segments than memory holds fills the budget, and spares denser smoke" {
   set_time_limit(120s)
   spacing = each(4.0, 1e-9)
