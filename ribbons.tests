@@ -1486,6 +1486,55 @@ test "steady sources keep their newest smoke, in one piece each, once the budget
   }
 }
 
+// The line, the age and the two ends of each segment, in the order that they're drawn.
+fn segments_in(ribbons: [Ribbon]) -> List<(SourceId, F64, Vec, Vec)> {
+  ribbons.flat_map(ribbon => List.filled_by(ribbon.points.size - 1, i => {
+    (ribbon.source, ribbon.points[i].age, ribbon.points[i].position, ribbon.points[i + 1].position)
+  }))
+}
+
+// A line with a corner, whose density is up to a millionth over the others'. A frame may follow.
+data Stroke { corner: (i8, i8), end: (i8, i8), excess: u8, waits: Bool }
+
+type Strokes = List<Stroke> where it.size <= 6
+
+test "even smoke that's over budget loses its oldest segments, in the order that they were laid" (
+  strokes: Strokes,
+  room: u8,
+  shade: u16,
+  wind: (i8, i8),
+) {
+  var scene = everlasting(Int(room)), roomy = everlasting()
+  scene.set_breeze(vec2(F64(wind.0), F64(wind.1)))
+  roomy.set_breeze(vec2(F64(wind.0), F64(wind.1)))
+  for stroke in strokes {
+    corner = vec2(F64(stroke.corner.0) + 0.5, F64(stroke.corner.1))
+    end = vec2(F64(stroke.end.0), F64(stroke.end.1))
+    density = (F64(shade) + 1.0) / 100.0 * (1.0 + F64(stroke.excess) / 256e6)
+    ink = density * (corner.length() + (end - corner).length())
+    scene.add_line([Vec.zero(), corner, end], ink)
+    roomy.add_line([Vec.zero(), corner, end], ink)
+
+    seconds = if stroke.waits { 1.0 / 60.0 } else { 0.0 }
+    (kept, all) = (scene.step(seconds), roomy.step(seconds))
+    expect points_in(kept) >= min(points_in(all), Int(room) - 1)
+    expect segments_in(kept) == segments_in(all).last_items(segments_in(kept).size)
+  }
+}
+
+test "an even line doesn't break, however near its density is to another's" {
+  // Half of each line's 20 segments hold an odd billionth of ink, which is a millionth of theirs.
+  for millionths in -1100..=1100 {
+    var scene = everlasting(30)
+    for share in [1.0, 1.0 + F64(millionths) / 1e6] {
+      scene.add_line([Vec.zero(), vec2(79.0, 0.0)], 0.02 * share + 1e-8)
+    }
+
+    ribbons = scene.step(0.0)
+    expect ribbons.size == 2 and ribbons.all(ribbon => ribbon.points.last()?.position.x == 79.0)
+  }
+}
+
 test "a line of far more segments than memory holds fills the budget, and spares denser smoke" {
   set_time_limit(120s)
   spacing = each(4.0, 1e-9)

@@ -100,3 +100,14 @@ test "making only the densest segments is the same as making all, and dropping t
 
   expect segments_of(line(path, specks, most: most)) == model
 }
+
+test "of an even line that has too many segments, it's the last that are made" (
+  corners: Corners,
+  shade: u16,
+  room: u8,
+) {
+  path = [vec2(0.5, 0.0), Vec.zero()] + corners.map(((x, y)) => vec2(F64(x), F64(y)))
+  specks = (Int(shade) + 1) * 1_000_000_007
+  expect segments_of(line(path, specks, most: Int(room)))
+    == segments_of(line(path, specks)).last_items(Int(room))
+}
