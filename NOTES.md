@@ -1,18 +1,15 @@
 # Notes
 
 ## Open questions about the spec
-- **What should a line do that has more segments than billionths of ink?** It can't be one ribbon,
-  since a segment holds at least a billionth. It keeps its cuts and all its ink, and has gaps where
-  a segment got none. It's far too faint to see.
-- **Should a line that doesn't fit the point budget be refused?** It isn't. The faintest segments
-  go, whether they're its own or older smoke's, so an even line can come out in scraps.
+None.
 
 ## Rules that must always hold
 1. Merging never changes the whirlpools' total strength.
 2. Whirlpools that spin opposite ways are never merged, and there are never more than the budget.
 3. Splitting a segment neither makes nor loses ink.
 4. I never get more points than my budget.
-5. No segment is dropped while a fainter one stays, and visible smoke only goes to meet the budget.
+5. No segment is dropped while one that's more than a thousandth fainter stays, and visible smoke
+   only goes to meet the budget.
 6. No point of smoke and no whirlpool is ever inside an obstacle, however obstacles move.
 7. A bad number is refused and changes nothing, so I never get a NaN to draw. Nor do I get one
    however the circles lie.
@@ -25,7 +22,8 @@
 13. Laying a line takes no time, so nothing drifts or ages.
 14. A line's id is never given to a source or another line in the scene.
 15. A source that's dragged evenly draws an even line, at any frame rate.
-16. Rounding alone never adds points to a straight line.
+16. Rounding alone never adds points to a straight line, or breaks an even one into scraps while
+    it's dense enough to see.
 
 ## Other rules that a user would notice
 - The faintest segment is the one of lowest density, and not the one with the least ink.
@@ -46,8 +44,11 @@
   lone circle it's nearer still, so that it goes round on the same side as its neighbors.
 - A segment isn't split for being up to a thousandth over its limit of length or of age. Two points
   that are within a thousandth of `spacing` of each other don't make a curve.
-- Of equally faint segments in one ribbon, the older goes first. In a line that was laid, that's
-  the one nearer to the path's start.
+- Over budget, smoke counts as even if it's within 0.03% of the density at which the room runs out,
+  and never beyond 0.05%. So a line with under about 3,500 billionths of ink in a segment is uneven
+  by its odd billionths, and can come out in scraps.
+- The oldest segment is the one whose middle is oldest. At equal ages, a source's ribbon counts as
+  laid when it began.
 - Dropping a segment from the middle of a ribbon breaks it in two, and the gap never closes. So does
   splitting a segment that's down to its last billionth of ink.
 - A source is new, or was off, unless it was on in the last step that took any time. So turning it
@@ -57,8 +58,8 @@
 - A source's line goes on through a step that's too short to give any ink. A source that gives less
   than a billionth of ink in a second counts as off.
 - A line that's laid across an obstacle is cut and given its ink first, and then pushed aside.
-- A line with over 100,000 more segments than `max_points` loses the faintest of that excess first,
-  by their densities as they're cut, before any position is rounded or pushed aside.
+- A line with over 100,000 more segments than `max_points` loses that excess first, by the usual
+  rule, but by their densities as they're cut, before any position is rounded or pushed aside.
 - However short a piece of a path is, it gets a billionth of the ink, so that the ribbon doesn't
   break there.
 - A line with no ink still gets an id, and its path is still checked.

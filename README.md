@@ -65,6 +65,11 @@ A ribbon's points run from its oldest smoke to its newest. Density is ink for ea
 and also fades to 0 over the smoke's `lifetime`. It can be over 1, so a good opacity is
 `1 - exp(-density)`. If your ribbons break into bright scraps, raise `max_points` or `spacing`.
 
+Over `max_points`, the faintest segments go first. If the faintest smoke is even, to within a
+millionth, it goes in order: the oldest first, whichever ribbon it's in, and at equal ages the line
+that was laid first, from its path's start. To allow for that, a segment may go while one that's up
+to a thousandth fainter stays.
+
 A call fails with a `Problem` if a number is a NaN or out of range, and then changes nothing.
 Positions and velocities may be up to 1e9 from 0, and sizes from 1e-9 to 1e9.
 
@@ -87,7 +92,8 @@ it. For a ring, end the path where it began.
   is laid. With less than a billionth for each segment, the line has gaps.
 - The id is in each ribbon's `source`, but `set_source` and `remove_source` refuse it.
 - Obstacles push the line aside. Over `max_points`, the faintest segments go at once, whether they're
-  new or old. So a path of any length is safe: the work goes by its positions and the budget.
+  new or old, and an even line loses just its start. So a path of any length is safe: it isn't
+  refused, and the work goes by its positions and the budget.
 
 ## Obstacles
 Circles that overlap, directly or through others, act as one solid shape, so you can build a wall or
@@ -206,7 +212,8 @@ how much ink they hold, is only tested. That limits this section and the next.
   Ink is counted in whole billionths, and a source's is rounded to that in each substep. A split
   gives each part half, and an odd one goes to one of the parts.
 - **The faintest go first.** In each substep of a step, and when a line is laid, no segment is
-  dropped while one of lower density stays, and one of no density never stays.
+  dropped while one that's more than a thousandth fainter stays, and one of no density never stays.
+  That even smoke goes in order is only tested.
 - **Ribbons.** A step returns every point that the scene keeps, in order. Each unbroken stretch of
   smoke is one ribbon, of two or more points. A point's density is the average of the segments that
   meet there. A segment's is its ink over its length, faded by age, and that length counts as at
@@ -222,8 +229,8 @@ panic if it couldn't be met.
 
 - No point and no whirlpool is inside an obstacle, after any call, however obstacles move. Each new
   position is checked against them all. The segment between two points can still cross one.
-- Visible smoke only goes to meet the budget: there's no room for the next brightest segment. The
-  order that `sorted.select_nth` gives is checked for this.
+- Visible smoke only goes to meet the budget: there's no room for a segment that's within a
+  thousandth of the brightest that went. The order that `sorted.select_nth` gives is checked for this.
 
 ## What's only tested
 Besides the gaps that are named above:
@@ -241,7 +248,7 @@ Besides the gaps that are named above:
   a ring's ends stay together.
 - The number of substeps, the points' ages, and which line and source each bit of ink belongs to.
 - That a straight line which is only carried along gains no points.
-- When and where a segment is split, and which of two equally faint ones goes.
+- When and where a segment is split.
 - That a merge touches only one pair, which pair that is, and the result's position and radius.
 - That what's pushed out of an obstacle goes to the nearest clear place, and that the unit of
   length makes no difference.

@@ -1493,8 +1493,9 @@ fn segments_in(ribbons: [Ribbon]) -> List<(SourceId, F64, Vec, Vec)> {
   }))
 }
 
-// A line with a corner, whose density is up to a millionth over the others'. A frame may follow.
-data Stroke { corner: (i8, i8), end: (i8, i8), excess: u8, waits: Bool }
+// A line of two pieces, whose density is up to a millionth over the others'. A frame may follow. It
+// has no corner, since rounding one off would thin the smoke there.
+data Stroke { angle: u8, middle: i8, end: i8, excess: u8, waits: Bool }
 
 type Strokes = List<Stroke> where it.size <= 6
 
@@ -1508,12 +1509,12 @@ test "even smoke that's over budget loses its oldest segments, in the order that
   scene.set_breeze(vec2(F64(wind.0), F64(wind.1)))
   roomy.set_breeze(vec2(F64(wind.0), F64(wind.1)))
   for stroke in strokes {
-    corner = vec2(F64(stroke.corner.0) + 0.5, F64(stroke.corner.1))
-    end = vec2(F64(stroke.end.0), F64(stroke.end.1))
+    along = direction(F64(stroke.angle) / 256.0)
+    (middle, end) = (along * (F64(stroke.middle) + 0.5), along * F64(stroke.end))
     density = (F64(shade) + 1.0) / 100.0 * (1.0 + F64(stroke.excess) / 256e6)
-    ink = density * (corner.length() + (end - corner).length())
-    scene.add_line([Vec.zero(), corner, end], ink)
-    roomy.add_line([Vec.zero(), corner, end], ink)
+    ink = density * (middle.length() + (end - middle).length())
+    scene.add_line([Vec.zero(), middle, end], ink)
+    roomy.add_line([Vec.zero(), middle, end], ink)
 
     seconds = if stroke.waits { 1.0 / 60.0 } else { 0.0 }
     (kept, all) = (scene.step(seconds), roomy.step(seconds))

@@ -2,6 +2,7 @@
 //
 // Each list here has an item for each node, which is about the segment that ends at that node.
 import sorted
+import ./band { Band }
 import ./lines { Node, are_whole_lines, total_specks }
 
 // A node is needed as long as the segment on either side of it is kept.
@@ -29,26 +30,33 @@ pub spec fn are_brightest(kept: [Bool], densities: [F64], budget: Int) -> Bool {
 
 spec fn visible(densities: [F64]) -> [Bool] { densities.map(density => density > 0.0) }
 
-// No segment is dropped while a fainter one stays.
+// Whether one density is more than a thousandth fainter than another.
+spec fn is_fainter(density: F64, other: F64) -> Bool { density * 1.001 < other }
+
 spec fn faintest_go_first(kept: [Bool], densities: [F64]) -> Bool {
   kept.size == densities.size and every stays in 0..kept.size {
     every goes in 0..kept.size {
-      if kept[stays] and not kept[goes] { not (densities[stays] < densities[goes]) }
+      if kept[stays] and not kept[goes] { not is_fainter(densities[stays], densities[goes]) }
     }
   }
 }
 
-// Whether this segment would be the next to stay, but there's no room for it.
+// Whether this segment could be the next to stay, but there's no room for it.
 spec fn is_one_too_many(kept: [Bool], densities: [F64], budget: Int, at: Int) -> Bool {
   0 <= at < kept.size == densities.size
     and not kept[at]
     and densities[at] > 0.0
-    and (every goes in 0..kept.size { kept[goes] or not (densities[at] < densities[goes]) })
+    and (every goes in 0..kept.size {
+      kept[goes] or not is_fainter(densities[at], densities[goes])
+    })
     and points_needed(kept.with_item_at(at, true)) > budget
 }
 
-// Decides which segments stay. Those with a density of 0 never do.
-pub fn brightest(densities: [F64], budget: Size) -> List<Bool> {
+// Decides which segments stay. Those with a density of 0 never do. Of those that are even with the
+// last to go, the oldest go first, and at equal ages the earliest in the list.
+pub fn brightest(densities: [F64], ages: [F64], budget: Size) -> List<Bool> {
+  require ages.size == densities.size
+
   claim are_brightest(result, densities, budget)
   claim if points_needed(visible(densities)) <= budget { result == visible(densities) }
 
@@ -60,37 +68,85 @@ pub fn brightest(densities: [F64], budget: Size) -> List<Bool> {
   prove above(levels, 0) == visible(densities)
   if edge == 0 { return levels.map(each => each > 0) }
 
-  // If all the segments at the edge went, an even line would vanish at once. So they're ranked by
-  // their place, and the earlier ones go first. In one line, those are the older.
-  ranks = List.filled_by(levels.size, at => {
-    if levels[at] > edge { levels.size } else if levels[at] == edge { at } else { 0 }
+  band = Band.around(densities[levels.find(edge) else panic("a segment is at the edge")], densities)
+  ranks = List.filled_by(densities.size, at => {
+    if densities[at] > band.high { return Int.max_value() }
+    if densities[at] >= band.low { Int.max_value() - 1 - level(ages[at]) } else { 0 }
   })
 
-  last_to_go = cutoff(ranks, budget)
-  kept = ranks.map(rank => rank > last_to_go)
-
-  // The segments above the edge fit, so `last_to_go` is the place of one at the edge.
-  prove above(ranks, ranks.size - 1) == above(levels, edge)
-  prove last_to_go < ranks.size by {
-    if last_to_go >= ranks.size {
-      no_more_points(above(ranks, last_to_go - 1), above(levels, edge))
+  // The segments above the band fit, and with all those in it they don't. So the last to go is in
+  // it.
+  proof no_more_points(above(levels, edge - 1), above(ranks, 0))
+  proof no_more_points(above(ranks, Int.max_value() - 1), above(levels, edge))
+  last = last_to_go(ranks, budget)
+  kept = List.filled_by(ranks.size, at => (ranks[at], at) > (ranks[last], last))
+  prove kept == outlasting(ranks, last)
+  prove ranks[last] < Int.max_value() by {
+    if ranks[last] == Int.max_value() {
+      no_more_points(kept.with_item_at(last, true), above(ranks, Int.max_value() - 1))
     }
   }
 
-  spec one_more = kept.with_item_at(last_to_go, true)
-  prove if last_to_go > 0 { above(ranks, last_to_go) != above(ranks, last_to_go - 1) }
-  prove if last_to_go == 0 { above(ranks, 0) != above(levels, edge - 1) }
-  prove levels[last_to_go] == edge
-  prove one_more
-    == if last_to_go > 0 { above(ranks, last_to_go - 1) } else { above(levels, edge - 1) }
-  prove is_one_too_many(kept, densities, budget, last_to_go)
-  proof two_points_at_most(kept, last_to_go)
+  // None that stays is below the band, and none that goes is above it.
+  prove band.low <= densities[last]
+  prove every at in 0..kept.size {
+    if kept[at] { band.low <= densities[at] } else { not (band.high < densities[at]) }
+  }
+
+  prove every a in densities {
+    every b in densities {
+      if band.low <= a and not (band.high < b) { not is_fainter(a, b) }
+    }
+  } by {
+    even_within(band, a, b)
+  }
+
+  prove is_one_too_many(kept, densities, budget, last)
+  proof two_points_at_most(kept, last)
   kept
 }
 
-// Returns a whole number that's in the same order as the densities, and 0 for one that's unseen.
-fn level(density: F64) -> Int {
-  if density > 0.0 { Int(density.ordered_bits() - (1 << 63)) } else { 0 }
+// Returns a whole number that's in the same order as the amounts, and 0 for none.
+fn level(amount: F64) -> Int {
+  if amount > 0.0 { Int(amount.ordered_bits() - (1 << 63)) } else { 0 }
+}
+
+// The segments that are left when this one has gone, if they go by rank and then by place.
+spec fn outlasting(ranks: [Int], gone: Int) -> [Bool] {
+  rank = ranks.get(gone) else 0
+  range_list(0, ranks.size).map(at => ranks[at] > rank or (ranks[at] == rank and at > gone))
+}
+
+// Returns the last segment that has to go, for the rest to fit.
+fn last_to_go(ranks: [Int], budget: Size) -> Int {
+  proved require points_needed(above(ranks, 0)) > budget
+
+  claim 0 <= result < ranks.size and ranks[result] > 0
+  claim points_needed(outlasting(ranks, result)) <= budget
+  claim points_needed(outlasting(ranks, result).with_item_at(result, true)) > budget
+
+  // If all the segments at the edge went, an even line would vanish at once. So they're ranked by
+  // their place.
+  edge = cutoff(ranks, budget)
+  places = List.filled_by(ranks.size, at => {
+    if ranks[at] > edge { ranks.size } else if ranks[at] == edge { at } else { 0 }
+  })
+
+  last = cutoff(places, budget)
+
+  // The segments above the edge fit, so `last` is the place of one at the edge.
+  prove above(places, places.size - 1) == above(ranks, edge)
+  prove last < places.size by {
+    if last >= places.size { no_more_points(above(places, last - 1), above(ranks, edge)) }
+  }
+
+  prove if last > 0 { above(places, last) != above(places, last - 1) }
+  prove if last == 0 { above(places, 0) != above(ranks, edge - 1) }
+  prove ranks[last] == edge
+  prove outlasting(ranks, last) == above(places, last)
+  prove outlasting(ranks, last).with_item_at(last, true)
+    == if last > 0 { above(places, last - 1) } else { above(ranks, edge - 1) }
+  last
 }
 
 // Returns the lowest rank such that the segments above it fit the budget.
@@ -119,6 +175,14 @@ fn cutoff(ranks: [Int], budget: Size) -> Int {
   proof needed_by_rank(above(ranks, highest - 1), in_line_order, highest - 1)
   proof needed_by_rank(above(ranks, highest), in_line_order, highest)
   highest
+}
+
+proof fn even_within(band: Band, stays: F64, goes: F64) {
+  require 0.0 < band.low <= stays, band.high <= band.low * 1.001, not (band.high < goes)
+
+  claim not is_fainter(stays, goes)
+
+  prove band.low * 1.001 <= stays * 1.001
 }
 
 proof fn no_more_points(fewer: [Bool], more: [Bool]) {

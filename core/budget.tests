@@ -1,4 +1,8 @@
-test brightest {
+fn brightest_of_one_age(densities: [F64], budget: Size) -> List<Bool> {
+  brightest(densities, densities.map(_ => 1.0), budget)
+}
+
+test brightest_of_one_age {
   [0.0, 3.0, 1.0, 2.0], 4           => [false, true, true, true]
   [0.0, 1.0, 3.0, 2.0], 3           => [false, false, true, true]
   // Dropping the middle segment frees no point, so the next faintest goes too.
@@ -18,18 +22,20 @@ fn count_points(kept: [Bool]) -> Int {
   ends.size
 }
 
-type Shade = Int where 0 <= it <= 4
+// Densities are whole numbers, but for up to a millionth.
+data Segment { shade: Int where 0 <= it <= 4, excess: u8, age: Int where 0 <= it <= 3 }
 
-test "it's the same as dropping the faintest segment until the rest fit" (
-  shades: List<Shade>,
+test "it's the same as dropping the faintest segment, and the oldest of those, until the rest fit" (
+  drawn: List<Segment>,
   room: u8,
 ) {
-  densities = ([0] + shades).map(shade => F64(shade))
+  segments = [Segment { shade: 0, excess: 0, age: 0 }] + drawn
+  densities = segments.map(each => F64(each.shade) * (1.0 + F64(each.excess) / 256e6))
   budget = Int(room) % (densities.size + 2)
   var model = densities.map(density => density > 0.0)
-  for at in densities.sorted_indexes((a, b) => a < b) {
+  for at in segments.sorted_indexes((a, b) => (a.shade, -a.age) < (b.shade, -b.age)) {
     if count_points(model) > budget { model[at] = false }
   }
 
-  expect brightest(densities, budget) == model
+  expect brightest(densities, segments.map(each => F64(each.age)), budget) == model
 }

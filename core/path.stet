@@ -1,4 +1,5 @@
 // Cuts a path into segments, and shares some ink among them.
+import ./band { Band }
 import ./lines { Node, SourceId, Specks, shortest_length, total_specks }
 import ./plane { Vec }
 
@@ -181,7 +182,7 @@ fn whole_line(pieces: [Piece], source: SourceId) -> List<Node> {
 data Tier { piece: Size, is_rich: Bool, count: Int, density: F64 }
 
 // Returns the piece and the place in it of each of the densest segments, in the path's order. Of
-// two that are equally dense, it takes the later. The work doesn't grow with those that are left.
+// those that are even, it takes the later. The work doesn't grow with those that are left.
 fn densest_segments(pieces: [Piece], spacing: F64, most: Int) -> List<(Size, Int)> {
   var tiers = List<Tier>()
   for at, piece in pieces {
@@ -194,15 +195,35 @@ fn densest_segments(pieces: [Piece], spacing: F64, most: Int) -> List<(Size, Int
     }
   }
 
-  var chosen = List<(Size, Int)>()
-  for tier in tiers.sorted_by(tier => (-tier.density, -tier.piece)) {
-    room = most - chosen.size
-    for nth in max(tier.count - room, 0)..tier.count {
-      chosen.push((tier.piece, tier.segment(nth, pieces[tier.piece])))
-    }
+  band = Band.around(edge_density(tiers, most), tiers.map(tier => tier.density))
+  chosen = tiers.filter(tier => tier.density > band.high).flat_map(tier => tier.last(most, pieces))
+
+  // A piece's two tiers are mingled, so both are taken before the search stops.
+  room = most - chosen.size
+  var even = List<(Size, Int)>()
+  for tier in reverse tiers {
+    if even.size >= room and even.last()?.0 != tier.piece { break }
+    if band.low <= tier.density <= band.high { even.extend(tier.last(room, pieces)) }
   }
 
-  chosen.sorted()
+  (chosen + even.sorted().last_items(room)).sorted()
+}
+
+// The density at which room for so many segments runs out, or else the faintest.
+fn edge_density(tiers: [Tier], most: Int) -> F64 {
+  var edge = 0.0, count = 0
+  for tier in tiers.sorted_by(tier => -tier.density) {
+    (edge, count) = (tier.density, count + tier.count)
+    if count > most { break }
+  }
+
+  edge
+}
+
+// The piece and the place in it of the tier's last few segments.
+fn Tier.last(self, most: Int, pieces: [Piece]) -> List<(Size, Int)> {
+  count = min(@count, most)
+  List.filled_by(count, i => (@piece, @segment(@count - count + i, pieces[@piece])))
 }
 
 // Where one of the tier's segments is in its piece, as `Piece.specks_after` spreads them.

@@ -75,6 +75,10 @@ fn segments_of(nodes: [Node]) -> List<(Vec, Vec, Int)> {
     .map(i => (nodes[i - 1].position, nodes[i].position, Int(nodes[i].specks)))
 }
 
+fn density_of(segment: (Vec, Vec, Int)) -> F64 {
+  F64(segment.2) / max(segment.1.x - segment.0.x, 0.004)
+}
+
 // Each piece has up to 20 segments. Their length is a power of two, so no density is rounded.
 type Strides = List<(u8, u8)> where 1 <= it.size <= 6
 
@@ -91,14 +95,19 @@ test "making only the densest segments is the same as making all, and dropping t
   }
 
   specks = Int(amount) >> (shift % 32)
-  var model = segments_of(line(path, specks))
-  most = Int(room) % (model.size + 2)
-  while model.size > most {
-    faintest = model.find_min_by(((start, end, ink)) => F64(ink) / max(end.x - start.x, 0.004))
-    _ = model.remove(faintest else panic("there are some"))
-  }
+  all = segments_of(line(path, specks))
+  most = Int(room) % (all.size + 2)
+  made = segments_of(line(path, specks, most: most))
+  expect made.size == min(most, all.size) and made == all.filter(segment => made.has(segment))
 
-  expect segments_of(line(path, specks, most: most)) == model
+  // One only goes in place of another that's as dense if it's the earlier, and all but even with
+  // it.
+  for goes in all.filter(segment => not made.has(segment)) {
+    for stays in made {
+      slack = if goes.0.x < stays.0.x { 1.001 } else { 1.0 }
+      expect density_of(goes) < density_of(stays) * slack
+    }
+  }
 }
 
 test "of an even line that has too many segments, it's the last that are made" (

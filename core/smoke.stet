@@ -132,7 +132,7 @@ pub fn Smoke.advance(
   @nodes = with_corners(@nodes, fresh, @spacing)
   add_puffs(edit @nodes, fresh)
   nodes = refined(@nodes, @spacing, @lifetime, motion.at_end)
-  kept = brightest(densities(nodes, @spacing, @lifetime), @budget)
+  kept = brightest(densities(nodes, @spacing, @lifetime), ages(nodes), @budget)
   @nodes = only_kept(nodes, kept)
   proof_only(Trim { nodes, kept })
 }
@@ -175,7 +175,7 @@ pub fn Smoke.lay(
   for edit node in line { node.position = outside(obstacles, node.position) }
 
   nodes = @nodes + line
-  kept = brightest(densities(nodes, @spacing, @lifetime), @budget)
+  kept = brightest(densities(nodes, @spacing, @lifetime), ages(nodes), @budget)
   @nodes = only_kept(nodes, kept)
   proof_only(Trim { nodes, kept })
 }
@@ -261,6 +261,15 @@ fn densities(nodes: [Node], spacing: F64, lifetime: F64) -> List<F64> {
     length = max((end.position - start.position).length(), shortest)
     freshness = max(1.0 - (start.age + end.age) / 2.0 / lifetime, 0.0)
     F64(end.specks) / specks_per_ink / length * freshness
+  })
+}
+
+// Returns the age of the middle of the segment that ends at each node.
+fn ages(nodes: [Node]) -> List<F64> {
+  List.filled_by(nodes.size, i => if i == 0 {
+    0.0
+  } else {
+    (nodes[i - 1].age + nodes[i].age) / 2.0
   })
 }
 
