@@ -1597,6 +1597,34 @@ test "a pair at either end of the smoke is spared, and an equal pair beyond it m
   expect strengths_in(scene) == [1, 1, -2]
 }
 
+const wide_whirlpool = Whirlpool { position: Vec.zero(), strength: 20_000, radius: 200.0 }
+
+test "a small whirlpool at the center of a wide one is spared, and two weak ones far away merge" {
+  var scene = Scene()
+  scene.add_line(List.filled_by(33, n => direction(F64(n % 32) / 32.0) * 17.0), 100.0)
+  pair = [wide_whirlpool, Whirlpool { position: Vec.zero(), strength: 4000 }]
+  for whirlpool in pair { scene.add_whirlpool(whirlpool) }
+  for n in 0..199 {
+    scene.add_whirlpool(Whirlpool { position: vec2(2000.0 + 12.0 * F64(n), 0.0), strength: -100 })
+  }
+
+  expect scene.whirlpools()[..2] == pair
+  expect scene.flow_at(vec2(17.0, 0.0)).length().is_near(27.38, 0.01)
+}
+
+test "a small whirlpool inside a wide one is spared, and two of one size in the smoke merge" {
+  var scene = Scene(Settings { max_whirlpools: 3 })
+  scene.add_line([vec2(-300.0, -300.0), vec2(300.0, 300.0)], 100.0)
+  scene.add_whirlpool(wide_whirlpool)
+  for (x, strength) in [(2.0, 4000), (200.0, -1000), (212.0, -1000)] {
+    scene.add_whirlpool(Whirlpool { position: vec2(x, 0.0), strength })
+  }
+
+  expect strengths_in(scene) == [20_000, 4000, -2000]
+  expect scene.whirlpools()[2].position == vec2(206.0, 0.0)
+  expect scene.flow_at(vec2(12.0, 12.0)).length().is_near(27.97, 0.01)
+}
+
 fn after_a_gale(settings: Settings) -> Vec {
   var scene = Scene(settings)
   scene.set_breeze(vec2(500.0, 0.0))
