@@ -58,6 +58,55 @@ test "a pair that's twice as far from the smoke may be up to the root of 8 times
   expect whirlpools.list.map(each => each.strength) == expected
 }
 
+// Two of one spin, of any sizes, whose centers are within the smaller one's radius.
+data Couple { distance: u8, strengths: (u8, u8), radii: (u8, u8), gap: u8 }
+
+// From 1 to about 250, and as often under 16 as over.
+fn scale(power: u8) -> F64 { (F64(power) / 32.0).exp2() }
+
+fn Couple.whirlpools(self, sign: Int) -> (Whirlpool, Whirlpool) {
+  (x, first, second) = (10.0 * (scale(@distance) - 1.0), scale(@radii.0), scale(@radii.1))
+  gap = min(first, second) * F64(@gap) / 255.0
+  (
+    Whirlpool { ..at(x, sign * (Int(@strengths.0) + 1).pow(2)), radius: first },
+    Whirlpool { ..at(x + gap, sign * (Int(@strengths.1) + 1).pow(2)), radius: second },
+  )
+}
+
+// The most that merging these changes the flow, anywhere that's as far from the first as x = 0 is.
+fn measured_change(a: Whirlpool, b: Whirlpool) -> F64 {
+  both = merged(a, b)
+  changes = List.filled_by(28, n => a.position.x + (1.25).powi(n) - 1.0).flat_map(distance => {
+    [vec2(-1.0, 0.0), vec2(-0.6, 0.8), vec2(0.0, 1.0)][..].map(direction => {
+      place = a.position + direction * distance
+      (flow_of(a, place) + flow_of(b, place) - flow_of(both, place)).length()
+    })
+  })
+
+  changes.max() else panic("there are some")
+}
+
+fn flow_of(whirlpool: Whirlpool, place: Vec) -> Vec {
+  offset = place - whirlpool.position
+  spread = offset.length_squared() + whirlpool.radius * whirlpool.radius
+  offset.perpendicular() * (F64(whirlpool.strength) / spread)
+}
+
+test "whatever their radii, the pair that merges doesn't disturb the smoke far more than the other" (
+  couples: (Couple, Couple),
+) {
+  ((a, b), (c, d)) = (couples.0.whirlpools(1), couples.1.whirlpools(-1))
+  smoke = Rectangle { low: vec2(-1000.0, -1000.0), high: vec2(0.0, 1000.0) }
+  (chosen, spared) = if cheapest_merge([a, b, c, d], smoke) == (0, 1) {
+    (measured_change(a, b), measured_change(c, d))
+  } else {
+    (measured_change(c, d), measured_change(a, b))
+  }
+
+  // The choice goes by estimates, which are from a quarter of the true change to seven times it.
+  expect chosen <= 30.0 * spared + 1e-9
+}
+
 test "a merged whirlpool dies away from the sum, however each of the two was rounded" (
   strengths: (u8, u8),
   share: u8,
