@@ -35,7 +35,8 @@ None.
 - A whirlpool that a ring shuts in is still felt outside it.
 - Ink is rounded in each substep, since a source that faint can't be seen: 1e-7 a second comes out
   20% high at 60 Hz, and as nothing at 240 Hz.
-- The pair that merges is the one whose merging least disturbs the smoke: close, weak and far from it.
+- The pair that merges is the one whose merging least disturbs the smoke, by an estimate: close,
+  weak, alike in radius, and far from the smoke.
 - A merged whirlpool lies at the two's center of strength, and its radius grows to their spread.
 - A whirlpool of strength 0 is accepted and ignored.
 - A segment is halved at most once in a substep, so one that's stretched very fast can briefly be

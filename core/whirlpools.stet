@@ -168,22 +168,36 @@ fn cheapest_merge(list: [Whirlpool], smoke: Rectangle?) -> (Int, Int) {
   claim 0 <= result.0 < result.1 < list.size and spin_alike(list[result.0], list[result.1])
 
   lightness = list.map(each => 1.0 / F64(each.strength).abs())
-  remoteness = list.map(each => {
-    distance = smoke.map(area => area.distance_to(each.position)) else 0.0
-    (distance + each.radius).powi(3)
-  })
+  distances = list.map(each => smoke.map(area => area.distance_to(each.position)) else 0.0)
+  remoteness = List.filled_by(list.size, at => (distances[at] + list[at].radius).powi(3))
 
   var best: (Int, Int)? = none, best_cost = F64.infinity()
   for second, b in list {
     for first, a in list[..second] {
       if (a.strength > 0) != (b.strength > 0) { continue }
       ease = (lightness[first] + lightness[second]) * min(remoteness[first], remoteness[second])
-      cost = (a.position - b.position).length_squared() / ease
+      var cost = (a.position - b.position).length_squared() / ease
+
+      // Few pairs are close enough to be worth the rest of the sum.
+      if best is not none and cost >= best_cost { continue }
+      cost += cost_of_radii(a, b, distances[if a.radius < b.radius { first } else { second }])
       if best is none or cost < best_cost { (best, best_cost) = ((first, second), cost) }
     }
   }
 
   best else panic("of any three whirlpools, two spin the same way")
+}
+
+// How much it changes the flow at the smoke to give these two one radius, even if they're on one
+// spot. `distance` is from the smaller one to the smoke, which feels it most at that one's radius.
+fn cost_of_radii(a: Whirlpool, b: Whirlpool, distance: F64) -> F64 {
+  (weight_a, weight_b) = (F64(a.strength).abs(), F64(b.strength).abs())
+  r = max(distance, min(a.radius, b.radius))
+  (spread_a, spread_b) = (r * r + a.radius * a.radius, r * r + b.radius * b.radius)
+
+  // A whirlpool's speed is its weight * r / spread. This is the two's, less the merged one's.
+  difference = a.radius * a.radius - b.radius * b.radius
+  r * difference * difference / (spread_a * spread_b * (spread_a / weight_b + spread_b / weight_a))
 }
 
 // The result lies at the two's center of strength, and is as spread out as they were. If it kept
