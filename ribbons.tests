@@ -1439,6 +1439,21 @@ test "a line that's laid across an obstacle is pushed aside, with all its ink" {
   expect specks_in([ribbon]) == 50_000_000_000 and later.step(0.0) == [ribbon]
 }
 
+test "a stripe through a circle's center gets round it in ten frames, and stays whole" {
+  (start, is_laid_first) =
+    each((vec2(-100.0, 0.0), false), (vec2(0.0, -99.0), false), (vec2(-100.0, 0.0), true))
+
+  var scene = everlasting()
+  if not is_laid_first { scene.set_obstacles([circle(0.0, 0.0, 30.0)]) }
+  scene.add_line([start, start.normalize_or_zero() * -100.0], 200.0)
+  if is_laid_first { scene.set_obstacles([circle(0.0, 0.0, 30.0)]) }
+
+  [early] = after_frames(edit scene, 10) else panic("the line broke")
+  expect not is_near_line(early.points.map(point => point.position), Vec.zero(), 29.0)
+  [late] = after_frames(edit scene, 110) else panic("the line broke")
+  expect specks_in([late]) == 200_000_000_000
+}
+
 test "over budget, the fainter of an old line and a new one loses its first points" {
   (ink, starts) = each((10.0, [0.0, 48.0]), (90.0, [48.0, 0.0]))
   var scene = Scene(Settings { max_points: 40 })
