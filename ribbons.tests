@@ -1454,6 +1454,40 @@ test "a stripe through a circle's center gets round it in ten frames, and stays 
   expect specks_in([late]) == 200_000_000_000
 }
 
+test "a line across a lone circle of any size gets round it whole, whichever way it points" (
+  center: (i8, i8),
+  size: u8,
+  angle: u8,
+  aim: i8?,
+  ends: (u8, u8),
+  wind: (i8, i8)?,
+  is_laid_first: Bool,
+) {
+  // The radius is from a sixteenth of the spacing to 64 spacings. With no aim, the line is straight
+  // through the center. Either end may be inside the circle.
+  target = circle(F64(center.0), F64(center.1), (F64(size) / 25.5 - 2.0).exp2())
+  along = direction(F64(angle) / 256.0)
+  middle = target.center + along.perpendicular() * (target.radius * F64(aim else 0) / 128.0)
+  path = [middle - along * (F64(ends.0) + 1.0), middle + along * (F64(ends.1) + 1.0)]
+
+  // In ten frames, a breeze goes up to about a radius.
+  var scene = everlasting()
+  if wind is some((x, y)) {
+    scene.set_breeze(vec2(F64(x), F64(y)) * (target.radius / 25.0))
+  }
+
+  if not is_laid_first { scene.set_obstacles([target]) }
+  scene.add_line(path, 200.0)
+  if is_laid_first { scene.set_obstacles([target]) }
+
+  for frames in if wind is none { [10, 110][..] } else { [10][..] } {
+    [ribbon] = after_frames(edit scene, frames) else panic("the line broke")
+    expect specks_in([ribbon]) == 200_000_000_000
+    line = ribbon.points.map(point => point.position)
+    expect not is_near_line(line, target.center, target.radius * 0.9)
+  }
+}
+
 test "over budget, the fainter of an old line and a new one loses its first points" {
   (ink, starts) = each((10.0, [0.0, 48.0]), (90.0, [48.0, 0.0]))
   var scene = Scene(Settings { max_points: 40 })
