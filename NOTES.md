@@ -1,7 +1,9 @@
 # Notes
 
 ## Open questions about the spec
-None.
+- **Should a line get round a circle that's no wider than `spacing`, in a fast wind?** It does in
+  still or slow air. In air that passes at over 19 radii a second, only the points go round, and the
+  segments between them can cross. Keeping those out too gave a line twenty times the points.
 
 ## Rules that must always hold
 1. Merging never changes the whirlpools' total strength.
@@ -79,8 +81,10 @@ None.
   against the obstacle's present width. What's left over after an eddy counts toward the next.
 - An eddy isn't shed if its opposite wouldn't fit in an Int.
 - Whatever an obstacle covers is pushed to the nearest place that none covers.
-- Only points are kept out of obstacles, so the segment between two can cut across a rim. If an
-  obstacle is put on a line, one crosses it for a few frames.
+- Only points are kept out of obstacles, so the segment between two can cut across a rim. One that
+  cuts into a lone circle by more than about a thirtieth of its radius gets a new point on the rim,
+  on the nearer side, unless the air at either end is passing at over 19 radii a second.
+- A line that's blown slowly onto a tiny circle is caught on it and tears, as on a large one.
 - Smoke that has all but stopped at a lone circle's very front or back, as its wind has them, is
   moved on at up to a tenth of that wind's speed. Whirlpools and the sampled flow get no such help,
   and with no wind nor does smoke. If a whirlpool or another obstacle has already turned a line

@@ -128,6 +128,11 @@ its wind leads to. In a wind along x, that's the side of greater y. One that's a
 the radius or more to one side goes on that side. `flow_at` is still the circle's own velocity at
 the very front, so a leaf can stop there. So can a line that's aimed at the exact middle of a shape.
 
+A line that's laid across a lone circle, or has one set on it, gets round it whole within ten frames,
+on either side. Across a shape of several circles it may break, since a cup leaves no way round. The
+part that goes round is thin, so it's the first to go if the budget is full. And a circle that's no
+wider than `spacing` can still be crossed by smoke that blows past it at over 19 radii a second.
+
 ## Stirring
 A circle with a `velocity` travels through each step, and pushes the air. Its *wind* is the breeze
 less its velocity, and moving gives the same picture, shifted, as standing in that wind. Obstacles
@@ -241,7 +246,8 @@ Besides the gaps that are named above:
   where obstacles pass through each other.
 - That an eddy is shed when it's due, which circle it goes by, and its place, radius and strength.
 - That a strength follows its half-life, and that the whirlpool is gone in time.
-- That a line which meets a lone circle head on gets round it whole, and on which side.
+- That a line which meets a lone circle head on gets round it whole, and on which side. That one
+  which lies across it gets round too.
 - That a source's line follows its path, that an even drag draws an even line, and that smoke lasts
   for its lifetime at any speed.
 - That a laid line is cut into the fewest equal segments that are no longer than `spacing`, and that

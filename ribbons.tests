@@ -1488,6 +1488,14 @@ test "a line across a lone circle of any size gets round it whole, whichever way
   }
 }
 
+test "smoke that's blown past a tiny circle isn't caught on it, and gains few points" {
+  var (scene, _) = breezy_scene()
+  scene.set_obstacles([circle(20.0, 0.0, 0.3)])
+  scene.add_line([vec2(10.0, -49.0), vec2(10.0, 49.0)], 98.0)
+  ribbons = after_frames(edit scene, 120)
+  expect ribbons.size == 2 and points_in(ribbons) < 100
+}
+
 test "over budget, the fainter of an old line and a new one loses its first points" {
   (ink, starts) = each((10.0, [0.0, 48.0]), (90.0, [48.0, 0.0]))
   var scene = Scene(Settings { max_points: 40 })

@@ -31,6 +31,9 @@ pub fn Motion.new(air: Air, whirlpools: [Whirlpool], seconds: F64) -> Motion {
 pub fn Motion.obstacles_at_start(self) -> [Obstacle] { @at_start.air.layout.obstacles }
 pub fn Motion.obstacles_at_end(self) -> [Obstacle] { @at_end.layout.obstacles }
 
+// The air's velocity at each of these positions, halfway through.
+pub fn Motion.velocities(self, positions: [Vec]) -> List<Vec> { @halfway.velocities(positions) }
+
 // Returns where the air takes each of these positions.
 pub fn Motion.carry(self, starts: [Vec]) -> List<Vec> {
   claim result.size == starts.size

@@ -1,7 +1,9 @@
 // Adds points to lines of smoke where they stretch, curl or pile up.
+import ./detour { detour, shortest_crossing }
 import ./flow { Air }
 import ./head_on { leeway }
 import ./lines { Node, are_outside, exceeds, shortest_length, total_specks }
+import ./motion { Motion }
 import ./obstacles { outside }
 import ./plane { Vec }
 
@@ -18,17 +20,27 @@ const max_bulge = 0.25
 // lifetime.
 const max_age_gap = 0.125
 
-// Splits in two each segment that's too long or too curved, or holds smoke of too many ages.
-pub fn refined(nodes: [Node], spacing: F64, lifetime: F64, air: Air) -> List<Node> {
-  claim total_specks(result) == total_specks(nodes)
-  claim if are_outside(air.layout.obstacles, nodes) { are_outside(air.layout.obstacles, result) }
+// Splits in two each segment that's too long or too curved, holds smoke of too many ages, or lies
+// across a lone circle. The nodes are as they are at the end of the motion.
+pub fn refined(nodes: [Node], spacing: F64, lifetime: F64, motion: Motion) -> List<Node> {
+  spec obstacles = motion.obstacles_at_end()
 
+  claim total_specks(result) == total_specks(nodes)
+  claim if are_outside(obstacles, nodes) { are_outside(obstacles, result) }
+
+  shortest = shortest_crossing(motion)
   var out = List<Node>()
   for i, end in nodes {
-    if i > 0
-        and end.specks > 0
-        and split_position(nodes, i, spacing, lifetime, air) is some(position) {
-      (first, second) = split(nodes[i - 1], end, outside(air.layout.obstacles, position))
+    if i == 0 or end.specks == 0 {
+      out.push(end)
+      continue
+    }
+
+    start = nodes[i - 1]
+    could_cross = (end.position - start.position).length_squared() > shortest * shortest
+    on_rim = if could_cross { detour(start.position, end.position, spacing, motion) } else { none }
+    if (on_rim else split_position(nodes, i, spacing, lifetime, motion.at_end)) is some(position) {
+      (first, second) = split(start, end, outside(motion.obstacles_at_end(), position))
       out.push(first)
       out.push(second)
     } else {

@@ -131,7 +131,7 @@ pub fn Smoke.advance(
   @reached = Map.of(fresh, puff => (puff.source, puff.reached))
   @nodes = with_corners(@nodes, fresh, @spacing)
   add_puffs(edit @nodes, fresh)
-  nodes = refined(@nodes, @spacing, @lifetime, motion.at_end)
+  nodes = refined(@nodes, @spacing, @lifetime, motion)
   kept = brightest(densities(nodes, @spacing, @lifetime), ages(nodes), @budget)
   @nodes = only_kept(nodes, kept)
   proof_only(Trim { nodes, kept })
