@@ -100,6 +100,7 @@ fn split_position(nodes: [Node], i: Int, spacing: F64, lifetime: F64, air: Air) 
 // one spot, any such circle would come from rounding, so there's none.
 fn curvature(a: Vec, b: Vec, spacing: F64) -> F64 {
   (first, second, across) = (a.length_squared(), b.length_squared(), (a + b).length_squared())
-  if min(min(first, second), across) < shortest_length(spacing).powi(2) { return 0.0 }
+  least = shortest_length(spacing).powi(2)
+  if first < least or second < least or across < least { return 0.0 }
   2.0 * a.cross(b) / (first * second * across).sqrt()
 }
