@@ -31,6 +31,13 @@ fn main() {
     }
   }
 
+  // An even line that crosses the whole range 100,000 times keeps just its end.
+  var even = Scene()
+  zigzag = List.filled_by(100_000, n => vec2(if n % 2 == 0 { -1e9 } else { 1e9 }, F64(n)))
+  even.add_line(zigzag, 1e9)
+  [end] = even.step(0.0) else panic("the even line broke")
+  if end.points.last()?.position != zigzag.last() { panic("the even line lost its end") }
+
   // With room for it, a line of a million segments is laid whole.
   var roomy = Scene(Settings { max_points: 1_000_001 })
   roomy.add_line([vec2(0.0, 0.0), vec2(3e6, 0.0), vec2(3e6, 1e6)], 123_456.789)
