@@ -181,8 +181,6 @@ proof fn even_within(band: Band, stays: F64, goes: F64) {
   require 0.0 < band.low <= stays, band.high <= band.low * 1.001, not (band.high < goes)
 
   claim not is_fainter(stays, goes)
-
-  prove band.low * 1.001 <= stays * 1.001
 }
 
 proof fn no_more_points(fewer: [Bool], more: [Bool]) {

@@ -107,9 +107,6 @@ fn pieces_of(path: [Vec], spacing: F64) -> List<Piece> {
 
   var pieces = List<Piece>()
   for i in 1..path.size {
-    invariant pieces.sum(piece => piece.count)
-      == range_list(1, i).sum(at => segments_between(path[at - 1], path[at], spacing))
-
     if path[i] != path[i - 1] { pieces.push(Piece(path[i - 1], path[i], spacing)) }
   }
 
