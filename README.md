@@ -130,8 +130,9 @@ the very front, so a leaf can stop there. So can a line that's aimed at the exac
 
 A line that's laid across a lone circle, or has one set on it, gets round it whole within ten frames,
 on either side. Across a shape of several circles it may break, since a cup leaves no way round. The
-part that goes round is thin, so it's the first to go if the budget is full. And a circle that's no
-wider than `spacing` can still be crossed by smoke that blows past it at over 19 radii a second.
+part that goes round is thin, so it's the first to go if the budget is full, and a wind that holds it
+against the circle's front will tear it in time. A circle that's no wider than `spacing` can still be
+crossed by smoke that blows past it at over 19 radii a second.
 
 ## Stirring
 A circle with a `velocity` travels through each step, and pushes the air. Its *wind* is the breeze
