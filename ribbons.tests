@@ -1,5 +1,6 @@
 import math { tau }
 import vectors { vec2 }
+import ./core/fixtures { circle, direction }
 
 fn is_near(a: Vec, b: Vec, tolerance: F64) -> Bool { (a - b).length() <= tolerance }
 
@@ -653,8 +654,6 @@ test "a source inside two obstacles smokes from the outer rim" {
   expect is_near(scene.step(0.02)[0].points[1].position, vec2(120.0, 2.0), 1e-6)
 }
 
-fn circle(x: F64, y: F64, radius: F64) -> Obstacle { Obstacle { center: vec2(x, y), radius } }
-
 fn scene_with(circles: [Obstacle], breeze: Vec = vec2(50.0, 0.0)) -> Scene {
   var scene = Scene()
   scene.set_breeze(breeze)
@@ -783,8 +782,6 @@ test "a line goes round each of a row of circles, on one side" {
 }
 
 const wall: List<Obstacle> = List.filled_by(7, i => circle(100.0, F64(i - 3) * 25.0, 20.0))
-
-fn direction(turns: F64) -> Vec { vec2((tau * turns).cos(), (tau * turns).sin()) }
 
 const ring: List<Obstacle> =
   List.filled_by(16, i => Obstacle { center: direction(F64(i) / 16.0) * 100.0, radius: 25.0 })

@@ -1,6 +1,5 @@
 import vectors { vec2 }
-
-fn circle(x: F64, y: F64, radius: F64) -> Obstacle { Obstacle { center: vec2(x, y), radius } }
+import ./fixtures { circle }
 
 test "of repeated circles the first stays, and the rest keep their order" {
   (a, b, c) = (circle(30.0, 0.0, 5.0), circle(0.0, 0.0, 5.0), circle(4.0, 0.0, 2.0))

@@ -1,4 +1,4 @@
-fn circle(x: F64, y: F64, radius: F64) -> Obstacle { Obstacle { center: vec2(x, y), radius } }
+import ./fixtures { circle }
 
 test "a clear position stays, and a covered one goes to the nearest part of the rim" {
   obstacles = [circle(1.0, 1.0, 10.0)]

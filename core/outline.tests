@@ -1,6 +1,5 @@
+import ./fixtures { circle }
 import ./layout { Layout }
-
-fn circle(x: F64, y: F64, radius: F64) -> Obstacle { Obstacle { center: vec2(x, y), radius } }
 
 fn radians(pieces: [Arc]) -> F64 { pieces.sum(piece => piece.end - piece.start) }
 

@@ -1,7 +1,5 @@
-import math { tau }
+import ./fixtures { circle, direction }
 import ./layout { Layout }
-
-fn circle(x: F64, y: F64, radius: F64) -> Obstacle { Obstacle { center: vec2(x, y), radius } }
 
 // Sheds with a wake of 1, in air that doesn't carry the eddies off.
 type Rig { air: Air, wakes: Wakes = Wakes(), pools: Whirlpools = Whirlpools(100) }
@@ -133,15 +131,15 @@ test "eddies are born where a survey of the rims puts them, in any wind" (
   for (size, angle) in chain {
     radius = F64(size) / 4.0 + 5.0
     circles.push(Obstacle { center, radius, velocity: vec2(F64(velocity.0), F64(velocity.1)) })
-    center += direction(F64(angle)) * radius
+    center += direction(F64(angle) / 256.0) * radius
   }
 
   rims = circles.flat_map(
-    each => List.filled_by(720, n => each.center + direction(F64(n) * tau / 720.0) * each.radius)
+    each => List.filled_by(720, n => each.center + direction(F64(n) / 720.0) * each.radius)
   )
   var rig = rig_of(circles)
   for turn, angle in angles {
-    (along, across) = (direction(F64(angle)), direction(F64(angle) + tau / 4.0))
+    (along, across) = (direction(F64(angle) / 256.0), direction(F64(angle) / 256.0 + 0.25))
     rig.air.breeze = circles[0].velocity + along * 30.0
     [strength] = rig.substep(100.0) else panic("one is due")
 
@@ -157,8 +155,6 @@ test "eddies are born where a survey of the rims puts them, in any wind" (
 
   expect rig.pools.list[0].strength == -rig.pools.list[1].strength
 }
-
-fn direction(radians: F64) -> Vec { vec2(radians.cos(), radians.sin()) }
 
 fn furthest(places: [Vec], toward: Vec) -> F64 {
   places.map(place => place.dot(toward)).max() else panic("there are some")
