@@ -66,7 +66,7 @@ test "a strength that could overflow in a merge is refused" {
 }
 
 // Makes a scene in which a whirlpool's speed at a distance d is strength * d / (d^2 + 1).
-fn scene_of(whirlpools: [(F64, Int)]) -> Scene {
+fn scene_with_whirlpools(whirlpools: [(F64, Int)]) -> Scene {
   var scene = Scene(Settings { strength_unit: tau })
   for (x, strength) in whirlpools {
     scene.add_whirlpool(Whirlpool { position: vec2(x, 0.0), strength, radius: 1.0 })
@@ -76,14 +76,14 @@ fn scene_of(whirlpools: [(F64, Int)]) -> Scene {
 }
 
 test "a lone whirlpool drifts with the breeze" {
-  var scene = scene_of([(0.0, 50)])
+  var scene = scene_with_whirlpools([(0.0, 50)])
   scene.set_breeze(vec2(3.0, 4.0))
   scene.step(2.0)
   expect is_near(scene.whirlpools()[0].position, vec2(6.0, 8.0), 1e-9)
 }
 
 test "opposite whirlpools travel side by side" {
-  var scene = scene_of([(0.0, 10), (3.0, -10)])
+  var scene = scene_with_whirlpools([(0.0, 10), (3.0, -10)])
   scene.step(2.0)
   expect is_near(scene.whirlpools()[0].position, vec2(0.0, 6.0), 1e-9)
   expect is_near(scene.whirlpools()[1].position, vec2(3.0, 6.0), 1e-9)
@@ -91,14 +91,14 @@ test "opposite whirlpools travel side by side" {
 
 test "like whirlpools circle each other, at any frame rate" {
   frames = each(1, 7, 200)
-  var scene = scene_of([(-1.5, 5), (1.5, 5)])  // They turn by a radian each second.
+  var scene = scene_with_whirlpools([(-1.5, 5), (1.5, 5)])  // They turn by a radian each second.
   for _ in 0..frames { scene.step(tau / 4.0 / F64(frames)) }
   expect is_near(scene.whirlpools()[1].position, vec2(0.0, 1.5), 1e-3)
 }
 
 test "a fast pair gets shorter substeps, and doesn't fly apart" {
   strength = each(100, -100)
-  var scene = scene_of([(-1.5, strength), (1.5, strength)])
+  var scene = scene_with_whirlpools([(-1.5, strength), (1.5, strength)])
   scene.step(1.0)
   expect scene.whirlpools()[1].position.length().is_near(1.5, 0.01)
 }
@@ -130,17 +130,30 @@ fn specks_in(ribbons: [Ribbon]) -> Int {
 
 fn points_in(ribbons: [Ribbon]) -> Int { ribbons.sum(ribbon => ribbon.points.size) }
 
-// A source at the origin, whose fresh smoke has a density of 1.
-fn breezy_scene(settings: Settings = Settings { lifetime: F64.infinity() }) -> (Scene, SourceId) {
+const everlasting = Settings { lifetime: F64.infinity() }
+
+// Some circles, in clear air. Unless it's given another, the breeze is 50 along x.
+fn scene_with(
+  circles: [Obstacle],
+  breeze: Vec = vec2(50.0, 0.0),
+  settings: Settings = Settings {},
+) -> Scene {
   var scene = Scene(settings)
-  scene.set_breeze(vec2(50.0, 0.0))
+  scene.set_breeze(breeze)
+  scene.set_obstacles(circles)
+  scene
+}
+
+// That breeze, and a source at the origin, whose fresh smoke has a density of 1.
+fn scene_with_source(settings: Settings = everlasting) -> (Scene, SourceId) {
+  var scene = scene_with([], settings: settings)
   id = scene.add_source(Source { position: Vec.zero() })
   (scene, id)
 }
 
 test "a breeze draws one even line, with the right ages, at any frame rate" {
   frames = each(1, 120, 900)
-  var (scene, id) = breezy_scene()
+  var (scene, id) = scene_with_source()
   for _ in 0..frames { scene.step(2.0 / F64(frames)) }
   ribbons = scene.step(0.0)
   expect ribbons.size == 1 and ribbons[0].source == id
@@ -155,7 +168,7 @@ test "a breeze draws one even line, with the right ages, at any frame rate" {
 }
 
 test "a line isn't broken by the tiny step that's left over when a second is cut into tenths" {
-  var (scene, _) = breezy_scene()
+  var (scene, _) = scene_with_source()
   for _ in 0..3 {
     var left = 1.0
     while left > 0.0 {
@@ -168,7 +181,7 @@ test "a line isn't broken by the tiny step that's left over when a second is cut
 }
 
 test "a line that a whirlpool stretches gains points and thins, with all its ink" {
-  var (scene, id) = breezy_scene()
+  var (scene, id) = scene_with_source()
   before = scene.step(2.0)
   scene.remove_source(id)
   scene.add_whirlpool(Whirlpool { position: vec2(50.0, 5.0), strength: 8000 })
@@ -205,7 +218,7 @@ fn plainly_moved(bodies: [Whirlpool], probes: [Whirlpool], seconds: F64) -> List
 }
 
 test "smoke among moving whirlpools goes where a plain, slow version takes it" {
-  var (scene, id) = breezy_scene(Settings { spacing: 10.0 })
+  var (scene, id) = scene_with_source(Settings { spacing: 10.0 })
   scene.step(2.04)  // The last segment is now 9 long, so it will soon be split.
   scene.remove_source(id)
   for (x, y, strength) in [
@@ -236,7 +249,7 @@ test "smoke among moving whirlpools goes where a plain, slow version takes it" {
 }
 
 test "a source can be moved, paused and removed" {
-  var (scene, id) = breezy_scene()
+  var (scene, id) = scene_with_source()
   other = scene.add_source(Source { position: vec2(0.0, 30.0) })
   scene.step(1.0)
   scene.set_source(id, Source { position: Vec.zero(), ink_per_second: 0.0 })
@@ -252,7 +265,7 @@ test "a source can be moved, paused and removed" {
 }
 
 test "a new source never gets the id of another, even one that was removed" {
-  var (scene, first) = breezy_scene()
+  var (scene, first) = scene_with_source()
   second = scene.add_source(Source { position: Vec.zero() })
   scene.remove_source(each(first, second))
   third = scene.add_source(Source { position: Vec.zero() })
@@ -260,7 +273,7 @@ test "a new source never gets the id of another, even one that was removed" {
 }
 
 test "a source that's off holds up no other, and starts a new line when it's on again" {
-  var (scene, id) = breezy_scene()
+  var (scene, id) = scene_with_source()
   other = scene.add_source(Source { position: vec2(0.0, 30.0), ink_per_second: 7.0 })
 
   // The line is split in the last substep before the pause, for some of these times.
@@ -274,7 +287,7 @@ test "a source that's off holds up no other, and starts a new line when it's on 
 }
 
 test "a source that's on again doesn't take hold of its old line, however that has stretched" {
-  var (scene, id) = breezy_scene()
+  var (scene, id) = scene_with_source()
   scene.step(1.0)
   scene.add_whirlpool(Whirlpool { position: vec2(25.0, 5.0), strength: 8000 })
   scene.set_source(id, Source { position: Vec.zero(), ink_per_second: 0.0 })
@@ -295,14 +308,14 @@ test "a source that's moved draws a line there, and one inside an obstacle smoke
 }
 
 test "a source that jumps across the breeze leaves no smoke upwind" {
-  var (scene, id) = breezy_scene()
+  var (scene, id) = scene_with_source()
   scene.step(1.0)
   scene.set_source(id, Source { position: vec2(0.0, 200.0) })
   expect scene.step(0.2)[0].points.all(point => point.position.x > -4.0)
 }
 
 test "a source that darts out and back draws a line all the way" {
-  var (scene, id) = breezy_scene()
+  var (scene, id) = scene_with_source()
   scene.step(1.0)
   for y in [200.0, 0.0] {
     scene.set_source(id, Source { position: vec2(0.0, y) })
@@ -339,7 +352,7 @@ test "however a source moves, its line is its path, blown along by the breeze" (
   moves: Moves,
   wind: (i8, i8),
 ) {
-  var (scene, id) = breezy_scene()
+  var (scene, id) = scene_with_source()
   breeze = vec2(F64(wind.0), F64(wind.1)) * 4.0
   scene.set_breeze(breeze)
   scene.step(0.02)
@@ -363,10 +376,6 @@ test "however a source moves, its line is its path, blown along by the breeze" (
   expect path.all(each => is_near_line(line, each, 6.0))
 }
 
-fn everlasting(max_points: Int = 10_000) -> Scene {
-  Scene(Settings { max_points, lifetime: F64.infinity() })
-}
-
 // Whether there are points between these two values of x, and all have a density near 1.
 fn is_even_between(ribbon: Ribbon, low: F64, high: F64) -> Bool {
   points = ribbon.points.filter(point => low <= point.position.x <= high)
@@ -375,8 +384,7 @@ fn is_even_between(ribbon: Ribbon, low: F64, high: F64) -> Bool {
 
 test "a dragged source draws no beads, at 30 Hz or with a strong whirlpool far away" {
   (frames, strength, breeze) = each((60, 0, 0.0), (60, 40_000, 0.0), (30, 0, 0.0), (30, 0, 50.0))
-  var scene = everlasting()
-  scene.set_breeze(vec2(0.0, breeze))
+  var scene = scene_with([], vec2(0.0, breeze), everlasting)
   scene.add_whirlpool(Whirlpool { position: vec2(1e6, 0.0), strength })
   id = scene.add_source(Source { position: Vec.zero(), ink_per_second: 600.0 })
   for frame in 0..frames {
@@ -391,7 +399,7 @@ test "a dragged source draws no beads, at 30 Hz or with a strong whirlpool far a
 }
 
 test "a source travels to its last position through the next step that takes any time" {
-  var scene = everlasting()
+  var scene = Scene(everlasting)
   id = scene.add_source(Source { position: Vec.zero(), ink_per_second: 600.0 })
   scene.step(1.0 / 60.0)
   for position in [vec2(0.0, 500.0), vec2(600.0, 0.0)] {
@@ -408,7 +416,7 @@ test "a source travels to its last position through the next step that takes any
 }
 
 test "a source that was off for a step starts at its new position" {
-  var scene = everlasting()
+  var scene = Scene(everlasting)
   id = scene.add_source(Source { position: Vec.zero(), ink_per_second: 600.0 })
   scene.step(1.0 / 60.0)
   scene.set_source(id, Source { position: Vec.zero(), ink_per_second: 0.0 })
@@ -433,8 +441,7 @@ test "a source that's dragged evenly draws an even line, however time is cut int
   if ink_per_second == 0.0 { return }
 
   // It starts in a step that's too short to leave a dot.
-  var scene = everlasting(), time = 0.0, frame = 0
-  scene.set_breeze(breeze)
+  var scene = scene_with([], breeze, everlasting), time = 0.0, frame = 0
   id = scene.add_source(Source { position: Vec.zero(), ink_per_second })
   scene.step(1e-300)
   while time < 0.5 {
@@ -462,7 +469,7 @@ test "in still air, smoke piles up, and only takes more points so as to fade" {
 }
 
 test "in a faint breeze, a source that's on always shows smoke, and none lasts much too long" {
-  var (scene, _) = breezy_scene(Settings { lifetime: 1.0 })
+  var (scene, _) = scene_with_source(Settings { lifetime: 1.0 })
   scene.set_breeze(vec2(1.0, 0.0))
   for _ in 0..300 {
     [ribbon] = scene.step(1.0 / 60.0) else panic("there should be one line")
@@ -476,7 +483,7 @@ test "at any speed, the smoke that's shown is what was made in the last lifetime
   tenths: u8,
 ) {
   lifetime = F64(tenths % 20 + 4) / 10.0
-  var (scene, _) = breezy_scene(Settings { lifetime })
+  var (scene, _) = scene_with_source(Settings { lifetime })
   scene.set_breeze(vec2(F64(speed) / F64(1 << (halvings % 12)), 0.0))
   for frame in 1..=250 {
     [ribbon] = scene.step(0.02) else panic("there should be one line")
@@ -497,7 +504,7 @@ test "a segment that can hold no more ink is followed by a new line" {
 
 test "a bad source or spacing is refused" {
   bad = each(F64.nan(), F64.infinity(), -2e9)
-  var (scene, id) = breezy_scene(Settings { longest_substep: 100.0 })
+  var (scene, id) = scene_with_source(Settings { longest_substep: 100.0 })
   before = copy scene
   expect Scene(Settings { spacing: bad }) fails :bad_spacing
   expect scene.add_source(Source { position: vec2(bad, 0.0) }) fails :bad_position
@@ -511,7 +518,7 @@ test "a bad source or spacing is refused" {
 }
 
 test "smoke fades with age, and is gone at the end of its lifetime" {
-  var (scene, id) = breezy_scene(Settings { lifetime: 2.0 })
+  var (scene, id) = scene_with_source(Settings { lifetime: 2.0 })
   points = scene.step(5.0)[0].points
   expect points[0].age.is_near(2.0, 0.05)
   expect points.all(point => point.density.is_near(1.0 - point.age / 2.0, 0.03))
@@ -520,7 +527,7 @@ test "smoke fades with age, and is gone at the end of its lifetime" {
 }
 
 test "over budget, the thinner line goes first, and then the other's oldest end" {
-  var (scene, thick) = breezy_scene(Settings { max_points: 60 })
+  var (scene, thick) = scene_with_source(Settings { max_points: 60 })
   thin = scene.add_source(Source { position: vec2(0.0, 30.0), ink_per_second: 5.0 })
   expect scene.step(1.0).map(ribbon => ribbon.source) == [thick, thin]
   ribbons = scene.step(6.0)
@@ -529,7 +536,7 @@ test "over budget, the thinner line goes first, and then the other's oldest end"
 }
 
 test "over budget, a thin middle goes before an older, thicker end, and the gap never closes" {
-  var (scene, id) = breezy_scene(Settings { max_points: 40, lifetime: F64.infinity() })
+  var (scene, id) = scene_with_source(Settings { max_points: 40, lifetime: F64.infinity() })
   for (ink_per_second, seconds) in [(50.0, 0.5), (1.0, 1.0), (50.0, 1.0)] {
     scene.set_source(id, Source { position: Vec.zero(), ink_per_second })
     scene.step(seconds)
@@ -564,14 +571,14 @@ fn is_clear(obstacles: [Obstacle], position: Vec) -> Bool {
 }
 
 test "a breeze stops in front of an obstacle, and is twice as fast at its sides" {
-  var (scene, _) = breezy_scene()
+  var (scene, _) = scene_with_source()
   scene.set_obstacles([pillar])
   expect is_near(scene.flow_at(vec2(80.0, 2.0)), Vec.zero(), 1e-9)
   expect is_near(scene.flow_at(vec2(100.0, 22.0)), vec2(100.0, 0.0), 1e-9)
 }
 
 test "no air crosses an obstacle's rim, and none circles it" (whirlpools: [(i8, i8, i8); 3]) {
-  var (scene, _) = breezy_scene()
+  var (scene, _) = scene_with_source()
   scene.set_obstacles([pillar])
   for (x, y, strength) in whirlpools {
     position = pillar.center + vec2(F64(x), F64(y))
@@ -590,7 +597,7 @@ test "no air crosses an obstacle's rim, and none circles it" (whirlpools: [(i8, 
 }
 
 test "smoke goes round an obstacle, and a leaf inside it is never led further in" {
-  var (scene, _) = breezy_scene()
+  var (scene, _) = scene_with_source()
   scene.set_obstacles([pillar, Obstacle { center: vec2(100.0, 50.0), radius: 20.0 }])
   points = scene.step(6.0)[0].points
   expect points[0].position.x > 200.0 and points.all(point => is_clear([pillar], point.position))
@@ -601,7 +608,7 @@ test "smoke goes round an obstacle, and a leaf inside it is never led further in
 }
 
 test "inside an obstacle, the flow is that at the nearest rim, less any part that leads further in" {
-  var (scene, _) = breezy_scene()
+  var (scene, _) = scene_with_source()
   scene.set_obstacles([pillar, Obstacle { center: vec2(100.0, 50.0), radius: 20.0 }])
   normals = List.filled_by(12, n => vec2(F64(n).cos(), F64(n).sin()))
 
@@ -621,7 +628,7 @@ test "inside an obstacle, the flow is that at the nearest rim, less any part tha
 }
 
 test "what a new obstacle covers is pushed aside, as is a whirlpool that merges inside one" {
-  var (scene, _) = breezy_scene(Settings { max_whirlpools: 2 })
+  var (scene, _) = scene_with_source(Settings { max_whirlpools: 2 })
   scene.step(4.0)
   scene.add_whirlpool(Whirlpool { position: pillar.center, strength: -1 })
   scene.set_obstacles([pillar])
@@ -635,7 +642,7 @@ test "what a new obstacle covers is pushed aside, as is a whirlpool that merges 
 }
 
 test "smoke that blows into the crease between two obstacles stays one short line" {
-  var (scene, _) = breezy_scene()
+  var (scene, _) = scene_with_source()
   scene.set_obstacles(List.filled_by(9, i => Obstacle {
     center: vec2(100.0, F64(i) * 30.0 - 123.0),
     radius: 20.0,
@@ -652,13 +659,6 @@ test "a source inside two obstacles smokes from the outer rim" {
   scene.set_obstacles([Obstacle { ..pillar, radius: 19.0 }, pillar])
   _ = scene.add_source(Source { position: vec2(101.0, 2.0) })
   expect is_near(scene.step(0.02)[0].points[1].position, vec2(120.0, 2.0), 1e-6)
-}
-
-fn scene_with(circles: [Obstacle], breeze: Vec = vec2(50.0, 0.0)) -> Scene {
-  var scene = Scene()
-  scene.set_breeze(breeze)
-  scene.set_obstacles(circles)
-  scene
 }
 
 fn after_frames(edit scene: Scene, count: Int) -> List<Ribbon> {
@@ -765,7 +765,7 @@ test "a line that's aimed at a lone circle gets past it whole, on the side that 
 }
 
 test "a line goes round a circle that's put right on it, and leaves no dot behind" {
-  var (scene, _) = breezy_scene()
+  var (scene, _) = scene_with_source()
   scene.step(4.0)
   scene.set_obstacles([ball])
   [ribbon] = after_frames(edit scene, 420) else panic("the line broke")
@@ -775,7 +775,7 @@ test "a line goes round a circle that's put right on it, and leaves no dot behin
 
 test "a line goes round each of a row of circles, on one side" {
   row = [ball, circle(each(145.0, 200.0), 0.0, 20.0), circle(300.0, 0.0, 40.0)]
-  var (scene, _) = breezy_scene()
+  var (scene, _) = scene_with_source()
   scene.set_obstacles(row)
   [ribbon] = scene.step(18.0) else panic("the line broke")
   expect row.all(each => passes(ribbon, each, vec2(1.0, 0.0), vec2(0.0, 1.0)))
@@ -1006,7 +1006,7 @@ test "a source that a circle runs over smokes from its rim" {
 }
 
 test "a circle that runs straight along a line passes it on the side that its wind gives" {
-  var (scene, id) = breezy_scene()
+  var (scene, id) = scene_with_source()
   scene.step(1.0)
   scene.remove_source(id)
   scene.set_breeze(Vec.zero())
@@ -1101,15 +1101,10 @@ test "a bad obstacle is refused, along with the rest" {
   expect scene == Scene()
 }
 
-fn shedding(circles: [Obstacle], settings: Settings = Settings { wake: 1.0 }) -> Scene {
-  var scene = Scene(settings)
-  scene.set_breeze(vec2(50.0, 0.0))
-  scene.set_obstacles(circles)
-  scene
-}
+const shedding = Settings { wake: 1.0 }
 
 test "a circle sheds eddies in opposite pairs, even if the wind changes between the two" {
-  var scene = shedding([ball])
+  var scene = scene_with([ball], settings: shedding)
   _ = after_frames(edit scene, 114)
   expect scene.whirlpools() == []
   _ = after_frames(edit scene, 12)
@@ -1124,7 +1119,7 @@ test "a circle sheds eddies in opposite pairs, even if the wind changes between 
 
 test "eddies merge to meet the budget, and setting a circle again or twice changes nothing" {
   (circles, is_set_again) = (each([ball][..], [ball, ball][..]), each(false, true))
-  var scene = shedding(circles, Settings { wake: 1.0, max_whirlpools: 2 })
+  var scene = scene_with(circles, settings: Settings { ..shedding, max_whirlpools: 2 })
   for _ in 0..21 * 60 {
     if is_set_again { scene.set_obstacles(circles) }
     scene.step(1.0 / 60.0)
@@ -1134,7 +1129,7 @@ test "eddies merge to meet the budget, and setting a circle again or twice chang
 }
 
 test "a wall sheds as one obstacle" {
-  var scene = shedding(wall)
+  var scene = scene_with(wall, settings: shedding)
   _ = after_frames(edit scene, 564)
   expect scene.whirlpools() == []
   _ = after_frames(edit scene, 12)
@@ -1144,7 +1139,7 @@ test "a wall sheds as one obstacle" {
 }
 
 test "nothing is shed with no wake, or by a circle that goes with the breeze" {
-  var scene = each(shedding([ball], Settings {}), shedding([spoon]))
+  var scene = each(scene_with([ball]), scene_with([spoon], settings: shedding))
   _ = after_frames(edit scene, 600)
   expect scene.whirlpools() == []
 }
@@ -1178,7 +1173,7 @@ test "an eddy is born at the end of its substep, behind where the circle is by t
 }
 
 test "a spoon that follows a pointer sheds by how far it has gone, however it turns" {
-  var scene = Scene(Settings { wake: 1.0 })
+  var scene = Scene(shedding)
   for frame in 0..9 * 60 {
     outward = direction(F64(frame) / 60.0 * 50.0 / 200.0 / tau)
     scene.set_obstacles([
@@ -1191,7 +1186,7 @@ test "a spoon that follows a pointer sheds by how far it has gone, however it tu
 }
 
 test "a spoon that's dipped again and again doesn't wind the air up" {
-  var scene = Scene(Settings { wake: 1.0 })
+  var scene = Scene(shedding)
   for _ in 0..20 {
     scene.set_obstacles(moving([circle(0.0, 0.0, 18.0)], vec2(150.0, 0.0)))
     _ = after_frames(edit scene, 45)
@@ -1231,7 +1226,7 @@ test "a bad half-life is refused" {
 }
 
 test "an eddy is born at its full strength, and cancels the first as that was at birth" {
-  var scene = shedding([ball], Settings { wake: 1.0, half_life: 2.0 })
+  var scene = scene_with([ball], settings: Settings { ..shedding, half_life: 2.0 })
   for _ in 0..200 { scene.step(0.02) }
   expect strengths_in(scene) == [-2000, 4000]
 }
@@ -1320,8 +1315,7 @@ test "a ring drifts whole, with its ends together" {
 
 test "stripes whose length is a multiple of the spacing stay whole in an even breeze" {
   set_time_limit(120s)
-  var scene = everlasting()
-  scene.set_breeze(vec2(50.0, 0.0))
+  var scene = scene_with([], settings: everlasting)
   for n in 0..20 {
     scene.add_line([vec2(0.0, F64(n) * 50.0), vec2(1920.0, F64(n) * 50.0)], 1920.0)
   }
@@ -1365,7 +1359,7 @@ test "a source's straight line gains no points, if each substep gives just the m
 ) {
   // In a substep, the air goes one spacing, and the smoke lives an eighth of its lifetime.
   seconds = (F64(hundredths) + 1.0) / 100.0
-  var (scene, _) = breezy_scene(Settings { longest_substep: seconds, lifetime: 8.0 * seconds })
+  var (scene, _) = scene_with_source(Settings { longest_substep: seconds, lifetime: 8.0 * seconds })
   scene.set_breeze(direction(F64(angle) / 256.0) * 4.0 / seconds)
   for segments in 1..=8 { expect points_in(scene.step(seconds)) == segments + 1 }
 }
@@ -1380,7 +1374,7 @@ test "a ring that's closed again after a rounding error is still one ribbon" {
 }
 
 test "a whirlpool winds up a line that was laid, with all its ink" {
-  var scene = Scene(Settings { lifetime: F64.infinity() })
+  var scene = Scene(everlasting)
   scene.add_whirlpool(Whirlpool { position: Vec.zero(), strength: 10_000, radius: 12.0 })
   scene.add_line([vec2(20.0, 0.0), vec2(100.0, 0.0)], 80.0)
   [ribbon] = after_frames(edit scene, 120) else panic("the line broke")
@@ -1440,7 +1434,7 @@ test "a stripe through a circle's center gets round it in ten frames, and stays 
   (start, is_laid_first) =
     each((vec2(-100.0, 0.0), false), (vec2(0.0, -99.0), false), (vec2(-100.0, 0.0), true))
 
-  var scene = everlasting()
+  var scene = Scene(everlasting)
   if not is_laid_first { scene.set_obstacles([circle(0.0, 0.0, 30.0)]) }
   scene.add_line([start, start.normalize_or_zero() * -100.0], 200.0)
   if is_laid_first { scene.set_obstacles([circle(0.0, 0.0, 30.0)]) }
@@ -1468,7 +1462,7 @@ test "a line across a lone circle of any size gets round it whole, whichever way
   path = [middle - along * (F64(ends.0) + 1.0), middle + along * (F64(ends.1) + 1.0)]
 
   // In ten frames, a breeze goes up to about a radius.
-  var scene = everlasting()
+  var scene = Scene(everlasting)
   if wind is some((x, y)) {
     scene.set_breeze(vec2(F64(x), F64(y)) * (target.radius / 25.0))
   }
@@ -1486,7 +1480,7 @@ test "a line across a lone circle of any size gets round it whole, whichever way
 }
 
 test "smoke that's blown past a tiny circle isn't caught on it, and gains few points" {
-  var (scene, _) = breezy_scene()
+  var (scene, _) = scene_with_source()
   scene.set_obstacles([circle(20.0, 0.0, 0.3)])
   scene.add_line([vec2(10.0, -49.0), vec2(10.0, 49.0)], 98.0)
   ribbons = after_frames(edit scene, 120)
@@ -1528,8 +1522,7 @@ test "of even stripes that are over budget, those that were laid first go first"
 }
 
 test "steady sources keep their newest smoke, in one piece each, once the budget is full" {
-  var scene = everlasting(1000)
-  scene.set_breeze(vec2(50.0, 0.0))
+  var scene = scene_with([], settings: Settings { ..everlasting, max_points: 1000 })
   places = [Vec.zero(), vec2(0.0, 100.0)]
   for position in places { _ = scene.add_source(Source { position }) }
 
@@ -1559,9 +1552,9 @@ test "even smoke that's over budget loses its oldest segments, in the order that
   shade: u16,
   wind: (i8, i8),
 ) {
-  var scene = everlasting(Int(room)), roomy = everlasting()
-  scene.set_breeze(vec2(F64(wind.0), F64(wind.1)))
-  roomy.set_breeze(vec2(F64(wind.0), F64(wind.1)))
+  breeze = vec2(F64(wind.0), F64(wind.1))
+  var scene = scene_with([], breeze, Settings { ..everlasting, max_points: Int(room) })
+  var roomy = scene_with([], breeze, everlasting)
   for stroke in strokes {
     along = direction(F64(stroke.angle) / 256.0)
     (middle, end) = (along * (F64(stroke.middle) + 0.5), along * F64(stroke.end))
@@ -1580,7 +1573,7 @@ test "even smoke that's over budget loses its oldest segments, in the order that
 test "an even line doesn't break, however near its density is to another's" {
   // Half of each line's 20 segments hold an odd billionth of ink, which is a millionth of theirs.
   for millionths in -1100..=1100 {
-    var scene = everlasting(30)
+    var scene = Scene(Settings { ..everlasting, max_points: 30 })
     for share in [1.0, 1.0 + F64(millionths) / 1e6] {
       scene.add_line([Vec.zero(), vec2(79.0, 0.0)], 0.02 * share + 1e-8)
     }
@@ -1620,7 +1613,7 @@ test "a line that was laid fades with age, and is gone at the end of its lifetim
 }
 
 test "after a long time in a breeze, it's the far whirlpools that merge, and not those in the smoke" {
-  var (scene, _) = breezy_scene(Settings {
+  var (scene, _) = scene_with_source(Settings {
     max_whirlpools: 16,
     lifetime: 4.0,
     spacing: 20.0,
