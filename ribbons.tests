@@ -1,6 +1,7 @@
 import math { tau }
 import vectors { vec2 }
 import ./core/fixtures { circle, direction }
+import ./tests/flaws { flaw_in, is_clear }
 
 fn is_near(a: Vec, b: Vec, tolerance: F64) -> Bool { (a - b).length() <= tolerance }
 
@@ -565,10 +566,6 @@ test "a bad budget or lifetime is refused" {
 }
 
 const pillar = Obstacle { center: vec2(100.0, 2.0), radius: 20.0 }
-
-fn is_clear(obstacles: [Obstacle], position: Vec) -> Bool {
-  obstacles.all(each => (position - each.center).length() >= each.radius)
-}
 
 test "a breeze stops in front of an obstacle, and is twice as fast at its sides" {
   var (scene, _) = scene_with_source()
@@ -1150,11 +1147,8 @@ test "a spoon runs out through a ring, with nothing inside either, and no ink lo
   scene.set_obstacles(ring + moving([circle(0.0, 0.0, 15.0)], vec2(100.0, 0.0)))
   _ = scene.add_source(Source { position: vec2(40.0, 5.0) })
   for _ in 0..120 {
-    points = scene.step(1.0 / 60.0).flat_map(ribbon => ribbon.points)
-    expect points.all(point => point.age.is_finite() and point.density.is_finite())
-    for position in positions_in(edit scene) {
-      expect position.is_finite() and is_clear(scene.obstacles(), position)
-    }
+    ribbons = scene.step(1.0 / 60.0)
+    expect flaw_in(scene, scene.obstacles(), ribbons) == none
   }
 
   // Ink is rounded in each substep, and some frames have several.
@@ -1861,24 +1855,10 @@ test "whatever is done, the budgets hold, and all is finite and clear of obstacl
     ribbons = scene.step(0.0)
     expect points_in(ribbons) <= 25 and scene.whirlpools().size <= 3
     expect scene.whirlpools().sum(whirlpool => i128(whirlpool.strength)) == total
-    for whirlpool in scene.whirlpools() {
-      expect whirlpool.position.is_finite() and is_clear(circles, whirlpool.position)
-      expect whirlpool.radius > 0.0 and whirlpool.radius.is_finite()
-    }
-
+    expect flaw_in(scene, circles, ribbons) == none
     for ribbon in ribbons {
-      expect ribbon.points.size >= 2
-      for point in ribbon.points {
-        expect point.position.is_finite() and is_clear(circles, point.position)
-        expect point.age >= 0.0 and point.density > 0.0 and point.density.is_finite()
-      }
-
-      expect ribbon.points[0].age.is_finite() and ribbon.points.map(point => -point.age).is_sorted()
+      expect ribbon.points.size >= 2 and ribbon.points.map(point => -point.age).is_sorted()
     }
-
-    expect scene.flow_at_each(circles.map(circle => circle.center)).all(Vec.is_finite)
-    centers = scene.whirlpools().map(whirlpool => whirlpool.position).filter(is_in_range)
-    expect scene.flow_at_each(centers).all(Vec.is_finite)
   }
 }
 
@@ -1921,12 +1901,7 @@ test "however circles lie, all is finite and clear of them, and no ink is made o
   ribbons = scene.step(0.08)
   expect specks_in(ribbons) == circles.size * 4_000_000_000
   expect strengths_in(scene).sum() == strength
-  smoke = ribbons.flat_map(ribbon => ribbon.points.map(point => point.position))
-  for position in smoke + scene.whirlpools().map(whirlpool => whirlpool.position) {
-    expect position.is_finite() and is_clear(circles, position)
-  }
-
-  expect scene.flow_at_each(circles.map(each => each.center)).all(Vec.is_finite)
+  expect flaw_in(scene, circles, ribbons) == none
 }
 
 // Circles that pick the same velocity can make a shape.
@@ -1978,13 +1953,7 @@ test "however circles move and shed, all is finite and clear of them, and the bu
     ribbons = scene.step(substep)
     expect points_in(ribbons) <= max_points and scene.whirlpools().size <= 3
     if is_roomy { expect specks_in(ribbons) == count * movers.size * given }
-    expect ribbons.all(ribbon => ribbon.points.all(point => point.density.is_finite()))
-    for position in positions_in(edit scene) {
-      expect position.is_finite() and is_clear(scene.obstacles(), position)
-    }
-
-    centers = scene.obstacles().map(each => each.center).filter(is_in_range)
-    expect scene.flow_at_each(centers + [Vec.zero()]).all(Vec.is_finite)
+    expect flaw_in(scene, scene.obstacles(), ribbons) == none
   }
 }
 

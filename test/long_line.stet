@@ -3,6 +3,7 @@
 import random
 import ribbons { Obstacle, Scene, Settings }
 import vectors { vec2 }
+import ../tests/flaws { flaw_in }
 
 fn main() {
   var rng = random.new(1)
@@ -20,12 +21,10 @@ fn main() {
           List.filled_by(100_000, _ => vec2(rng.float() - 0.5, rng.float() - 0.5) * 2.0 * reach)
         scene.add_line(path, ink)
         for seconds in [0.0, 0.02] {
-          points = scene.step(seconds).flat_map(ribbon => ribbon.points)
+          smoke = scene.step(seconds)
+          points = smoke.flat_map(ribbon => ribbon.points)
           if not (9_999 <= points.size <= 10_000) { panic("the budget should be just full") }
-          for point in points {
-            is_clear = rocks.all(rock => (point.position - rock.center).length() >= rock.radius)
-            if not is_clear or not point.density.is_finite() { panic("a bad point") }
-          }
+          if flaw_in(scene, rocks, smoke) is some(flaw) { panic("the scene has a {flaw}") }
         }
       }
     }

@@ -3,6 +3,7 @@
 import random
 import ribbons { Obstacle, Scene, Source, Whirlpool }
 import vectors { vec2 }
+import ../tests/flaws { flaw_in }
 
 fn main() {
   rocks = [
@@ -24,14 +25,12 @@ fn main() {
       strength += added
     }
 
-    points = scene.step(0.02).flat_map(ribbon => ribbon.points)
+    smoke = scene.step(0.02)
+    points = smoke.flat_map(ribbon => ribbon.points)
     if points.size > 10_000 or scene.whirlpools().size > 200 { panic("over budget") }
     if points.size >= 9_999 and scene.whirlpools().size == 200 { full_frames += 1 }
     if scene.whirlpools().sum(each => each.strength) != strength { panic("strength changed") }
-    for point in points {
-      is_clear = rocks.all(rock => (point.position - rock.center).length() >= rock.radius)
-      if not is_clear or not point.density.is_finite() { panic("a bad point") }
-    }
+    if flaw_in(scene, rocks, smoke) is some(flaw) { panic("the scene has a {flaw}") }
   }
 
   if full_frames < 250 { panic("the budgets were hardly used") }

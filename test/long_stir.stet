@@ -1,7 +1,8 @@
 // Swings a wall and some spoons to and fro, through one another and through smoke, until both
 // budgets have been full for some time, and checks every frame.
-import ribbons { Obstacle, Scene, Settings, Source, Vec }
+import ribbons { Obstacle, Scene, Settings, Source }
 import vectors { vec2 }
+import ../tests/flaws { flaw_in }
 
 fn main() {
   wall = List.filled_by(7, i => Obstacle { center: vec2(0.0, F64(i - 3) * 25.0), radius: 20.0 })
@@ -21,22 +22,12 @@ fn main() {
       Obstacle { ..circle, velocity: vec2(if circle.radius == 5.0 { speed } else { -speed }, 0.0) }
     }))
 
-    points = scene.step(0.02).flat_map(ribbon => ribbon.points)
+    smoke = scene.step(0.02)
+    points = smoke.flat_map(ribbon => ribbon.points)
     if points.size > 10_000 or scene.whirlpools().size > 200 { panic("over budget") }
     if points.size >= 9_999 and scene.whirlpools().size == 200 { full_frames += 1 }
-    if not points.all(point => is_clear(scene, point.position) and point.density.is_finite()) {
-      panic("a bad point")
-    }
-
-    if not scene.whirlpools().all(each => is_clear(scene, each.position)) {
-      panic("a bad whirlpool")
-    }
+    if flaw_in(scene, scene.obstacles(), smoke) is some(flaw) { panic("the scene has a {flaw}") }
   }
 
   if full_frames < 200 { panic("the budgets were hardly used") }
-}
-
-// It's false for a NaN.
-fn is_clear(scene: Scene, position: Vec) -> Bool {
-  scene.obstacles().all(circle => (position - circle.center).length() >= circle.radius)
 }
