@@ -2,8 +2,10 @@ import math { tau }
 import vectors { vec2 }
 import ./core/fixtures { circle, direction }
 import ./tests/flaws { flaw_in, is_clear }
-
-fn is_near(a: Vec, b: Vec, tolerance: F64) -> Bool { (a - b).length() <= tolerance }
+import ./tests/helpers {
+  after_frames, ball, everlasting, is_near, is_near_line, moving, pillar, points_in, ring,
+  scene_with, scene_with_source, specks_in, spoon, strengths_in, stripe, wall,
+}
 
 test "with no whirlpools, the flow is the breeze" {
   var scene = Scene()
@@ -40,8 +42,6 @@ test "a bad position, breeze or size is refused, and changes nothing" {
 
   expect scene == Scene()
 }
-
-fn strengths_in(scene: Scene) -> List<Int> { scene.whirlpools().map(each => each.strength) }
 
 test "whirlpools merge to meet the budget, and can be removed" {
   expect Scene(Settings { max_whirlpools: 1 }) fails :bad_max_whirlpools
@@ -123,33 +123,6 @@ test "a bad time is refused" {
   expect Scene(Settings { longest_substep: bad }) fails :bad_substep
   expect Scene(Settings { shortest_substep: bad }) fails :bad_substep
   expect Scene(Settings { shortest_substep: 0.2, longest_substep: 0.1 }) fails :bad_substep
-}
-
-fn specks_in(ribbons: [Ribbon]) -> Int {
-  ribbons.sum(ribbon => ribbon.points.sum(point => point.specks))
-}
-
-fn points_in(ribbons: [Ribbon]) -> Int { ribbons.sum(ribbon => ribbon.points.size) }
-
-const everlasting = Settings { lifetime: F64.infinity() }
-
-// Some circles, in clear air. Unless it's given another, the breeze is 50 along x.
-fn scene_with(
-  circles: [Obstacle],
-  breeze: Vec = vec2(50.0, 0.0),
-  settings: Settings = Settings {},
-) -> Scene {
-  var scene = Scene(settings)
-  scene.set_breeze(breeze)
-  scene.set_obstacles(circles)
-  scene
-}
-
-// That breeze, and a source at the origin, whose fresh smoke has a density of 1.
-fn scene_with_source(settings: Settings = everlasting) -> (Scene, SourceId) {
-  var scene = scene_with([], settings: settings)
-  id = scene.add_source(Source { position: Vec.zero() })
-  (scene, id)
 }
 
 test "a breeze draws one even line, with the right ages, at any frame rate" {
@@ -324,16 +297,6 @@ test "a source that darts out and back draws a line all the way" {
   }
 
   expect scene.step(0.2)[0].points.any(point => point.position.y > 196.0)
-}
-
-fn is_near_line(line: [Vec], position: Vec, tolerance: F64) -> Bool {
-  for i in 1..line.size {
-    (chord, offset) = (line[i] - line[i - 1], position - line[i - 1])
-    share = if chord == Vec.zero() { 0.0 } else { offset.dot(chord) / chord.length_squared() }
-    if is_near(offset, chord * share.clamp(0.0, 1.0), tolerance) { return true }
-  }
-
-  false
 }
 
 type TinyPower = Int where -300 <= it <= -12
@@ -565,8 +528,6 @@ test "a bad budget or lifetime is refused" {
   expect Scene(Settings { lifetime: each(0.0, -1.0, F64.nan()) }) fails :bad_lifetime
 }
 
-const pillar = Obstacle { center: vec2(100.0, 2.0), radius: 20.0 }
-
 test "a breeze stops in front of an obstacle, and is twice as fast at its sides" {
   var (scene, _) = scene_with_source()
   scene.set_obstacles([pillar])
@@ -657,13 +618,6 @@ test "a source inside two obstacles smokes from the outer rim" {
   _ = scene.add_source(Source { position: vec2(101.0, 2.0) })
   expect is_near(scene.step(0.02)[0].points[1].position, vec2(120.0, 2.0), 1e-6)
 }
-
-fn after_frames(edit scene: Scene, count: Int) -> List<Ribbon> {
-  for _ in 0..count { scene.step(1.0 / 60.0) }
-  scene.step(0.0)
-}
-
-const ball = circle(100.0, 0.0, 20.0)
 
 test "a circle that's repeated, or is inside another, doesn't change the flow" {
   inner = circle(92.0, 0.0, 10.0)
@@ -777,11 +731,6 @@ test "a line goes round each of a row of circles, on one side" {
   [ribbon] = scene.step(18.0) else panic("the line broke")
   expect row.all(each => passes(ribbon, each, vec2(1.0, 0.0), vec2(0.0, 1.0)))
 }
-
-const wall: List<Obstacle> = List.filled_by(7, i => circle(100.0, F64(i - 3) * 25.0, 20.0))
-
-const ring: List<Obstacle> =
-  List.filled_by(16, i => Obstacle { center: direction(F64(i) / 16.0) * 100.0, radius: 25.0 })
 
 test "every line that's blown at a wall gets round it, with all its ink" {
   set_time_limit(120s)
@@ -924,12 +873,6 @@ test "a weak whirlpool and smoke both follow the sampled flow round a wall" {
   expect leaf.x > 130.0 and is_near(smoke, leaf, 0.1)
   expect is_near(scene.whirlpools()[0].position, leaf, 0.1) and strengths_in(scene) == [1]
 }
-
-fn moving(circles: [Obstacle], velocity: Vec) -> List<Obstacle> {
-  circles.map(each => Obstacle { ..each, velocity })
-}
-
-const spoon = Obstacle { center: Vec.zero(), radius: 20.0, velocity: vec2(50.0, 0.0) }
 
 test "a circle that moves pushes the air, unless it goes with the breeze" {
   (breeze, ahead, beside) = each((0.0, 12.5, -12.5), (50.0, 50.0, 50.0))
@@ -1250,8 +1193,6 @@ test "however time is cut, a strength stays near its true curve, and is gone in 
     last = now
   }
 }
-
-const stripe: List<Vec> = [Vec.zero(), vec2(100.0, 0.0)]
 
 test "a line is laid at once, as one even ribbon of fresh smoke" {
   var scene = Scene()
