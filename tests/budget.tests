@@ -3,7 +3,7 @@ import ribbons { Ribbon, Scene, Settings, Source, SourceId, Vec }
 import vectors { vec2 }
 import ../core/fixtures { direction }
 import ./helpers {
-  after_frames, everlasting, points_in, scene_with, scene_with_source, specks_in, stripe,
+  after_frames, everlasting, ink_in, points_in, scene_with, scene_with_source, specks_in, stripe,
 }
 
 // The line, the age and the two ends of each segment, in the order that they're drawn.
@@ -69,7 +69,7 @@ test "an even line that's over budget loses just its start, however long it is" 
   share = F64(max_points - 1) / segments
   expect ribbon.points.size == max_points and ribbon.points.last()?.position == vec2(length, 0.0)
   expect ribbon.points[0].position.x.is_near(length * (1.0 - share), 1e-6)
-  expect (F64(specks_in([ribbon])) / 1e9).is_near(ink * share, 1e-6)
+  expect ink_in([ribbon]).is_near(ink * share, 1e-6)
 }
 
 test "of even stripes that are over budget, those that were laid first go first" {
@@ -82,6 +82,18 @@ test "of even stripes that are over budget, those that were laid first go first"
   expect ribbons.map(ribbon => ribbon.source) == ids[5..]
   expect ribbons.map(ribbon => ribbon.points.size) == [172] + List.filled(39, 252)
   expect ribbons.all(ribbon => ribbon.points.last()?.position.x == 1001.0)
+}
+
+test "a new line that's a little fainter goes before an old one, unless the two are even" {
+  (ink, sizes, starts) = each((49.9, [26, 14], [0.0, 48.0]), (49.99999, [14, 26], [48.0, 0.0]))
+  var scene = Scene(Settings { ..everlasting, max_points: 40 })
+  first = scene.add_line(stripe, 50.0)
+  scene.step(1.0)
+  second = scene.add_line([vec2(0.0, 10.0), vec2(100.0, 10.0)], ink)
+  ribbons = scene.step(0.0)
+  expect ribbons.map(ribbon => ribbon.source) == [first, second]
+  expect ribbons.map(ribbon => ribbon.points.size) == sizes
+  expect ribbons.map(ribbon => ribbon.points[0].position.x) == starts
 }
 
 test "steady sources keep their newest smoke, in one piece each, once the budget is full" {

@@ -69,6 +69,8 @@ pub fn specks_in(ribbons: [Ribbon]) -> Int {
   ribbons.sum(ribbon => ribbon.points.sum(point => point.specks))
 }
 
+pub fn ink_in(ribbons: [Ribbon]) -> F64 { F64(specks_in(ribbons)) / 1e9 }
+
 pub fn points_in(ribbons: [Ribbon]) -> Int { ribbons.sum(ribbon => ribbon.points.size) }
 
 pub fn strengths_in(scene: Scene) -> List<Int> { scene.whirlpools().map(each => each.strength) }

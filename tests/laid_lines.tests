@@ -3,7 +3,7 @@ import ribbons { Scene, Source, Vec }
 import vectors { vec2 }
 import ../core/fixtures { direction }
 import ./flaws { is_clear }
-import ./helpers { after_frames, is_near, pillar, scene_with, specks_in, stripe }
+import ./helpers { after_frames, ink_in, is_near, pillar, scene_with, specks_in, stripe }
 
 // ---- Cutting the path, and sharing the ink ----
 
@@ -82,7 +82,7 @@ test "a line leaves a source's smoke alone, and its id is no source's" {
   expect third != source and third != line
 
   own = after_frames(edit scene, 60).filter(ribbon => ribbon.source == source)
-  expect own.size == 1 and (F64(specks_in(own)) / 1e9).is_near(100.0, 1e-6)
+  expect own.size == 1 and ink_in(own).is_near(100.0, 1e-6)
 }
 
 test "a line with no ink lays nothing, but has an id of its own" {

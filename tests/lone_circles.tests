@@ -116,6 +116,21 @@ test "a stripe through a circle's center gets round it in ten frames, and stays 
   expect specks_in([late]) == 200_000_000_000
 }
 
+test "a stripe gets round a circle that moves, and round each of two" {
+  (circles, reach) = each(
+    (moving([circle(0.0, 0.0, 30.0)], vec2(0.0, 20.0)), 100.0),
+    ([-100.0, 100.0].map(x => circle(x, 0.0, 30.0)), 200.0),
+  )
+
+  var scene = scene_with(circles, Vec.zero(), everlasting)
+  scene.add_line([vec2(-reach, 0.0), vec2(reach, 0.0)], 2.0 * reach)
+  [early] = after_frames(edit scene, 10) else panic("the line broke")
+  line = early.points.map(point => point.position)
+  expect not scene.obstacles().any(each => is_near_line(line, each.center, 29.0))
+  [late] = after_frames(edit scene, 110) else panic("the line broke")
+  expect F64(specks_in([late])) == 2.0 * reach * 1e9
+}
+
 test "a line across a lone circle of any size gets round it whole, whichever way it points" (
   center: (i8, i8),
   size: u8,

@@ -5,8 +5,8 @@ import ../core/fixtures { circle, direction }
 import ../core/layout { Layout }
 import ./flaws { flaw_in, is_clear }
 import ./helpers {
-  after_frames, ball, is_near, moving, pillar, ring, scene_with, specks_in, spoon, strengths_in,
-  wall,
+  after_frames, ball, ink_in, is_near, moving, pillar, ring, scene_with, specks_in, spoon,
+  strengths_in, wall,
 }
 
 // A line and a whirlpool are blown at some circles for 3 seconds, while all of it drifts. The wind
@@ -61,6 +61,15 @@ test "the flow round a wall travels with it, whether or not it's set again in ea
     scene_with(scene.obstacles(), Vec.zero()).flow_at(vec2(-40.0, 0.0)),
     1e-6,
   )
+}
+
+test "a circle that travels out of range goes on, but can't be set again out there" {
+  var scene = scene_with(moving([circle(999_999_990.0, 0.0, 20.0)], vec2(100.0, 0.0)), Vec.zero())
+  scene.step(1.0)
+  expect scene.obstacles()[0].center.x.is_near(1_000_000_090.0, 0.001)
+  expect scene.set_obstacles(copy scene.obstacles()) fails :bad_position
+  scene.step(1.0)
+  expect scene.obstacles()[0].center.x.is_near(1_000_000_190.0, 0.001)
 }
 
 // ---- Pushing the air and the smoke ----
@@ -159,6 +168,6 @@ test "a spoon runs out through a ring, with nothing inside either, and no ink lo
   }
 
   // Ink is rounded in each substep, and some frames have several.
-  expect (F64(specks_in(scene.step(0.0))) / 1e9).is_near(100.0, 1e-6)
+  expect ink_in(scene.step(0.0)).is_near(100.0, 1e-6)
   expect strengths_in(scene) == [-6000, 6000]
 }

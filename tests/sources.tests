@@ -1,8 +1,9 @@
 // How a source draws its line, as it stands, pauses or is dragged.
 import ribbons { Ribbon, Scene, Settings, Source, Vec, Whirlpool }
 import vectors { vec2 }
+import ../core/fixtures { circle }
 import ./helpers {
-  everlasting, is_near, is_near_line, pillar, scene_with, scene_with_source, specks_in,
+  everlasting, ink_in, is_near, is_near_line, pillar, scene_with, scene_with_source, specks_in,
 }
 
 // Whether there are points between these two values of x, and all have a density near 1.
@@ -47,6 +48,15 @@ test "a segment that can hold no more ink is followed by a new line" {
   _ = scene.add_source(Source { position: Vec.zero(), ink_per_second: 1e9 })
   specks = scene.step(10.0).map(ribbon => ribbon.points[1].specks)
   expect specks == [9_000_000_000_000_000_000, 1_000_000_000_000_000_000]
+}
+
+test "a very faint source's ink is rounded in each substep" {
+  (frames, ribbons, specks) = each((60, 1, 120), (240, 0, 0))
+  var scene = scene_with([], settings: everlasting)
+  _ = scene.add_source(Source { position: Vec.zero(), ink_per_second: 1e-7 })
+  for _ in 0..frames { scene.step(1.0 / F64(frames)) }
+  smoke = scene.step(0.0)
+  expect smoke.size == ribbons and specks_in(smoke) == specks
 }
 
 // ---- Pausing and removing ----
@@ -108,6 +118,31 @@ test "a source that was off for a step starts at its new position" {
   scene.set_source(id, Source { position: vec2(600.0, 0.0), ink_per_second: 600.0 })
   expect scene.step(1.0).map(ribbon => ribbon.points.map(point => point.position.x))
     == [[0.0, 0.0], [600.0, 600.0]]
+}
+
+test "a source that's off for no time, between two steps, still travels to its new position" {
+  var scene = Scene(everlasting)
+  id = scene.add_source(Source { position: Vec.zero(), ink_per_second: 600.0 })
+  scene.step(1.0 / 60.0)
+  scene.set_source(id, Source { position: Vec.zero(), ink_per_second: 0.0 })
+  scene.step(0.0)
+  scene.set_source(id, Source { position: vec2(600.0, 0.0), ink_per_second: 600.0 })
+  [ribbon] = scene.step(1.0) else panic("the line broke")
+  expect ink_in([ribbon]).is_near(610.0, 1e-6) and is_even_between(ribbon, 100.0, 500.0)
+}
+
+test "a source that's moved, but is off or removed by the next step, draws nothing on the way" {
+  is_removed = each(false, true)
+  var scene = Scene(everlasting)
+  id = scene.add_source(Source { position: Vec.zero(), ink_per_second: 600.0 })
+  scene.step(1.0 / 60.0)
+  ink_per_second = if is_removed { 600.0 } else { 0.0 }
+  scene.set_source(id, Source { position: vec2(600.0, 0.0), ink_per_second })
+  if is_removed { scene.remove_source(id) }
+
+  [ribbon] = scene.step(1.0) else panic("there should be one line")
+  expect ribbon.points.map(point => point.position) == [Vec.zero(), Vec.zero()]
+  expect ink_in([ribbon]).is_near(10.0, 1e-6)
 }
 
 // ---- Dragging ----
@@ -194,7 +229,7 @@ test "a dragged source draws no beads, at 30 Hz or with a strong whirlpool far a
   }
 
   [ribbon] = scene.step(0.0) else panic("the line broke")
-  expect (F64(specks_in([ribbon])) / 1e9).is_near(600.0, 1e-6)
+  expect ink_in([ribbon]).is_near(600.0, 1e-6)
   expect is_even_between(ribbon, 100.0, 400.0)
 }
 
@@ -213,6 +248,43 @@ test "a source travels to its last position through the next step that takes any
   expect is_even_between(ribbon, 100.0, 500.0)
   middle = ribbon.points.min_by(point => (point.position.x - 300.0).abs()) else panic("it's empty")
   expect middle.age.is_near(0.5, 0.01)
+}
+
+test "passing through a circle doesn't bend a source's way" {
+  var scene = scene_with([circle(300.0, 0.0, 30.0)], Vec.zero(), everlasting)
+  id = scene.add_source(Source { position: vec2(0.0, 10.0), ink_per_second: 600.0 })
+  scene.step(1.0 / 60.0)
+  scene.set_source(id, Source { position: vec2(600.0, 10.0), ink_per_second: 600.0 })
+  [ribbon] = scene.step(1.0) else panic("the line broke")
+  expect ink_in([ribbon]).is_near(610.0, 1e-6)
+
+  beyond = ribbon.points.filter(point => point.position.x > 400.0)
+  expect not beyond.is_empty()
+  for point in beyond {
+    expect point.position.y.is_near(10.0, 0.01) and point.density.is_near(1.0, 0.01)
+    expect point.age.is_near(1.0 - point.position.x / 600.0, 0.001)
+  }
+}
+
+test "when one source is removed, each of the others still goes its own way" {
+  var scene = Scene(everlasting)
+  ids = [(0.0, 60.0), (100.0, 300.0), (200.0, 600.0)].map(((y, ink_per_second)) => {
+    scene.add_source(Source { position: vec2(0.0, y), ink_per_second })
+  })
+
+  scene.step(1.0 / 60.0)
+  ends = [Vec.zero(), vec2(300.0, 100.0), vec2(-300.0, 200.0)]
+  scene.remove_source(ids[0])
+  scene.set_source(ids[1], Source { position: ends[1], ink_per_second: 300.0 })
+  scene.set_source(ids[2], Source { position: ends[2], ink_per_second: 600.0 })
+
+  ribbons = scene.step(1.0)
+  expect ribbons.map(ribbon => ribbon.source) == ids
+  for i, ink in [1.0, 305.0, 610.0] {
+    expect ink_in([ribbons[i]]).is_near(ink, 1e-6)
+    expect ribbons[i].points.all(point => point.position.y == ends[i].y)
+    expect ribbons[i].points.last()?.position == ends[i]
+  }
 }
 
 // A frame's length, in 240ths of a second. It has up to 14 substeps.

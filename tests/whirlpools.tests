@@ -168,6 +168,20 @@ test "whirlpools die away by their half-life, at any frame rate" {
   expect scene.whirlpools() == []
 }
 
+test "whirlpools go on dying away after a merge, and after one is removed" {
+  var scene = Scene(Settings { max_whirlpools: 2, half_life: 1.0 })
+  scene.add_whirlpool(Whirlpool { position: vec2(1e6, 0.0), strength: -8000 })
+  scene.add_whirlpool(Whirlpool { position: Vec.zero(), strength: 1000 })
+  scene.step(1.0)
+  scene.add_whirlpool(Whirlpool { position: Vec.zero(), strength: 500 })
+  expect strengths_in(scene) == [-4000, 1000]
+  scene.step(1.0)
+  expect strengths_in(scene) == [-2000, 500]
+  scene.retain_whirlpools(whirlpool => whirlpool.strength > 0)
+  scene.step(1.0)
+  expect strengths_in(scene) == [250]
+}
+
 // Each step is from a millionth of a second to a quarter of one.
 type Cuts = List<(u8, u8)> where it.size <= 40
 
