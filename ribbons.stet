@@ -10,14 +10,15 @@ import ./core/lines { are_outside, id_number, source_id, specks_per_ink, total_s
 import ./core/motion { Motion, longest_accurate_seconds }
 import ./core/obstacles { is_outside }
 import ./core/plane { is_amount, is_in_range, is_size }
-import ./core/smoke { Smoke, Trim, point_count, speck_count, specks_given }
+import ./core/smoke { Smoke, Trim, point_count, speck_count }
+import ./core/sources { specks_given }
 import ./core/wake { Wakes }
 import ./core/whirlpools { Whirlpools, negative_total, positive_total, strengths, totals_fit }
 
 pub type Obstacle = obstacles.Obstacle
 pub type Point = smoke.Point
 pub type Ribbon = smoke.Ribbon
-pub type Source = smoke.Source
+pub type Source = sources.Source
 pub type SourceId = lines.SourceId
 pub type Specks = lines.Specks
 pub type Vec = plane.Vec

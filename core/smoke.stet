@@ -1,20 +1,15 @@
 // All of a scene's smoke, and the ribbons that callers see of it.
 import ./budget { are_brightest, brightest, dropped_specks, kept_nodes, only_kept }
 import ./lines {
-  Node, Puff, SourceId, Specks, add_puffs, are_outside, are_whole_lines, drift, shortest_length,
-  specks_per_ink, total_specks, with_corners,
+  Node, SourceId, Specks, are_outside, are_whole_lines, drift, shortest_length, specks_per_ink,
+  total_specks,
 }
 import ./motion { Motion }
-import ./obstacles { Obstacle, is_outside, is_pushed_aside, outside }
+import ./obstacles { Obstacle, is_pushed_aside, outside }
 import ./path { is_fresh, is_shared_exactly, line_along, segments_along }
 import ./plane { Rectangle, Vec }
 import ./refine { refined }
-
-pub data Source {
-  position: Vec,
-  // If this equals the speed of the air there, fresh smoke has a density of 1. At 0, it's off.
-  ink_per_second: F64 = 50.0,
-}
+import ./sources { Pens, Source, specks_given }
 
 pub data Point {
   position: Vec,
@@ -54,12 +49,6 @@ spec fn segment_densities(nodes: [Node], spacing: F64, lifetime: F64) -> [F64] {
   range_list(0, nodes.size).map(at => segment_density(nodes, at, spacing, lifetime))
 }
 
-// What the sources give off in one substep. Each one's ink is rounded to a whole speck.
-pub spec fn specks_given(sources: Map<SourceId, Source>, seconds: F64) -> Int {
-  sources.entry_list()
-    .sum(entry => (entry.value.ink_per_second * seconds * 1e9).round().to_int(0) else 0)
-}
-
 // One substep's smoke once it had been moved, fed and split, and which of its segments were kept.
 // Only proofs have these.
 pub spec data Trim { nodes: List<Node>, kept: List<Bool> }
@@ -73,8 +62,7 @@ pub type Smoke {
   pub readonly spacing: F64,
   pub readonly lifetime: F64,
   pub readonly nodes: List<Node> = [],
-  // Where each source that was on in the last substep had got to by its end.
-  reached: Map<SourceId, Vec> = Map(),
+  pens: Pens = Pens(),
 }
   claim @nodes.size <= @budget
   claim are_whole_lines(@nodes)
@@ -126,12 +114,8 @@ pub fn Smoke.advance(
   claim are_outside(motion.obstacles_at_end(), @nodes)
 
   drift(edit @nodes, motion.carry_smoke(@nodes.map(node => node.position)), motion.seconds)
-  legs = sources.map((id, source) => Leg(@reached.get(id), source.position, substeps_left))
-  fresh = puffs(sources, legs, motion)
-  @reached = Map.of(fresh, puff => (puff.source, puff.reached))
-  @nodes = with_corners(@nodes, fresh, @spacing)
-  add_puffs(edit @nodes, fresh)
-  nodes = refined(@nodes, @spacing, @lifetime, motion)
+  drawn = @pens.draw(@nodes, sources, motion, substeps_left, @spacing)
+  nodes = refined(drawn, @spacing, @lifetime, motion)
   kept = brightest(densities(nodes, @spacing, @lifetime), ages(nodes), @budget)
   @nodes = only_kept(nodes, kept)
   proof_only(Trim { nodes, kept })
@@ -203,44 +187,6 @@ pub fn Smoke.extent(self) -> Rectangle? {
   }
 
   Rectangle { low, high }
-}
-
-// How a source travels in one substep.
-data Leg { from: Vec, to: Vec }
-
-// It goes an equal share of the way in each. One that's new, or was off, is there from the start.
-fn Leg.new(reached: Vec?, goal: Vec, substeps_left: Int) -> Leg {
-  from = reached else goal
-  Leg { from, to: if substeps_left > 1 { from + (goal - from) / F64(substeps_left) } else { goal } }
-}
-
-// A source that's on has a puff even if the time is too short for it to hold a speck.
-fn puffs(sources: Map<SourceId, Source>, legs: [Leg], motion: Motion) -> List<Puff> {
-  claim result.sum(puff => puff.specks) == specks_given(sources, motion.seconds)
-  claim every puff in result {
-    is_outside(motion.obstacles_at_end(), puff.start)
-      and is_outside(motion.obstacles_at_end(), puff.end)
-  }
-
-  // A source that's covered smokes from the rim, which may have moved on since the puff began.
-  starts = legs.map(leg => outside(motion.obstacles_at_end(), leg.to))
-  ends = motion.carry_smoke(legs.map(leg => outside(motion.obstacles_at_start(), leg.from)))
-  var out = List<Puff>()
-  for i, entry in sources.entry_list() {
-    amount = (entry.value.ink_per_second * motion.seconds * specks_per_ink).round()
-    specks = amount.to_int(0) else panic("a source's ink is checked against the longest substep")
-    if entry.value.ink_per_second * specks_per_ink < 1.0 and specks == 0 { continue }
-    out.push(Puff {
-      source: entry.key,
-      reached: legs[i].to,
-      start: starts[i],
-      end: ends[i],
-      seconds: motion.seconds,
-      specks,
-    })
-  }
-
-  out
 }
 
 // Returns the density of the segment that ends at each node, or 0 if there's none.
