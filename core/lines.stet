@@ -34,6 +34,9 @@ pub data Node {
   is_head: Bool = false,
 }
 
+// A segment's age is that of its middle.
+pub fn middle_age(start: Node, end: Node) -> F64 { (start.age + end.age) / 2.0 }
+
 pub spec fn total_specks(nodes: [Node]) -> Int { nodes.sum(node => node.specks) }
 
 // Whether each node is an end of some segment, and each segment has a node to start from.

@@ -2,7 +2,7 @@
 import ./detour { detour, shortest_crossing }
 import ./flow { Air }
 import ./head_on { leeway }
-import ./lines { Node, are_outside, exceeds, shortest_length, total_specks }
+import ./lines { Node, are_outside, exceeds, middle_age, shortest_length, total_specks }
 import ./motion { Motion }
 import ./obstacles { outside }
 import ./plane { Vec }
@@ -57,7 +57,7 @@ fn split(start: Node, end: Node, position: Vec) -> (Node, Node) {
   claim 0 <= result.1.specks - result.0.specks <= 1
 
   half = end.specks / 2
-  middle = Node { position, age: (start.age + end.age) / 2.0, specks: half, source: end.source }
+  middle = Node { position, age: middle_age(start, end), specks: half, source: end.source }
   (middle, Node { ..end, specks: end.specks - half })
 }
 

@@ -1,8 +1,8 @@
 // All of a scene's smoke, and the ribbons that callers see of it.
 import ./budget { are_brightest, brightest, dropped_specks, kept_nodes, only_kept }
 import ./lines {
-  Node, SourceId, Specks, are_outside, are_whole_lines, drift, shortest_length, specks_per_ink,
-  total_specks,
+  Node, SourceId, Specks, are_outside, are_whole_lines, drift, middle_age, shortest_length,
+  specks_per_ink, total_specks,
 }
 import ./motion { Motion }
 import ./obstacles { Obstacle, is_pushed_aside, outside }
@@ -115,10 +115,7 @@ pub fn Smoke.advance(
 
   drift(edit @nodes, motion.carry_smoke(@nodes.map(node => node.position)), motion.seconds)
   drawn = @pens.draw(@nodes, sources, motion, substeps_left, @spacing)
-  nodes = refined(drawn, @spacing, @lifetime, motion)
-  kept = brightest(densities(nodes, @spacing, @lifetime), ages(nodes), @budget)
-  @nodes = only_kept(nodes, kept)
-  proof_only(Trim { nodes, kept })
+  @keep_brightest(refined(drawn, @spacing, @lifetime, motion))
 }
 
 // A path can have more segments than any memory holds, and the budget would drop nearly all of
@@ -157,8 +154,11 @@ pub fn Smoke.lay(
 
   var line = line_along(path, specks, @spacing, id, @budget + spare_segments)
   for edit node in line { node.position = outside(obstacles, node.position) }
+  @keep_brightest(@nodes + line)
+}
 
-  nodes = @nodes + line
+// Makes these nodes the smoke, less the segments that have faded away or don't fit the budget.
+fn Smoke.keep_brightest(edit self, take nodes: List<Node>) -> ProofOnly<Trim> {
   kept = brightest(densities(nodes, @spacing, @lifetime), ages(nodes), @budget)
   @nodes = only_kept(nodes, kept)
   proof_only(Trim { nodes, kept })
@@ -205,18 +205,14 @@ fn densities(nodes: [Node], spacing: F64, lifetime: F64) -> List<F64> {
     if i == 0 { return 0.0 }
     (start, end) = (nodes[i - 1], nodes[i])
     length = max((end.position - start.position).length(), shortest)
-    freshness = max(1.0 - (start.age + end.age) / 2.0 / lifetime, 0.0)
+    freshness = max(1.0 - middle_age(start, end) / lifetime, 0.0)
     F64(end.specks) / specks_per_ink / length * freshness
   })
 }
 
 // Returns the age of the middle of the segment that ends at each node.
 fn ages(nodes: [Node]) -> List<F64> {
-  List.filled_by(nodes.size, i => if i == 0 {
-    0.0
-  } else {
-    (nodes[i - 1].age + nodes[i].age) / 2.0
-  })
+  List.filled_by(nodes.size, i => if i == 0 { 0.0 } else { middle_age(nodes[i - 1], nodes[i]) })
 }
 
 pub fn Smoke.ribbons(self) -> List<Ribbon> {
