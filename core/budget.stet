@@ -2,7 +2,7 @@
 //
 // Each list here has an item for each node, which is about the segment that ends at that node.
 import sorted
-import ./band { Band }
+import ./drop_order { Band, level, top_rank }
 import ./lines { Node, are_whole_lines, total_specks }
 
 // A node is needed as long as the segment on either side of it is kept.
@@ -52,8 +52,7 @@ spec fn is_one_too_many(kept: [Bool], densities: [F64], budget: Int, at: Int) ->
     and points_needed(kept.with_item_at(at, true)) > budget
 }
 
-// Decides which segments stay. Those with a density of 0 never do. Of those that are even with the
-// last to go, the oldest go first, and at equal ages the earliest in the list.
+// Decides which segments stay, by the order in drop_order.stet. Those with a density of 0 never do.
 pub fn brightest(densities: [F64], ages: [F64], budget: Size) -> List<Bool> {
   require ages.size == densities.size
 
@@ -63,27 +62,26 @@ pub fn brightest(densities: [F64], ages: [F64], budget: Size) -> List<Bool> {
   // Smoke that could be seen only goes when the budget is full. A lone segment takes two points.
   claim result == visible(densities) or points_needed(result) >= budget - 1
 
+  // First, at what density does the room run out?
   levels = densities.map(level)
-  edge = cutoff(levels, budget)
+  marginal = cutoff(levels, budget)
   prove above(levels, 0) == visible(densities)
-  if edge == 0 { return levels.map(each => each > 0) }
+  if marginal == 0 { return levels.map(each => each > 0) }
 
-  band = Band.around(densities[levels.find(edge) else panic("a segment is at the edge")], densities)
-  ranks = List.filled_by(densities.size, at => {
-    if densities[at] > band.high { return Int.max_value() }
-    if densities[at] >= band.low { Int.max_value() - 1 - level(ages[at]) } else { 0 }
-  })
+  // Then, of the segments that are even with that, which is the last that has to go?
+  band = Band.around(densities[levels.find(marginal) else panic("it's some segment's")], densities)
+  ranks = List.filled_by(densities.size, at => band.rank(densities[at], ages[at]))
 
   // The segments above the band fit, and with all those in it they don't. So the last to go is in
   // it.
-  proof no_more_points(above(levels, edge - 1), above(ranks, 0))
-  proof no_more_points(above(ranks, Int.max_value() - 1), above(levels, edge))
+  proof no_more_points(above(levels, marginal - 1), above(ranks, 0))
+  proof no_more_points(above(ranks, top_rank - 1), above(levels, marginal))
   last = last_to_go(ranks, budget)
   kept = List.filled_by(ranks.size, at => (ranks[at], at) > (ranks[last], last))
   prove kept == outlasting(ranks, last)
-  prove ranks[last] < Int.max_value() by {
-    if ranks[last] == Int.max_value() {
-      no_more_points(kept.with_item_at(last, true), above(ranks, Int.max_value() - 1))
+  prove ranks[last] < top_rank by {
+    if ranks[last] == top_rank {
+      no_more_points(kept.with_item_at(last, true), above(ranks, top_rank - 1))
     }
   }
 
@@ -106,11 +104,6 @@ pub fn brightest(densities: [F64], ages: [F64], budget: Size) -> List<Bool> {
   kept
 }
 
-// Returns a whole number that's in the same order as the amounts, and 0 for none.
-fn level(amount: F64) -> Int {
-  if amount > 0.0 { Int(amount.ordered_bits() - (1 << 63)) } else { 0 }
-}
-
 // The segments that are left when this one has gone, if they go by rank and then by place.
 spec fn outlasting(ranks: [Int], gone: Int) -> [Bool] {
   rank = ranks.get(gone) else 0
@@ -125,28 +118,54 @@ fn last_to_go(ranks: [Int], budget: Size) -> Int {
   claim points_needed(outlasting(ranks, result)) <= budget
   claim points_needed(outlasting(ranks, result).with_item_at(result, true)) > budget
 
-  // If all the segments at the edge went, an even line would vanish at once. So they're ranked by
-  // their place.
-  edge = cutoff(ranks, budget)
-  places = List.filled_by(ranks.size, at => {
-    if ranks[at] > edge { ranks.size } else if ranks[at] == edge { at } else { 0 }
-  })
+  // There's room for those above this rank, but not for all that have it. They go one by one.
+  tied = cutoff(ranks, budget)
+  var kept = ranks.map(rank => rank >= tied)
+  var points = count_points(kept), last = -1
+  while points > budget {
+    invariant -1 <= last < ranks.size and kept.size == ranks.size and points == points_needed(kept)
+    invariant every at, rank in ranks { kept[at] == (rank > tied or (rank == tied and at > last)) }
+    invariant if points <= budget {
+      last >= 0 and ranks[last] == tied and points_needed(kept.with_item_at(last, true)) > budget
+    }
 
-  last = cutoff(places, budget)
-
-  // The segments above the edge fit, so `last` is the place of one at the edge.
-  prove above(places, places.size - 1) == above(ranks, edge)
-  prove last < places.size by {
-    if last >= places.size { no_more_points(above(places, last - 1), above(ranks, edge)) }
+    last += 1
+    if ranks[last] != tied { continue }
+    spec before = kept
+    kept[last] = false
+    proof two_points_at_most(kept, last)
+    prove kept.with_item_at(last, true) == before
+    points -= points_freed(kept, last)
   }
 
-  prove if last > 0 { above(places, last) != above(places, last - 1) }
-  prove if last == 0 { above(places, 0) != above(ranks, edge - 1) }
-  prove ranks[last] == edge
-  prove outlasting(ranks, last) == above(places, last)
-  prove outlasting(ranks, last).with_item_at(last, true)
-    == if last > 0 { above(places, last - 1) } else { above(ranks, edge - 1) }
+  prove kept == outlasting(ranks, last)
   last
+}
+
+// A point stays as long as either of its segments does.
+fn has_point(kept: [Bool], at: Int) -> Bool { kept[at] or (at + 1 < kept.size and kept[at + 1]) }
+
+fn count_points(kept: [Bool]) -> Int {
+  claim result == points_needed(kept)
+
+  var count = 0
+  for at in 0..kept.size {
+    if has_point(kept, at) { count += 1 }
+  }
+
+  count
+}
+
+// How many of its two ends went with a segment that has just been dropped.
+fn points_freed(kept: [Bool], dropped: Int) -> Int {
+  require 0 <= dropped < kept.size and not kept[dropped]
+
+  claim result == points_needed(kept.with_item_at(dropped, true)) - points_needed(kept)
+
+  proof points_added(kept, dropped, kept.size)
+  start = if dropped > 0 and not has_point(kept, dropped - 1) { 1 } else { 0 }
+  end = if has_point(kept, dropped) { 0 } else { 1 }
+  start + end
 }
 
 // Returns the lowest rank such that the segments above it fit the budget.
@@ -155,6 +174,7 @@ fn cutoff(ranks: [Int], budget: Size) -> Int {
   claim if points_needed(above(ranks, 0)) <= budget { result == 0 }
   claim result == 0 or points_needed(above(ranks, result - 1)) > budget
 
+  // A point has the higher of its two segments' ranks.
   var points = List.filled_by(ranks.size, at => {
     if at + 1 < ranks.size { max(ranks[at], ranks[at + 1]) } else { ranks[at] }
   })
@@ -190,6 +210,18 @@ proof fn no_more_points(fewer: [Bool], more: [Bool]) {
     }
 
   claim points_needed(fewer) <= points_needed(more)
+}
+
+// Of the first `count` points, keeping one more segment adds just those of its ends that are new.
+proof fn points_added(kept: [Bool], added: Int, count: Int) {
+  require 0 <= added < kept.size, 0 <= count <= kept.size
+
+  claim range_list(0, count).count(at => is_needed(kept.with_item_at(added, true), at))
+    == range_list(0, count).count(at => is_needed(kept, at))
+      + (if 0 < added <= count and not is_needed(kept, added - 1) { 1 } else { 0 })
+      + (if added < count and not is_needed(kept, added) { 1 } else { 0 })
+
+  if count > 0 { points_added(kept, added, count - 1) }
 }
 
 proof fn two_points_at_most(kept: [Bool], added: Int) {

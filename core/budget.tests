@@ -13,7 +13,7 @@ test brightest_of_one_age {
   [], 0                             => []
 }
 
-fn count_points(kept: [Bool]) -> Int {
+fn points_in(kept: [Bool]) -> Int {
   var ends = Set<Int>()
   for at, is_kept in kept {
     if is_kept { ends.extend([at - 1, at]) }
@@ -34,7 +34,7 @@ test "it's the same as dropping the faintest segment, and the oldest of those, u
   budget = Int(room) % (densities.size + 2)
   var model = densities.map(density => density > 0.0)
   for at in segments.sorted_indexes((a, b) => (a.shade, -a.age) < (b.shade, -b.age)) {
-    if count_points(model) > budget { model[at] = false }
+    if points_in(model) > budget { model[at] = false }
   }
 
   expect brightest(densities, segments.map(each => F64(each.age)), budget) == model

@@ -1,5 +1,5 @@
 // Cuts a path into segments, and shares some ink among them.
-import ./band { Band }
+import ./drop_order { Band }
 import ./lines { Node, SourceId, Specks, shortest_length, total_specks }
 import ./plane { Vec }
 
