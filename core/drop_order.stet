@@ -9,7 +9,7 @@
 //    equal ages the earliest in the list.
 // 3. Those that are brighter all stay.
 //
-// budget.stet drops a scene's smoke in this order. path.stet follows it too, to choose which
+// budget.stet drops a scene's smoke in this order. long_path.stet follows it too, to choose which
 // segments to make of a path that has far too many.
 
 pub data Band { low: F64, high: F64 }

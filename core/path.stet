@@ -1,4 +1,7 @@
-// Cuts a path into segments, and shares some ink among them.
+// Cuts a path into segments, and shares some ink among them. A path that has too many segments to
+// make them all is left to long_path.stet.
+part long_path
+
 import ./drop_order { Band }
 import ./lines { Node, SourceId, Specks, shortest_length, total_specks }
 import ./plane { Vec }
@@ -88,18 +91,7 @@ pub fn line_along(
   var pieces = pieces_of(path, spacing)
   share(specks, edit pieces)
   if segment_count(pieces) <= most { return whole_line(pieces, source) }
-
-  var nodes = List<Node>()
-  for (at, segment) in densest_segments(pieces, spacing, most) {
-    start = pieces[at].position_after(segment)
-    if nodes.last()?.position != start {
-      nodes.push(Node { position: start, age: 0.0, specks: 0, source })
-    }
-
-    nodes.push(pieces[at].node(segment, source))
-  }
-
-  nodes
+  densest_line(pieces, spacing, source, most)
 }
 
 fn pieces_of(path: [Vec], spacing: F64) -> List<Piece> {
@@ -172,62 +164,4 @@ fn whole_line(pieces: [Piece], source: SourceId) -> List<Node> {
   }
 
   nodes
-}
-
-// The segments of one piece that hold the same ink. Each piece has two tiers, since the specks that
-// are left over from equal shares go to some of its segments, which are the rich ones.
-data Tier { piece: Size, is_rich: Bool, count: Int, density: F64 }
-
-// Returns the piece and the place in it of each of the densest segments, in the path's order. Of
-// those that are even, it takes the later. The work doesn't grow with those that are left.
-fn densest_segments(pieces: [Piece], spacing: F64, most: Int) -> List<(Size, Int)> {
-  var tiers = List<Tier>()
-  for at, piece in pieces {
-    (specks, rich) = (piece.specks / piece.count, piece.specks % piece.count)
-    length = max(piece.length() / F64(piece.count), shortest_length(spacing))
-    tiers.push(Tier { piece: at, is_rich: true, count: rich, density: F64(specks + 1) / length })
-    if specks > 0 {
-      count = piece.count - rich
-      tiers.push(Tier { piece: at, is_rich: false, count, density: F64(specks) / length })
-    }
-  }
-
-  band = Band.around(edge_density(tiers, most), tiers.map(tier => tier.density))
-  chosen = tiers.filter(tier => tier.density > band.high).flat_map(tier => tier.last(most, pieces))
-
-  // A piece's two tiers are mingled, so both are taken before the search stops.
-  room = most - chosen.size
-  var even = List<(Size, Int)>()
-  for tier in reverse tiers {
-    if even.size >= room and even.last()?.0 != tier.piece { break }
-    if band.low <= tier.density <= band.high { even.extend(tier.last(room, pieces)) }
-  }
-
-  (chosen + even.sorted().last_items(room)).sorted()
-}
-
-// The density at which room for so many segments runs out, or else the faintest.
-fn edge_density(tiers: [Tier], most: Int) -> F64 {
-  var edge = 0.0, count = 0
-  for tier in tiers.sorted_by(tier => -tier.density) {
-    (edge, count) = (tier.density, count + tier.count)
-    if count > most { break }
-  }
-
-  edge
-}
-
-// The piece and the place in it of the tier's last few segments.
-fn Tier.last(self, most: Int, pieces: [Piece]) -> List<(Size, Int)> {
-  count = min(@count, most)
-  List.filled_by(count, i => (@piece, @segment(@count - count + i, pieces[@piece])))
-}
-
-// Where one of the tier's segments is in its piece, as `Piece.specks_after` spreads them.
-fn Tier.segment(self, nth: Int, piece: Piece) -> Int {
-  if @is_rich {
-    (piece.count.mul_div(nth + 1, @count, :ceiling) else panic("it's in the piece")) - 1
-  } else {
-    piece.count.mul_div(nth, @count, :floor) else panic("it's in the piece")
-  }
 }

@@ -6,7 +6,7 @@ import ./lines {
 }
 import ./motion { Motion }
 import ./obstacles { Obstacle, is_pushed_aside, outside }
-import ./path { is_fresh, is_shared_exactly, line_along, segments_along }
+import ./path { is_fresh, is_shared_exactly, line_along, most_segments, segments_along }
 import ./plane { Rectangle, Vec }
 import ./refine { refined }
 import ./sources { Pens, Source, specks_given }
@@ -118,11 +118,6 @@ pub fn Smoke.advance(
   @keep_brightest(refined(drawn, @spacing, @lifetime, motion))
 }
 
-// A path can have more segments than any memory holds, and the budget would drop nearly all of
-// them. So no more than this many beyond the budget are made. There are some to spare because
-// rounding and obstacles change a segment's density once it's made.
-const spare_segments = 100_000
-
 // Whether this smoke is `before`, just as it was, and a new line, less what the budget dropped.
 pub spec fn Smoke.is_laid_after(
   self,
@@ -152,7 +147,7 @@ pub fn Smoke.lay(
   claim @is_laid_after(old @nodes, result, path, specks, id)
   claim if are_outside(obstacles, old @nodes) { are_outside(obstacles, @nodes) }
 
-  var line = line_along(path, specks, @spacing, id, @budget + spare_segments)
+  var line = line_along(path, specks, @spacing, id, most_segments(@budget))
   for edit node in line { node.position = outside(obstacles, node.position) }
   @keep_brightest(@nodes + line)
 }
