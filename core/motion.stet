@@ -1,6 +1,5 @@
 // Carries things with the air through one short stretch of time, by the midpoint method.
 import ./flow { Air, Flow }
-import ./head_on { steered }
 import ./layout { Layout }
 import ./obstacles { Obstacle, is_outside, outside }
 import ./plane { Vec }
@@ -30,9 +29,14 @@ pub fn Motion.new(air: Air, whirlpools: [Whirlpool], seconds: F64) -> Motion {
 
 pub fn Motion.obstacles_at_start(self) -> [Obstacle] { @at_start.air.layout.obstacles }
 pub fn Motion.obstacles_at_end(self) -> [Obstacle] { @at_end.layout.obstacles }
+pub fn Motion.lone_circles_at_end(self) -> [Obstacle] { @at_end.layout.lone }
 
-// The air's velocity at each of these positions, halfway through.
-pub fn Motion.velocities(self, positions: [Vec]) -> List<Vec> { @halfway.velocities(positions) }
+// The breeze, as a circle feels it. That's the same all through the motion.
+pub fn Motion.wind(self, circle: Obstacle) -> Vec { @at_end.wind(circle) }
+
+pub fn Motion.velocities_halfway(self, positions: [Vec]) -> List<Vec> {
+  @halfway.velocities(positions)
+}
 
 // Returns where the air takes each of these positions.
 pub fn Motion.carry(self, starts: [Vec]) -> List<Vec> {
@@ -41,15 +45,6 @@ pub fn Motion.carry(self, starts: [Vec]) -> List<Vec> {
 
   midpoints = advanced(starts, @at_start.velocities(starts), @halfway.air, @seconds / 2.0)
   advanced(starts, @halfway.velocities_in_the_open(midpoints), @at_end, @seconds)
-}
-
-// Does the same for smoke, which would otherwise stop where it meets a circle head on. A whirlpool
-// needs no such help, since its own image moves it aside.
-pub fn Motion.carry_smoke(self, starts: [Vec]) -> List<Vec> {
-  claim result.size == starts.size
-  claim every position in result { is_outside(@obstacles_at_end(), position) }
-
-  steered(@at_end, starts, @carry(starts), @seconds)
 }
 
 // Moves each start in a straight line, and then out of any obstacle.

@@ -1,5 +1,6 @@
 import math { tau }
 import vectors { vec2 }
+import ./fixtures { circle }
 
 fn whirlpool(x: F64, strength: Int, radius: F64) -> Whirlpool {
   Whirlpool { position: vec2(x, 0.0), strength, radius }
@@ -85,27 +86,6 @@ test "a small circle that's hidden in a large one doesn't shorten the substep" {
   expect longest_accurate_seconds(air, []).is_near(0.2, 1e-12)
 }
 
-const pillar = Obstacle { center: Vec.zero(), radius: 20.0 }
-
-test "smoke that's aimed a hundredth of a radius aside goes just where the air takes it" {
-  air = Air { strength_unit: tau, breeze: vec2(50.0, 0.0), layout: Layout([pillar]) }
-  motion = Motion(air, [], 0.02)
-  var position = vec2(-200.0, each(0.2, -0.2, 3.0))
-  for _ in 0..500 {
-    expect motion.carry_smoke([position]) == motion.carry([position])
-    position = motion.carry([position])[0]
-  }
-
-  expect position.x > 100.0
-}
-
-test "a crosswind carries smoke freely across the front of a circle" {
-  air = Air { strength_unit: tau, breeze: vec2(5.0, 0.0), layout: Layout([pillar]) }
-  motion = Motion(air, [whirlpool(-60.0, each(300, -300), 5.0)], 0.02)
-  starts = List.filled_by(21, i => vec2(-21.0, F64(i - 10) / 10.0))
-  expect motion.carry_smoke(starts) == motion.carry(starts)
-}
-
 test "in a substep, the air at a wall's end goes no further than at a lone circle's side" {
   wall = List.filled_by(9, i => Obstacle { center: vec2(0.0, F64(i) * -25.0), radius: 20.0 })
   air = Air { strength_unit: tau, breeze: vec2(200.0, 0.0), layout: Layout(wall) }
@@ -115,8 +95,8 @@ test "in a substep, the air at a wall's end goes no further than at a lone circl
 
 test "an obstacle that moves gets the substep of one that stands in its wind" {
   count = each(1, 5)
-  standing = List.filled_by(count, i => Obstacle { ..pillar, center: vec2(0.0, F64(i) * 25.0) })
-  moving = standing.map(circle => Obstacle { ..circle, velocity: vec2(-150.0, 30.0) })
+  standing = List.filled_by(count, i => circle(0.0, F64(i) * 25.0, 20.0))
+  moving = standing.map(each => Obstacle { ..each, velocity: vec2(-150.0, 30.0) })
   windy = Air { strength_unit: tau, breeze: vec2(200.0, 0.0), layout: Layout(standing) }
   calm = Air { strength_unit: tau, breeze: vec2(50.0, 30.0), layout: Layout(moving) }
   expect longest_accurate_seconds(calm, []).is_near(longest_accurate_seconds(windy, []), 1e-12)

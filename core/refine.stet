@@ -1,7 +1,5 @@
 // Adds points to lines of smoke where they stretch, curl or pile up.
-import ./detour { detour, shortest_crossing }
-import ./flow { Air }
-import ./head_on { leeway }
+import ./getting_round { LoneCircles }
 import ./lines { Node, are_outside, exceeds, middle_age, shortest_length, total_specks }
 import ./motion { Motion }
 import ./obstacles { outside }
@@ -28,7 +26,7 @@ pub fn refined(nodes: [Node], spacing: F64, lifetime: F64, motion: Motion) -> Li
   claim total_specks(result) == total_specks(nodes)
   claim if are_outside(obstacles, nodes) { are_outside(obstacles, result) }
 
-  shortest = shortest_crossing(motion)
+  circles = LoneCircles(motion, spacing)
   var out = List<Node>()
   for i, end in nodes {
     if i == 0 or end.specks == 0 {
@@ -37,9 +35,8 @@ pub fn refined(nodes: [Node], spacing: F64, lifetime: F64, motion: Motion) -> Li
     }
 
     start = nodes[i - 1]
-    could_cross = (end.position - start.position).length_squared() > shortest * shortest
-    on_rim = if could_cross { detour(start.position, end.position, spacing, motion) } else { none }
-    if (on_rim else split_position(nodes, i, spacing, lifetime, motion.at_end)) is some(position) {
+    on_rim = circles.detour(start.position, end.position)
+    if (on_rim else split_position(nodes, i, spacing, lifetime, circles)) is some(position) {
       (first, second) = split(start, end, outside(motion.obstacles_at_end(), position))
       out.push(first)
       out.push(second)
@@ -64,7 +61,13 @@ fn split(start: Node, end: Node, position: Vec) -> (Node, Node) {
 // Returns where to split the segment that ends at node i, if it needs it. That's on the arc that
 // its neighbors suggest, since a point on the chord would leave a flat spot for the flow to
 // stretch. It's equally far from both ends, so that the halves are equally dense.
-fn split_position(nodes: [Node], i: Int, spacing: F64, lifetime: F64, air: Air) -> Vec? {
+fn split_position(
+  nodes: [Node],
+  i: Int,
+  spacing: F64,
+  lifetime: F64,
+  circles: LoneCircles,
+) -> Vec? {
   require 0 < i < nodes.size
 
   (start, end) = (nodes[i - 1].position, nodes[i].position)
@@ -91,7 +94,7 @@ fn split_position(nodes: [Node], i: Int, spacing: F64, lifetime: F64, air: Air) 
 
   // A corner at the end of a long segment suggests a wide arc, where there never was any smoke.
   middle = start.mix(end, 0.5)
-  most = min(max_bulge * spacing, leeway(air, middle, spacing)) / length
+  most = min(max_bulge * spacing, circles.leeway(middle)) / length
   middle - chord.perpendicular() * (turn / 8.0).clamp(-most, most)
 }
 

@@ -1,4 +1,5 @@
 import vectors { vec2 }
+import ./flow { Air }
 import ./lines { source_id }
 
 const forever = F64.infinity()
@@ -44,7 +45,8 @@ test "a tight curl gains points before it's long, but not without end" {
 
 test "where a line changes its bend, a split follows both neighbors alike" {
   zigzag = [vec2(-3.0, -4.0), vec2(0.0, 0.0), vec2(6.0, 0.0), vec2(9.0, 4.0)]
-  expect split_position(line(zigzag, each(1, 8)), 2, 4.0, forever, still.at_end) == vec2(3.0, 0.0)
+  expect split_position(line(zigzag, each(1, 8)), 2, 4.0, forever, LoneCircles(still, 4.0))
+    == vec2(3.0, 0.0)
 }
 
 test "separate lines aren't joined, and don't bend each other" {
@@ -57,7 +59,7 @@ test "a split makes a segment shorter, even in a fold or beside a repeated point
   corners: [(i8, i8); 4],
 ) {
   nodes = line(corners.map(((x, y)) => vec2(F64(x), F64(y))), 8)
-  middle = split_position(nodes, 2, 0.5, forever, still.at_end) else return
+  middle = split_position(nodes, 2, 0.5, forever, LoneCircles(still, 0.5)) else return
   (start, end) = (nodes[1].position, nodes[2].position)
   expect (middle - start).length() <= 0.56 * (end - start).length()
   expect (middle - start).length().is_near((middle - end).length(), 1e-9)

@@ -1,5 +1,6 @@
 // All of a scene's smoke, and the ribbons that callers see of it.
 import ./budget { are_brightest, brightest, dropped_specks, kept_nodes, only_kept }
+import ./getting_round { carry_smoke }
 import ./lines {
   Node, SourceId, Specks, are_outside, are_whole_lines, drift, middle_age, shortest_length,
   specks_per_ink, total_specks,
@@ -113,7 +114,7 @@ pub fn Smoke.advance(
   claim @comes_from(old @nodes, [result], specks_given(sources, motion.seconds))
   claim are_outside(motion.obstacles_at_end(), @nodes)
 
-  drift(edit @nodes, motion.carry_smoke(@nodes.map(node => node.position)), motion.seconds)
+  drift(edit @nodes, carry_smoke(motion, @nodes.map(node => node.position)), motion.seconds)
   drawn = @pens.draw(@nodes, sources, motion, substeps_left, @spacing)
   @keep_brightest(refined(drawn, @spacing, @lifetime, motion))
 }

@@ -2,6 +2,7 @@
 //
 // In each substep, a source that's on travels one leg of the way to its position, and gives off one
 // puff of smoke. The puff is added to the head of its line, which is held at the source.
+import ./getting_round { carry_smoke }
 import ./lines { Node, SourceId, Specks, are_outside, exceeds, specks_per_ink, total_specks }
 import ./motion { Motion }
 import ./obstacles { is_outside, outside }
@@ -88,7 +89,7 @@ fn puffs_along(legs: [Leg], motion: Motion) -> List<Puff> {
   }
 
   // A source that's covered smokes from the rim, which may have moved on since the puff began.
-  drifted = motion.carry_smoke(legs.map(leg => outside(motion.obstacles_at_start(), leg.from)))
+  drifted = carry_smoke(motion, legs.map(leg => outside(motion.obstacles_at_start(), leg.from)))
   List.filled_by(legs.size, i => Puff {
     source: legs[i].source,
     oldest: drifted[i],
