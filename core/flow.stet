@@ -10,7 +10,7 @@ import ./layout { Layout, Owner }
 import ./obstacles { Obstacle, outside }
 import ./plane { Vec }
 import ./shape { Shape }
-import ./vortex { Vortex }
+import ./vortex { Vortex, point_vortex }
 import ./whirlpools { Whirlpool }
 
 // All that the flow depends on, apart from the whirlpools.
@@ -18,6 +18,11 @@ pub data Air { strength_unit: F64, breeze: Vec = Vec.zero(), layout: Layout = La
 
 pub fn Air.swirl(self, whirlpool: Whirlpool) -> F64 {
   F64(whirlpool.strength) * @strength_unit / tau
+}
+
+fn Air.vortex(self, whirlpool: Whirlpool) -> Vortex {
+  radius_squared = whirlpool.radius * whirlpool.radius
+  Vortex { center: whirlpool.position, swirl: @swirl(whirlpool), radius_squared }
 }
 
 // The same air, once its obstacles have traveled for some seconds.
@@ -36,79 +41,87 @@ const series_reach = 0.4
 
 // Treating vectors as complex numbers, the velocity is the sum of terms[k] * s^(k + 1), where s is
 // radius * offset / |offset|^2.
-data Series { center: Vec, radius: F64, terms: [Vec; term_count] }
+data Series { owner: Owner, center: Vec, radius: F64, terms: Terms }
 
-pub type Flow {
-  pub readonly air: Air,
-  vortices: List<Vortex>,
-  // The obstacle that each vortex belongs to. A whirlpool belongs to none.
-  owners: List<Owner?>,
-  series: List<Series>,
+type Terms = [Vec; term_count]
+
+// Why a vortex is in the flow. A barrier is the row under a shape's outline, which is fitted.
+type Role = whirlpool | image(Owner) | barrier(Owner)
+
+data Member { vortex: Vortex, role: Role }
+
+fn Member.belongs_to_any(self, owners: [Owner]) -> Bool {
+  match @role {
+    :whirlpool => false
+    :image(owner) | :barrier(owner) => owners.has(owner)
+  }
 }
 
+pub type Flow { pub readonly air: Air, members: List<Member>, series: List<Series> }
+
+// Each obstacle turns aside the air as those before it have left it, or one inside a ring would
+// stir it with a breeze that isn't there. A shape is then fitted again to those that came after.
 pub fn Flow.new(air: Air, whirlpools: [Whirlpool]) -> Flow {
-  real = whirlpools.map(whirlpool => Vortex {
-    center: whirlpool.position,
-    swirl: air.swirl(whirlpool),
-    radius_squared: whirlpool.radius * whirlpool.radius,
-  })
-
-  var flow = Flow { air, vortices: copy real, owners: real.map(_ => none), series: [] }
+  members = whirlpools.map(whirlpool => Member { vortex: air.vortex(whirlpool), role: :whirlpool })
+  var flow = Flow { air, members, series: [] }
   shapes = air.layout.shapes
-  for i, shape in shapes {
-    flow.add(shape.balanced(shallow_images(real, shape)), :shape(i))
+  if not shapes.is_empty() { flow.add_shapes(shapes) }
+  if shapes.size > 1 { flow.refit(shapes) }
+
+  if not air.layout.lone.is_empty() {
+    flow.add_circles(air.layout.lone)
+    flow.refit(shapes)
   }
 
-  // Each obstacle turns aside the air as those before it have left it, or one inside a ring would
-  // stir it with a breeze that isn't there. A shape is then fitted again to those that came after.
-  first_barrier = flow.vortices.size
-  for i, shape in shapes {
-    flow.add(shape.barrier(flow.velocities_round(shape)), :shape(i))
-  }
-
-  if shapes.size > 1 { flow.refit(first_barrier) }
-
-  met = copy flow.vortices
-  for i, obstacle in air.layout.lone {
-    (series, shallow) = reflect(air.wind(obstacle), met, obstacle)
-    flow.series.push(series)
-    flow.add(shallow, :lone(i))
-  }
-
-  if not air.layout.lone.is_empty() { flow.refit(first_barrier) }
   flow
 }
 
-fn Flow.add(edit self, vortices: [Vortex], owner: Owner) {
-  @vortices.extend(vortices)
-  @owners.grow_by(vortices.size, owner)
+fn Flow.add(edit self, vortices: [Vortex], role: Role) {
+  for vortex in vortices { @members.push(Member { vortex, role }) }
+}
+
+// Adds the images of the whirlpools in each shape, and then the barriers. The flow has nothing but
+// the whirlpools so far.
+fn Flow.add_shapes(edit self, shapes: [Frozen<Shape>]) {
+  whirlpools = @members.map(member => member.vortex)
+  for i, shape in shapes {
+    @add(shape.balanced(shallow_images(whirlpools, shape)), :image(:shape(i)))
+  }
+
+  for i, shape in shapes {
+    @add(shape.barrier(@velocities_round(shape)), :barrier(:shape(i)))
+  }
+}
+
+// Adds each circle's images of all that's in the flow so far. Circles don't reflect one another.
+fn Flow.add_circles(edit self, circles: [Obstacle]) {
+  met = @members.map(member => member.vortex)
+  for i, circle in circles {
+    (terms, shallow) = reflect(@air.wind(circle), met, circle)
+    @series.push(Series { owner: :lone(i), center: circle.center, radius: circle.radius, terms })
+    @add(shallow, :image(:lone(i)))
+  }
+}
+
+// Adds to each shape's barrier what it takes to stop the air that still crosses its outline.
+fn Flow.refit(edit self, shapes: [Frozen<Shape>]) {
+  for i, shape in shapes {
+    more = shape.barrier(@velocities_round(shape))
+    var done = 0
+    for edit member in @members {
+      if member.role != :barrier(:shape(i)) { continue }
+      member.vortex.swirl += more[done].swirl
+      done += 1
+    }
+  }
 }
 
 // The flow that's left when these obstacles add nothing to it.
 fn Flow.without(self, ignored: [Owner]) -> Flow {
-  var rest = Flow { air: @air, vortices: [], owners: [], series: [] }
-  for i, owner in @owners {
-    if owner is some(obstacle) and ignored.has(obstacle) { continue }
-    rest.vortices.push(@vortices[i])
-    rest.owners.push(owner)
-  }
-
-  for i, series in @series {
-    if not ignored.has(:lone(i)) { rest.series.push(series) }
-  }
-
-  rest
-}
-
-// Adds to each shape's barrier what it takes to stop the air that still crosses its outline. The
-// barriers lie one after another in the vortices, from this index.
-fn Flow.refit(edit self, first_barrier: Int) {
-  var at = first_barrier
-  for shape in copy @air.layout.shapes {
-    for more in shape.barrier(@velocities_round(shape)) {
-      @vortices[at].swirl += more.swirl
-      at += 1
-    }
+  Flow {
+    air: @air,
+    members: @members.filter(member => not member.belongs_to_any(ignored)),
+    series: @series.filter(series => not ignored.has(series.owner)),
   }
 }
 
@@ -129,9 +142,9 @@ pub fn Flow.velocities_round(self, shape: Shape) -> List<Vec> {
 }
 
 // A fit is too coarse for a whirlpool that's close, so that has an image in each rim that it faces.
-fn shallow_images(real: [Vortex], shape: Shape) -> List<Vortex> {
+fn shallow_images(whirlpools: [Vortex], shape: Shape) -> List<Vortex> {
   var images = List<Vortex>()
-  for vortex in real {
+  for vortex in whirlpools {
     for circle in shape.circles {
       mirrored = image(vortex, circle)
       offset = mirrored.center - circle.center
@@ -146,8 +159,8 @@ fn shallow_images(real: [Vortex], shape: Shape) -> List<Vortex> {
   images
 }
 
-// Returns an obstacle's series, and the images that are too near its rim for that.
-fn reflect(wind: Vec, met: [Vortex], obstacle: Obstacle) -> (Series, List<Vortex>) {
+// Returns the terms of an obstacle's series, and the images that are too near its rim for that.
+fn reflect(wind: Vec, met: [Vortex], obstacle: Obstacle) -> (Terms, List<Vortex>) {
   var terms = [Vec.zero(); term_count], shallow = List<Vortex>()
   terms[1] = -conjugate(wind)
   for vortex in met {
@@ -167,24 +180,21 @@ fn reflect(wind: Vec, met: [Vortex], obstacle: Obstacle) -> (Series, List<Vortex
     }
   }
 
-  (Series { center: obstacle.center, radius: obstacle.radius, terms }, shallow)
+  (terms, shallow)
 }
 
 fn conjugate(vector: Vec) -> Vec { vec2(vector.x, -vector.y) }
 
-// A whirlpool's soft core puts its image a little deeper than the usual inverse point. The image
-// needs no core, but has a tiny one so that rounding can't make it infinite on the rim.
+// A whirlpool's soft core puts its image a little deeper than the usual inverse point. That core,
+// scaled down as the distance is, stands for the image's depth.
 fn image(vortex: Vortex, obstacle: Obstacle) -> Vortex {
   offset = vortex.center - obstacle.center
   (distance, radius) = (offset.length(), obstacle.radius)
   near = ((distance - radius) * (distance - radius) + vortex.radius_squared).sqrt()
   far = ((distance + radius) * (distance + radius) + vortex.radius_squared).sqrt()
   scale = 2.0 * radius / (near + far)
-  Vortex {
-    center: obstacle.center + offset * (scale * scale),
-    swirl: -vortex.swirl,
-    radius_squared: vortex.radius_squared * scale * scale * 1e-8,
-  }
+  center = obstacle.center + offset * (scale * scale)
+  point_vortex(center, -vortex.swirl, vortex.radius_squared * scale * scale)
 }
 
 // Inside an obstacle, the velocity is that at its rim, less any part that leads further in. So a
@@ -219,14 +229,14 @@ pub simd fn Flow.velocities_in_the_open(self, positions: [Vec]) -> List<Vec> {
     }
 
     var u = [@air.breeze.x; lanes], v = [@air.breeze.y; lanes]
-    for i in 0..@vortices.size / 2 {
-      add_vortices(@vortices[2 * i], @vortices[2 * i + 1], x, y, edit u, edit v)
+    for i in 0..@members.size / 2 {
+      add_vortices(@members[2 * i].vortex, @members[2 * i + 1].vortex, x, y, edit u, edit v)
     }
 
     // An odd one gets a partner that does nothing.
-    if @vortices.size % 2 == 1 {
-      idle = Vortex { ..@vortices[0], swirl: 0.0 }
-      add_vortices(@vortices[@vortices.size - 1], idle, x, y, edit u, edit v)
+    if @members.size % 2 == 1 {
+      idle = Vortex { ..@members[0].vortex, swirl: 0.0 }
+      add_vortices(@members[@members.size - 1].vortex, idle, x, y, edit u, edit v)
     }
 
     for series in @series { add_series(series, x, y, edit u, edit v) }

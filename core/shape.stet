@@ -59,11 +59,11 @@ pub fn Shape.new(circles: [Obstacle]) -> Shape {
 fn vortex_under(piece: Arc, outline: Outline) -> Vortex {
   size = outline.piece_size(piece.circle, (piece.start + piece.end) / 2.0)
   depth = min(depth_in_pieces * size, deepest) * piece.circle.radius
-  point_vortex(piece.position(0.5) - piece.outward(0.5) * depth, depth, depth)
+  point_vortex(piece.position(0.5) - piece.outward(0.5) * depth, depth, depth * depth)
 }
 
 fn balance(vortices: [Vortex], hub: Obstacle) -> Vortex {
-  point_vortex(hub.center, -vortices.sum(vortex => vortex.swirl), hub.radius)
+  point_vortex(hub.center, -vortices.sum(vortex => vortex.swirl), hub.radius * hub.radius)
 }
 
 pub fn Shape.velocity(self) -> Vec { @hub.velocity }

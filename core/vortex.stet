@@ -6,8 +6,8 @@ pub data Vortex { center: Vec, swirl: F64, radius_squared: F64 }
 
 // One that lies at some depth inside an obstacle needs no core. It has a tiny one, so that rounding
 // can't make it infinite on the rim.
-pub fn point_vortex(center: Vec, swirl: F64, depth: F64) -> Vortex {
-  Vortex { center, swirl, radius_squared: depth * depth * 1e-8 }
+pub fn point_vortex(center: Vec, swirl: F64, depth_squared: F64) -> Vortex {
+  Vortex { center, swirl, radius_squared: depth_squared * 1e-8 }
 }
 
 pub fn Vortex.velocity_at(self, position: Vec) -> Vec {
