@@ -68,8 +68,9 @@ pub fn Flow.new(air: Air, whirlpools: [Whirlpool]) -> Flow {
   if not shapes.is_empty() { flow.add_shapes(shapes) }
   if shapes.size > 1 { flow.refit(shapes) }
 
-  if not air.layout.lone.is_empty() {
-    flow.add_circles(air.layout.lone)
+  circles = air.layout.unfitted()
+  if not circles.is_empty() {
+    flow.add_circles(circles)
     flow.refit(shapes)
   }
 
@@ -98,8 +99,8 @@ fn Flow.add_circles(edit self, circles: [Obstacle]) {
   met = @members.map(member => member.vortex)
   for i, circle in circles {
     (terms, shallow) = reflect(@air.wind(circle), met, circle)
-    @series.push(Series { owner: :lone(i), center: circle.center, radius: circle.radius, terms })
-    @add(shallow, :image(:lone(i)))
+    @series.push(Series { owner: :circle(i), center: circle.center, radius: circle.radius, terms })
+    @add(shallow, :image(:circle(i)))
   }
 }
 
@@ -202,11 +203,13 @@ fn image(vortex: Vortex, obstacle: Obstacle) -> Vortex {
 pub fn Flow.velocities(self, positions: [Vec]) -> List<Vec> {
   clear = positions.map(position => outside(@air.layout.obstacles, position))
   var velocities = @velocities_in_the_open(clear)
+  if clear == positions { return velocities }
+
+  circles = @air.layout.shown()
   for i, position in positions {
     if clear[i] == position { continue }
     outward = (clear[i] - position).normalize_or_zero()
-    rim = @air.layout.circles.min_by(circle => circle.distance_to(clear[i]))
-      else panic("one covers it")
+    rim = circles.min_by(circle => circle.distance_to(clear[i])) else panic("one covers it")
     velocities[i] -= outward * min((velocities[i] - rim.velocity).dot(outward), 0.0)
   }
 

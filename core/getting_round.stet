@@ -9,7 +9,8 @@
 // 3. A segment can lie across the circle, though both its ends are clear. `detour` gives it a point
 //    on the rim.
 //
-// So the first is part of moving the points, and the other two are part of splitting segments.
+// So the first is part of moving the points, and the other two are part of splitting segments. The
+// circles of a shape that's too large to fit count as lone here, as they do in the flow.
 import ./lines { shortest_length }
 import ./motion { Motion }
 import ./obstacles { Obstacle, is_outside, outside }
@@ -67,7 +68,7 @@ pub fn carry_smoke(motion: Motion, starts: [Vec]) -> List<Vec> {
 
 // A circle that has no wind has no front, and isn't a target.
 fn targets_of(motion: Motion) -> List<Target> {
-  motion.lone_circles_at_end().filter_map(circle => {
+  motion.unfitted_at_end().filter_map(circle => {
     wind = motion.wind(circle)
     Target {
       circle: circle.after(-motion.seconds),
@@ -118,7 +119,7 @@ pub type LoneCircles {
 }
 
 pub fn LoneCircles.new(motion: Motion, spacing: F64) -> LoneCircles {
-  circles = copy motion.lone_circles_at_end()
+  circles = motion.unfitted_at_end()
   shortest_crossing = circles.map(circle => circle.radius / 2.0).min() else F64.infinity()
   LoneCircles { motion, circles, spacing, shortest_crossing }
 }

@@ -7,19 +7,19 @@ import ./shape { Shape }
 pub type Layout {
   // In the caller's order. Things are kept out of all of these.
   pub readonly obstacles: List<Obstacle>,
-  // Those that the air meets, so none is repeated or lies inside another.
-  pub readonly circles: List<Obstacle>,
-  // Those circles, with the ones that are joined put together, by their places in `obstacles`.
+  // The circles that the air meets, with those that are joined put together, by their places in
+  // `obstacles`. One that's repeated, or lies inside another, is hidden, and is in none of these.
   pub readonly bodies: List<List<Size>>,
-  // Each circle either bends the air by itself, or is part of a shape. Shapes are large, and each
-  // substep copies the layout, so they're shared.
-  pub readonly lone: List<Obstacle>,
+  // A shape for each body that's fitted. Shapes are large, and each substep copies the layout, so
+  // they're shared.
   pub readonly shapes: List<Frozen<Shape>>,
 }
 
-// The time to fit a shape grows with the cube of its circles. If it has more than this many, each
-// bends the air as if it were alone.
+// The time to fit a shape grows with the cube of its circles.
 const most_in_shape = 32
+
+// A lone circle needs no fit, and a body of too many gets none.
+fn is_fitted(body: [Size]) -> Bool { 2 <= body.size <= most_in_shape }
 
 // Any of the known shapes that's still there is used again, so moving one obstacle costs the rest
 // nothing.
@@ -27,23 +27,36 @@ pub fn Layout.new(obstacles: [Obstacle], known: [Frozen<Shape>] = []) -> Layout 
   claim identical(result.obstacles, obstacles)
 
   shown = places_shown(obstacles)
-  circles = shown.map(place => obstacles[place])
-  bodies = groups(circles).map(group => group.map(i => shown[i]))
-  var lone = List<Obstacle>(), shapes = List<Frozen<Shape>>()
+  bodies = groups(shown.map(place => obstacles[place])).map(group => group.map(i => shown[i]))
+  var shapes = List<Frozen<Shape>>()
   for body in bodies {
-    group = body.map(place => obstacles[place])
-    if 2 <= group.size <= most_in_shape {
-      members = group.sorted_by(leftmost)
-      shapes.push(
-        known.first_where(shape => shape.circles == members) else Frozen.of(Shape(members))
-      )
-    } else {
-      lone.extend(group)
-    }
+    if not is_fitted(body) { continue }
+    members = body.map(place => obstacles[place]).sorted_by(leftmost)
+    shapes.push(known.first_where(shape => shape.circles == members) else Frozen.of(Shape(members)))
   }
 
   shapes.sort_by(shape => leftmost(shape.circles[0]))
-  Layout { obstacles, circles, bodies, lone, shapes }
+  Layout { obstacles, bodies, shapes }
+}
+
+// The circles that aren't hidden, in the caller's order.
+pub fn Layout.shown(self) -> List<Obstacle> {
+  var places = List<Size>()
+  for body in @bodies { places.extend(body) }
+  places.sort()
+  places.map(place => @obstacles[place])
+}
+
+// The circles that each bend the air as if they were alone. They are the lone circles, and all
+// those of a body that's too large to fit.
+pub fn Layout.unfitted(self) -> List<Obstacle> {
+  var circles = List<Obstacle>()
+  for body in @bodies {
+    if is_fitted(body) { continue }
+    for place in body { circles.push(@obstacles[place]) }
+  }
+
+  circles
 }
 
 // Whether these are the same circles as `before`, apart from their centers. If they were all
@@ -72,21 +85,19 @@ pub fn Layout.after(self, seconds: F64) -> Layout {
 
   Layout {
     obstacles: @obstacles.map(circle => circle.after(seconds)),
-    circles: @circles.map(circle => circle.after(seconds)),
     bodies: @bodies,
-    lone: @lone.map(circle => circle.after(seconds)),
     shapes: shapes.sorted_by(shape => leftmost(shape.circles[0])),
   }
 }
 
-// A lone circle or a shape, by its index in the layout.
-pub type Owner = lone(Int) | shape(Int)
+// A circle or a shape, by its index in `unfitted()` or in `shapes`.
+pub type Owner = circle(Int) | shape(Int)
 
 // The obstacles that overlap a shape, but have another velocity.
 pub fn Layout.passing_through(self, shape: Shape) -> List<Owner> {
   var passing = List<Owner>()
-  for i, circle in @lone {
-    if shape.is_crossed_by(circle) { passing.push(:lone(i)) }
+  for i, circle in @unfitted() {
+    if shape.is_crossed_by(circle) { passing.push(:circle(i)) }
   }
 
   for i, other in @shapes {

@@ -29,7 +29,7 @@ pub fn Motion.new(air: Air, whirlpools: [Whirlpool], seconds: F64) -> Motion {
 
 pub fn Motion.obstacles_at_start(self) -> [Obstacle] { @at_start.air.layout.obstacles }
 pub fn Motion.obstacles_at_end(self) -> [Obstacle] { @at_end.layout.obstacles }
-pub fn Motion.lone_circles_at_end(self) -> [Obstacle] { @at_end.layout.lone }
+pub fn Motion.unfitted_at_end(self) -> List<Obstacle> { @at_end.layout.unfitted() }
 
 // The breeze, as a circle feels it. That's the same all through the motion.
 pub fn Motion.wind(self, circle: Obstacle) -> Vec { @at_end.wind(circle) }
@@ -65,9 +65,9 @@ pub fn longest_accurate_seconds(air: Air, whirlpools: [Whirlpool]) -> F64 {
 
   // An obstacle has to be followed round in the wind that there would be without it.
   open_air = Flow(Air { ..air, layout: Layout([]) }, whirlpools)
-  for i, velocity in open_air.velocities(air.layout.circles.map(obstacle => obstacle.center)) {
-    circle = air.layout.circles[i]
-    fastest = max(fastest, (velocity - circle.velocity).length() / circle.radius)
+  circles = air.layout.shown()
+  for i, velocity in open_air.velocities(circles.map(circle => circle.center)) {
+    fastest = max(fastest, (velocity - circles[i].velocity).length() / circles[i].radius)
   }
 
   // Air passes a lone circle at twice that wind, but can pass the end of a shape far faster.

@@ -23,7 +23,7 @@ test "a huge circle needs few pieces, however tiny the one on its rim" {
 type Circles = List<(i8, i8, u8)> where it.size <= 6
 
 test "a place on a rim is on one piece if it's bare, and on none if it's covered" (spots: Circles) {
-  circles = Layout(spots.map(((x, y, radius)) => circle(F64(x), F64(y), F64(radius) + 1.0))).circles
+  circles = Layout(spots.map(((x, y, radius)) => circle(F64(x), F64(y), F64(radius) + 1.0))).shown()
   pieces = Outline(circles).pieces()
   for each in circles {
     for n in 0..40 {
