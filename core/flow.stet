@@ -45,53 +45,52 @@ data Series { owner: Owner, center: Vec, radius: F64, terms: Terms }
 
 type Terms = [Vec; term_count]
 
-// Why a vortex is in the flow. A barrier is the row under a shape's outline, which is fitted.
-type Role = whirlpool | image(Owner) | barrier(Owner)
+// A vortex of the flow, with the obstacle that it belongs to. A whirlpool belongs to none.
+data Member { vortex: Vortex, owner: Owner? = none }
 
-data Member { vortex: Vortex, role: Role }
-
-fn Member.belongs_to_any(self, owners: [Owner]) -> Bool {
-  match @role {
-    :whirlpool => false
-    :image(owner) | :barrier(owner) => owners.has(owner)
-  }
-}
+// The vortices that are fitted to a shape, by the index of the first among the flow's members.
+type Barrier { shape: Frozen<Shape>, first: Size }
 
 pub type Flow { pub readonly air: Air, members: List<Member>, series: List<Series> }
 
 // Each obstacle turns aside the air as those before it have left it, or one inside a ring would
 // stir it with a breeze that isn't there. A shape is then fitted again to those that came after.
 pub fn Flow.new(air: Air, whirlpools: [Whirlpool]) -> Flow {
-  members = whirlpools.map(whirlpool => Member { vortex: air.vortex(whirlpool), role: :whirlpool })
+  members = whirlpools.map(whirlpool => Member { vortex: air.vortex(whirlpool) })
   var flow = Flow { air, members, series: [] }
-  shapes = air.layout.shapes
-  if not shapes.is_empty() { flow.add_shapes(shapes) }
-  if shapes.size > 1 { flow.refit(shapes) }
+  barriers = flow.add_shapes(air.layout.shapes)
+  if barriers.size > 1 { flow.refit(barriers) }
 
   circles = air.layout.unfitted()
   if not circles.is_empty() {
     flow.add_circles(circles)
-    flow.refit(shapes)
+    flow.refit(barriers)
   }
 
   flow
 }
 
-fn Flow.add(edit self, vortices: [Vortex], role: Role) {
-  for vortex in vortices { @members.push(Member { vortex, role }) }
+fn Flow.add(edit self, vortices: [Vortex], owner: Owner) {
+  for vortex in vortices { @members.push(Member { vortex, owner }) }
 }
 
-// Adds the images of the whirlpools in each shape, and then the barriers. The flow has nothing but
-// the whirlpools so far.
-fn Flow.add_shapes(edit self, shapes: [Frozen<Shape>]) {
+// Adds each shape's images of the whirlpools, which are all that the flow has so far. Then adds
+// each one's barrier, and returns those.
+fn Flow.add_shapes(edit self, shapes: [Frozen<Shape>]) -> List<Barrier> {
+  if shapes.is_empty() { return [] }
+
   whirlpools = @members.map(member => member.vortex)
   for i, shape in shapes {
-    @add(shape.balanced(shallow_images(whirlpools, shape)), :image(:shape(i)))
+    @add(shape.balanced(shallow_images(whirlpools, shape)), :shape(i))
   }
 
+  var barriers = List<Barrier>()
   for i, shape in shapes {
-    @add(shape.barrier(@velocities_round(shape)), :barrier(:shape(i)))
+    barriers.push(Barrier { shape, first: @members.size })
+    @add(shape.barrier(@velocities_round(shape)), :shape(i))
   }
+
+  barriers
 }
 
 // Adds each circle's images of all that's in the flow so far. Circles don't reflect one another.
@@ -100,19 +99,15 @@ fn Flow.add_circles(edit self, circles: [Obstacle]) {
   for i, circle in circles {
     (terms, shallow) = reflect(@air.wind(circle), met, circle)
     @series.push(Series { owner: :circle(i), center: circle.center, radius: circle.radius, terms })
-    @add(shallow, :image(:circle(i)))
+    @add(shallow, :circle(i))
   }
 }
 
 // Adds to each shape's barrier what it takes to stop the air that still crosses its outline.
-fn Flow.refit(edit self, shapes: [Frozen<Shape>]) {
-  for i, shape in shapes {
-    more = shape.barrier(@velocities_round(shape))
-    var done = 0
-    for edit member in @members {
-      if member.role != :barrier(:shape(i)) { continue }
-      member.vortex.swirl += more[done].swirl
-      done += 1
+fn Flow.refit(edit self, barriers: [Barrier]) {
+  for barrier in barriers {
+    for i, more in barrier.shape.barrier(@velocities_round(barrier.shape)) {
+      @members[barrier.first + i].vortex.swirl += more.swirl
     }
   }
 }
@@ -121,7 +116,7 @@ fn Flow.refit(edit self, shapes: [Frozen<Shape>]) {
 fn Flow.without(self, ignored: [Owner]) -> Flow {
   Flow {
     air: @air,
-    members: @members.filter(member => not member.belongs_to_any(ignored)),
+    members: @members.filter(member => not (member.owner is some(owner) and ignored.has(owner))),
     series: @series.filter(series => not ignored.has(series.owner)),
   }
 }
