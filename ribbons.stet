@@ -141,7 +141,7 @@ pub type Scene {
     if @sources.has(id) { id_number(id) < @ids_given }
   }
   claim are_outside(@air.layout.obstacles, @smoke.nodes)
-  claim every whirlpool in @pools.list { is_outside(@air.layout.obstacles, whirlpool.position) }
+  claim every whirlpool in @pools.list() { is_outside(@air.layout.obstacles, whirlpool.position) }
   claim every pub method {
     if fails { identical(self, old self) }
   }
@@ -156,7 +156,7 @@ pub type Scene {
   claim every pub method except [step, set_obstacles] { identical(@wakes, old @wakes) }
   // Only a step, or adding or removing whirlpools, changes a strength.
   claim every pub method except [add_whirlpool, retain_whirlpools, step] {
-    strengths(@pools.list) == strengths(old @pools.list)
+    strengths(@pools.list()) == strengths(old @pools.list())
   }
   // An eddy that's owed is only ever paid, by a step, and never forgotten.
   claim every pub method except [step] { @wakes.owed() == (old @wakes).owed() }
@@ -207,7 +207,7 @@ pub fn Scene.set_obstacles(edit self, circles: [Obstacle]) fails Problem {
 
   claim if succeeds { identical(@air.layout.obstacles, circles) }
   claim if succeeds { @smoke.is_pushed_from(old @smoke.nodes, circles) }
-  claim if succeeds { @pools.are_pushed_from(old @pools.list, circles) }
+  claim if succeeds { @pools.are_pushed_from(old @pools.list(), circles) }
   claim if succeeds { @wakes.carry_on_from(old @wakes, circles.size) }
 
   if not circles.all(circle => is_in_range(circle.center)) { fail :bad_position }
@@ -295,9 +295,9 @@ pub fn Scene.add_line(edit self, path: [Vec], ink: F64) -> ignorable SourceId fa
 }
 
 pub fn Scene.whirlpools(self) -> [Whirlpool] {
-  claim result.size <= @settings.max_whirlpools and identical(result, @pools.list)
+  claim result.size <= @settings.max_whirlpools and identical(result, @pools.list())
 
-  @pools.list
+  @pools.list()
 }
 
 // Adds a whirlpool. If that goes over the budget, two that spin the same way are merged.
@@ -377,7 +377,7 @@ pub fn Scene.step(edit self, seconds: F64) -> ignorable List<Ribbon> fails Probl
 fn Scene.substep_count(self, seconds: F64) -> Int {
   claim result >= 0
 
-  accurate = longest_accurate_seconds(@air, @pools.list)
+  accurate = longest_accurate_seconds(@air, @pools.list())
   longest = accurate.clamp(@settings.shortest_substep, @settings.longest_substep)
   (seconds / longest).ceil().to_int(0) else panic("the ranges allow at most 1e18 substeps")
 }
@@ -389,9 +389,9 @@ spec data StepLog { trims: List<Trim>, eddies: List<Whirlpool> }
 // die away. The eddies cancel, apart from those whose opposites were owed before, or are now.
 spec fn Scene.is_stirred_from(self, before: Scene, eddies: [Whirlpool]) -> Bool {
   positive_lost =
-    positive_total(before.pools.list) + positive_total(eddies) - positive_total(@pools.list)
+    positive_total(before.pools.list()) + positive_total(eddies) - positive_total(@pools.list())
   negative_lost =
-    negative_total(before.pools.list) + negative_total(eddies) - negative_total(@pools.list)
+    negative_total(before.pools.list()) + negative_total(eddies) - negative_total(@pools.list())
   negative_lost <= 0 <= positive_lost
     and (if @settings.half_life == F64.infinity() { positive_lost == 0 and negative_lost == 0 })
     and (if @settings.wake == 0.0 { eddies.is_empty() })
@@ -403,7 +403,7 @@ fn Scene.take_substeps(edit self, count: Int, seconds: F64) -> ProofOnly<StepLog
   claim @smoke.comes_from(old @smoke.nodes, result.trims, specks_given(@sources, seconds))
   claim @is_stirred_from(old self, result.eddies)
   claim @air.layout.has_traveled_from(old @air.layout) and identical(@air.breeze, old @air.breeze)
-  claim if @settings.keeps_strengths() { strengths(@pools.list) == strengths(old @pools.list) }
+  claim if @settings.keeps_strengths() { strengths(@pools.list()) == strengths(old @pools.list()) }
 
   spec var trims = List<Trim>()
   spec var eddies = List<Whirlpool>()
@@ -415,15 +415,15 @@ fn Scene.take_substeps(edit self, count: Int, seconds: F64) -> ProofOnly<StepLog
 
     invariant @is_stirred_from(old self, eddies)
     invariant if @settings.keeps_strengths() {
-      strengths(@pools.list) == strengths(old @pools.list)
+      strengths(@pools.list()) == strengths(old @pools.list())
     }
 
     invariant @air.layout.has_traveled_from(old @air.layout)
-    invariant every whirlpool in @pools.list {
+    invariant every whirlpool in @pools.list() {
       is_outside(@air.layout.obstacles, whirlpool.position)
     }
 
-    motion = Motion(@air, @pools.list, seconds)
+    motion = Motion(@air, @pools.list(), seconds)
     @air = motion.at_end
     @pools.move_to(motion.carry(@pools.positions()))
     trim = @smoke.advance(motion, @sources, count - done)
@@ -452,5 +452,5 @@ pub fn Scene.flow_at_each(self, positions: [Vec]) -> List<Vec> fails Problem {
   claim succeeds == every position in positions { is_valid_vector(position) }
 
   if not positions.all(is_in_range) { fail :bad_position }
-  Flow(@air, @pools.list).velocities(positions)
+  Flow(@air, @pools.list()).velocities(positions)
 }

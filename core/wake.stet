@@ -109,10 +109,10 @@ pub fn Wakes.shed(
   edit pools: Whirlpools,
   smoke: Rectangle?,
 ) -> ProofOnly<List<Whirlpool>> {
-  claim positive_total(pools.list) == positive_total(old pools.list) + positive_total(result)
-  claim negative_total(pools.list) == negative_total(old pools.list) + negative_total(result)
+  claim positive_total(pools.list()) == positive_total(old pools.list()) + positive_total(result)
+  claim negative_total(pools.list()) == negative_total(old pools.list()) + negative_total(result)
   claim positive_total(result) + negative_total(result) == (old self).owed() - @owed()
-  claim every whirlpool in pools.list { is_outside(air.layout.obstacles, whirlpool.position) }
+  claim every whirlpool in pools.list() { is_outside(air.layout.obstacles, whirlpool.position) }
 
   spec var eddies = List<Whirlpool>()
   for body in air.layout.bodies {

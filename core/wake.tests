@@ -17,9 +17,9 @@ fn Rig.set(edit self, circles: [Obstacle]) {
 
 // Takes one substep, and returns the strengths that were shed in it.
 fn Rig.substep(edit self, seconds: F64) -> List<Int> {
-  before = @pools.list.size
+  before = @pools.list().size
   _ = @wakes.shed(1.0, @air, seconds, edit @pools, none)
-  @pools.list[before..].map(eddy => eddy.strength)
+  @pools.list()[before..].map(eddy => eddy.strength)
 }
 
 // In the rig's breeze, it sheds every 2 seconds.
@@ -110,13 +110,13 @@ test "a shape goes by its first circle that isn't hidden, and the others keep th
 
 test "a shape of more circles than can be fitted still sheds as one" {
   var rig = rig_of(List.filled_by(33, i => circle(F64(i), 0.0, 20.0)))
-  expect rig.substep(2.0) == [-4000] and rig.pools.list[0].position == vec2(72.0, 10.0)
+  expect rig.substep(2.0) == [-4000] and rig.pools.list()[0].position == vec2(72.0, 10.0)
 }
 
 test "an eddy whose place is covered is pushed out" {
   var rig = rig_of([ball, Obstacle { ..circle(40.0, 8.0, 6.0), velocity: vec2(50.0, 0.0) }])
   expect rig.substep(2.0) == [-4000]
-  expect (rig.pools.list[0].position - vec2(40.0, 14.0)).length() < 1e-6
+  expect (rig.pools.list()[0].position - vec2(40.0, 14.0)).length() < 1e-6
 }
 
 // Each circle's center is within the one before.
@@ -146,14 +146,14 @@ test "eddies are born where a survey of the rims puts them, in any wind" (
     (left, right) = (furthest(rims, across), -furthest(rims, -across))
     half_width = (left - right) / 2.0
     aside = (left + right) / 2.0 + if turn == 0 { half_width / 2.0 } else { -half_width / 2.0 }
-    eddy = rig.pools.list[turn]
+    eddy = rig.pools.list()[turn]
     expect (eddy.position - along * (furthest(rims, along) + half_width) - across * aside).length()
       < 0.01
     expect eddy.radius.is_near(half_width / 2.0, 0.01)
     if turn == 0 { expect F64(strength).is_near(-4.0 * 30.0 * half_width, 0.6) }
   }
 
-  expect rig.pools.list[0].strength == -rig.pools.list[1].strength
+  expect rig.pools.list()[0].strength == -rig.pools.list()[1].strength
 }
 
 fn furthest(places: [Vec], toward: Vec) -> F64 {

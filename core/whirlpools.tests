@@ -7,7 +7,7 @@ fn at(x: F64, strength: Int) -> Whirlpool {
 fn after_adding(budget: WhirlpoolBudget, added: [Whirlpool]) -> List<Whirlpool> {
   var whirlpools = Whirlpools(budget)
   for whirlpool in added { whirlpools.add(whirlpool, none) }
-  whirlpools.list
+  whirlpools.list()
 }
 
 test "a merged whirlpool is at the center of strength, and covers both" {
@@ -55,7 +55,7 @@ test "a pair that's twice as far from the smoke may be up to the root of 8 times
     whirlpools.add(whirlpool, Rectangle { low: vec2(-50.0, -50.0), high: vec2(0.0, 50.0) })
   }
 
-  expect whirlpools.list.map(each => each.strength) == expected
+  expect whirlpools.list().map(each => each.strength) == expected
 }
 
 // Two of one spin, of any sizes, whose centers are within the smaller one's radius.
@@ -120,11 +120,11 @@ test "a merged whirlpool dies away from the sum, however each of the two was rou
   whirlpools.weaken(0.4 + F64(share) / 500.0)
   whirlpools.add(at(0.0, -sign * 1_000_000), none)
 
-  var curve = F64(whirlpools.list[0].strength)
+  var curve = F64(whirlpools.list()[0].strength)
   for _ in 0..100 {
     whirlpools.weaken(0.95)
     curve *= 0.95
-    left = whirlpools.list.sum(each => max(each.strength * sign, 0)) * sign
+    left = whirlpools.list().sum(each => max(each.strength * sign, 0)) * sign
     expect F64(left).is_near(curve, 1.0) and (left == 0 or curve.abs() >= 0.5)
   }
 }
@@ -138,7 +138,7 @@ test "a whirlpool that merges in every substep still dies away" {
     curve = curve * 0.9998 + 1.0
   }
 
-  expect F64(whirlpools.list[0].strength).is_near(curve, 1.0)
+  expect F64(whirlpools.list()[0].strength).is_near(curve, 1.0)
 }
 
 test "removing one whirlpool leaves the others on their own curves" {
@@ -147,7 +147,7 @@ test "removing one whirlpool leaves the others on their own curves" {
   whirlpools.weaken(0.96)
   whirlpools.retain(each => each.strength > 0)
   whirlpools.weaken(0.96)
-  expect whirlpools.list.map(each => each.strength) == [737, 9]
+  expect whirlpools.list().map(each => each.strength) == [737, 9]
 }
 
 test "a strength at the end of an Int's range gets no stronger by rounding" {
@@ -155,5 +155,5 @@ test "a strength at the end of an Int's range gets no stronger by rounding" {
   var whirlpools = Whirlpools(2)
   whirlpools.add(at(0.0, strength), none)
   whirlpools.weaken(1.0)
-  expect whirlpools.list == [at(0.0, strength)]
+  expect whirlpools.list() == [at(0.0, strength)]
 }
