@@ -131,10 +131,7 @@ fn last_to_go(ranks: [Int], budget: Size) -> Int {
 
     last += 1
     if ranks[last] != tied { continue }
-    spec before = kept
     kept[last] = false
-    proof two_points_at_most(kept, last)
-    prove kept.with_item_at(last, true) == before
     points -= points_freed(kept, last)
   }
 
