@@ -10,7 +10,8 @@
 5. No segment is dropped while one that's more than a thousandth fainter stays, and visible smoke
    only goes to meet the budget.
 6. No point of smoke and no whirlpool is ever inside an obstacle, however obstacles move.
-7. A bad number is refused and changes nothing. There's never a NaN to draw, however the circles lie.
+7. A bad number is refused and changes nothing. There's never a NaN to draw, however the circles
+   lie.
 8. Stirring never winds the air up: at birth, an obstacle's eddies cancel exactly, two by two.
    That's so even if it's taken away between the two, and another is later put in its place.
 9. Laying a line takes no time, so nothing drifts or ages.
@@ -29,14 +30,10 @@
   sum of the rounded ones.
 - A whirlpool has died away once its unrounded strength is under two thirds, so that a merged one is
   gone in time too.
-- A whirlpool that a ring shuts in is still felt outside it.
-- A whirlpool that turns too fast for `shortest_substep` throws the smoke out of its core.
-- A step chooses its substeps from how things are when it starts, and not from the eddies that it
-  sheds. So a step of many seconds can be less accurate than the same time in frames.
 
 ### Splitting, fading and dropping
 - A segment is halved at most once in a substep, so one that's stretched very fast can briefly be
-  longer than `spacing`. A curved one is split sooner, down to a quarter of `spacing`. Two points
+  longer than `spacing`. A curved one is split down to a quarter of `spacing`. Two points
   that are within a thousandth of `spacing` of each other don't make a curve.
 - The new point is on the curve, but at most a quarter of `spacing` from the segment. Just in front
   of a lone circle it's nearer still, so that it goes round on the same side as its neighbors.
@@ -47,8 +44,6 @@
 - The faintest segment is the one of lowest density, and not the one with the least ink.
 - Over budget, smoke counts as even if it's within 0.03% of the density at which the room runs out,
   and never beyond 0.05%. At equal ages, a source's ribbon counts as laid when it began.
-- A line with under about 3,500 billionths of ink in a segment is uneven by its odd billionths, and
-  can come out in scraps.
 - Dropping a segment from the middle of a ribbon breaks it in two, and the gap never closes. So does
   splitting a segment that's down to its last billionth of ink.
 
@@ -58,8 +53,6 @@
 - A source inside an obstacle smokes from the rim.
 - A source's line goes on through a step that's too short to give any ink. A source that gives less
   than a billionth of ink in a second counts as off.
-- Ink is rounded in each substep: 1e-7 a second comes out 20% high at 60 Hz, and as nothing at
-  240 Hz.
 - A source's or a line's id belongs to its scene. Another scene may take it for one of its own.
 - A line that's laid across an obstacle is cut and given its ink first, and then pushed aside.
 - A line with over 100,000 more segments than `max_points` loses that excess first, by the usual
@@ -72,21 +65,18 @@
 ### Obstacles
 - Circles that only touch aren't one shape. One that pokes out of another by a trillionth of the
   radius or less counts as inside it.
-- A circle can travel out of the range of positions. It goes on, but can't be set again out there.
 - Whatever an obstacle covers is pushed to the nearest place that none covers.
 - Inside an obstacle, the flow is that at the nearest rim, less any part that leads further in, as
   seen from the obstacle.
 - A segment that cuts into a lone circle by more than about a thirtieth of its radius gets a new
   point on the rim, on the nearer side, unless the air at either end is passing at over 19 radii a
   second.
-- A line that's blown slowly onto a tiny circle is caught on it and tears, as on a large one.
 - Smoke that has all but stopped at a lone circle's very front or back, as its wind has them, is
   moved on at up to a tenth of that wind's speed. Whirlpools and the sampled flow get no such help,
   and with no wind nor does smoke. If a whirlpool or another obstacle has already turned a line
   aside, it goes on that side.
 - A line that's aimed up to about 0.0014 of the radius to the negative side still takes the positive
-  one, and up to 0.005 if its source is close. One that's right on that edge, or that whirlpools
-  drape across a circle, can go both ways and tear.
+  one, and up to 0.005 if its source is close.
 
 ### Shedding
 - A shape of more than 32 circles sheds as one obstacle too.

@@ -1,48 +1,82 @@
 # ribbons
-Curling ribbons of smoke, for Stet programs. You place sources or whole lines of smoke, a breeze,
-round obstacles and small whirlpools in a plane. The whirlpools carry one another along and drag the
-smoke, whose lines gain points where they stretch or curl, and fade as they thin. Obstacles can
-move, and shed whirlpools of their own. Each step returns ribbons for you to draw.
-The package uses no ports, and the same calls always give the same smoke.
+This Stet package works out how smoke curls, for programs that draw rising incense or cream in
+coffee. You place sources of smoke, a breeze, round obstacles and small whirlpools in a plane. In
+each frame it moves everything on, and gives you the smoke as lines of points, called ribbons. The
+drawing is up to you. The package does no input or output, and the same calls always give the same
+smoke.
 
-Add it with `stet add PATH/TO/THIS/FOLDER smoke/ribbons`, and then:
+## A first program
+With this package in a folder called `ribbons`, make a program beside it:
+
+    stet new incense tool empty
+    cd incense
+    stet add ../ribbons smoke/ribbons
+
+Put this in its src/main.stet:
 
 ```stet
-import smoke/ribbons { Obstacle, Scene, Settings, Source, Whirlpool }
 import vectors { vec2 }
+import smoke/ribbons { Obstacle, Scene, Source, Whirlpool }
 
 fn main() {
-  var scene = Scene(Settings { max_points: 5000 })
+  // A stick of incense, in air that rises toward a ball.
+  var scene = Scene()
   scene.set_breeze(vec2(0.0, 50.0))
-  scene.set_obstacles([Obstacle { center: vec2(10.0, 300.0), radius: 30.0 }])
+  scene.set_obstacles([Obstacle { center: vec2(10.0, 150.0), radius: 30.0 }])
   _ = scene.add_source(Source { position: vec2(0.0, 0.0) })
+  scene.add_whirlpool(Whirlpool { position: vec2(-8.0, 20.0), strength: 4000 })
 
-  var leaf = vec2(20.0, 0.0)
-  for frame in 0..300 {
-    if frame % 40 == 0 {
-      side = if frame % 80 == 0 { 1 } else { -1 }
-      scene.add_whirlpool(Whirlpool { position: vec2(F64(side) * -8.0, 40.0), strength: side * 4000 })
-    }
-
+  for frame in 1..=180 {
     ribbons = scene.step(1.0 / 60.0)
-    leaf += scene.flow_at(leaf) / 60.0
 
-    // Draw a line through each ribbon's points, as opaque as their density.
-    if frame == 299 {
-      for ribbon in ribbons {
-        for point in ribbon.points {
-          Console.print("{point.position.x} {point.position.y} {point.age} {point.density}")
-        }
-      }
+    // Here you would draw a line through each ribbon's points. This describes them once a second.
+    if frame % 60 != 0 { continue }
+    for ribbon in ribbons {
+      tip = ribbon.points[0]
+      Console.print("{ribbon.points.size} points, and the oldest is {tip.age.to_fixed(1)} s old,")
+      (x, y) = (tip.position.x.to_fixed(1), tip.position.y.to_fixed(1))
+      Console.print("  at ({x}, {y}), with a density of {tip.density.to_fixed(2)}")
     }
   }
 }
 ```
 
-demo/main.stet draws a stick of incense, and demo/spoon.stet a spoon that stirs cream in a ring:
+Then `stet run` prints this. The line gains points as it grows and is stretched, and its tip thins
+as it passes the ball.
+
+    26 points, and the oldest is 1.0 s old,
+      at (12.5, 63.5), with a density of 0.44
+    51 points, and the oldest is 2.0 s old,
+      at (4.1, 114.9), with a density of 0.16
+    144 points, and the oldest is 3.0 s old,
+      at (0.2, 183.0), with a density of 0.06
+
+To see some smoke, run the demos from this package's own folder, and open the SVG pictures that they
+write. The first draws a stick of incense, and the second a spoon that stirs cream in a cup.
 
     stet build demo/main.stet -o tmp/demo && tmp/demo > tmp/incense.svg
     stet build demo/spoon.stet -o tmp/spoon && tmp/spoon > tmp/spoon.svg
+
+The rest of this page explains the [words](#words) and the [calls](#calls), and then gives the fine
+print. It ends with the [limits](#limits), and with [what's proved](#whats-proved) and what's only
+tested.
+
+## Words
+- A **ribbon** is an unbroken line of smoke. Its points run from its oldest smoke to its newest.
+- A **segment** is the straight piece between two neighboring points. It's split in two when it
+  grows longer than the setting `spacing`, or curls tightly.
+- **Ink** is the amount of smoke. A source gives some in each second, and each segment holds its
+  share.
+- **Density** is ink for each unit of length, so smoke thins as it's stretched. It also fades to 0
+  over the smoke's `lifetime`. It can be over 1, so a good opacity is `1 - exp(-density)`.
+- A **step** moves the scene on by the time that you give. The package cuts it into equal
+  **substeps**, which are short enough to follow the air. A frame at 60 Hz is usually one substep.
+- A **whirlpool** turns the air round it, and carries the smoke and the other whirlpools along. Its
+  strength is a whole number, whose sign is its **spin**.
+- An **obstacle** is made of circles. Circles that overlap act as one solid, which is a **shape**,
+  and one that's in no shape is a **lone circle**.
+- The **budgets** are the settings `max_points` and `max_whirlpools`. To meet them, the faintest
+  segments are dropped, and whirlpools of one spin are merged.
 
 ## Calls
 Times are in seconds. Lengths are in any unit, and the defaults suit pixels. For meters, scale
@@ -54,32 +88,30 @@ Times are in seconds. Lengths are in any unit, and the defaults suit pixels. For
 | `set_breeze(velocity)` | Sets the air's velocity, far from everything. |
 | `set_obstacles(circles)` | Replaces the obstacles, and pushes aside what they now cover. |
 | `obstacles()` | Lists them where they are now, in your order. |
-| `add_source(source)` | Returns an id, for `set_source` and `remove_source`. Its ribbons carry that id. |
+| `add_source(source)` | Adds a source. Returns an id, for `set_source` and `remove_source`. Its ribbons carry that id. |
 | `add_line(path, ink)` | Lays smoke along a list of positions, at once. Returns a new id, which its ribbons carry. |
-| `add_whirlpool(whirlpool)` | A positive strength turns x toward y. Over budget, two of one spin merge. |
+| `add_whirlpool(whirlpool)` | Adds one. A positive strength turns x toward y. Over budget, two of one spin merge. |
 | `whirlpools()`, `retain_whirlpools(keep)` | Lists them, and removes some. With a `half_life`, they also die away. |
 | `step(seconds)` | Moves everything, and returns the ribbons. `step(0.0)` only returns them. |
-| `flow_at(position)`, `flow_at_each(positions)` | The air's velocity, for leaves and sparks. |
+| `flow_at(position)`, `flow_at_each(positions)` | Returns the air's velocity, for leaves and sparks. |
 
-A ribbon's points run from its oldest smoke to its newest. Density is ink for each unit of length,
-and also fades to 0 over the smoke's `lifetime`. It can be over 1, so a good opacity is
-`1 - exp(-density)`. If your ribbons break into bright scraps, raise `max_points` or `spacing`.
+A call fails with a `Problem` if a number is a NaN or out of range, and then changes nothing.
 
+## The fine print
+### The budget of points
 Over `max_points`, the faintest segments go first. If the faintest smoke is even, to within a
 millionth, it goes in order: the oldest first, whichever ribbon it's in, and at equal ages the line
 that was laid first, from its path's start. To allow for that, a segment may go while one that's up
-to a thousandth fainter stays.
+to a thousandth fainter stays. If your ribbons break into bright scraps, raise `max_points` or
+`spacing`.
 
-A call fails with a `Problem` if a number is a NaN or out of range, and then changes nothing.
-Positions and velocities may be up to 1e9 from 0, and sizes from 1e-9 to 1e9.
-
-## Dragging a source
+### Dragging a source
 A source that you move with `set_source` travels to its new position in a straight line, at an even
 speed, through the next step that takes any time. So if you drag it evenly, it draws an even line at
 any frame rate. Only the last position that you give before that step counts. One that's new, or was
 off, starts at its new position, so turn it off for a step to make it jump.
 
-## Laying a line
+### Laying a line
 `scene.add_line([vec2(0.0, 0.0), vec2(100.0, 0.0)], 50.0)` lays a stripe with a density of 0.5. It's
 ordinary smoke of age 0, in one ribbon from the first position to the last, and `step(0.0)` shows
 it. For a ring, end the path where it began.
@@ -91,60 +123,30 @@ it. For a ring, end the path where it began.
 - The ink, from 0 to 1e9, is rounded to a billionth and spread evenly by length. With none, nothing
   is laid. With less than a billionth for each segment, the line has gaps.
 - The id is in each ribbon's `source`, but `set_source` and `remove_source` refuse it.
-- Obstacles push the line aside. Over `max_points`, the faintest segments go at once, whether they're
-  new or old, and an even line loses just its start. So a path of any length is safe: it isn't
-  refused, and the work goes by its positions and the budget.
+- Obstacles push the line aside. Over `max_points`, the faintest segments go at once, whether
+  they're new or old, and an even line loses just its start. So a path of any length is safe: it
+  isn't refused, and the work goes by its positions and the budget.
 
-## Obstacles
+### Obstacles
 Circles that overlap, directly or through others, act as one solid shape, so you can build a wall or
 a hand from up to 32 of them. The breeze doesn't reach air that a ring of them shuts in. A circle
 that's repeated, or lies inside another, is hidden: it makes no difference and doesn't count. All of
 that is only so for circles whose velocities are equal.
 
-The flow round one circle has no air crossing its rim. With several, or a shape, it's approximate.
-This is the fastest that air was measured to cross an outline, as a share of the fastest that the
-breeze and whirlpools alone would give there. It leaves out the creases: places that are nearer to
-another circle than a tenth of the smaller one's radius. The wall is seven circles of radius 20, 25
-apart, and a whirlpool has the default radius.
-
-| Scene | Air that crosses |
-|-|-:|
-| The wall, in a breeze or with a whirlpool at any distance | 1% |
-| Random shapes of up to 32 circles of radius 10 to 40, in a breeze | 2% |
-| The same, with a whirlpool 15 from the outline, 5 from it, or touching it | 4%, 5%, 9% |
-| Circles that overlap by less than a fiftieth of a radius, in a breeze | 2% |
-| The same, with a whirlpool at those three distances | 2%, 8%, 14% |
-| Radii from 2 to 200 in one shape, in a breeze | 3% |
-| The same, with a whirlpool at those three distances | 4%, 10%, 18% |
-| Two walls, with a gap of 40, 20, 10 or 2 | 8%, 13%, 28%, 160% |
-| A lone circle of radius 20, at those gaps from the wall | 2%, 7%, 22%, 110% |
-| A wall of 33 circles, each of which bends the air as if it were alone | 110% |
-
-So have neighbors overlap, or leave a radius or two between them. Smoke that would leak in slides
-along the rim, and may gather in a crease.
-
 A line that's aimed at a lone circle's center goes round it, on the side that a positive turn from
-its wind leads to. In a wind along x, that's the side of greater y. One that's aimed a hundredth of
-the radius or more to one side goes on that side. `flow_at` is still the circle's own velocity at
-the very front, so a leaf can stop there. So can a line that's aimed at the exact middle of a shape.
+its *wind* leads to. That wind is the breeze less the circle's own velocity, so in a wind along x,
+the line takes the side of greater y. A line that's aimed a hundredth of the radius or more to one
+side goes on that side. One that's laid across a lone circle, or has one set on it, gets round it
+whole within ten frames, on either side.
 
-A line that's laid across a lone circle, or has one set on it, gets round it whole within ten frames,
-on either side. Across a shape of several circles it may break, since a cup leaves no way round. The
-part that goes round is thin, so it's the first to go if the budget is full, and a wind that holds it
-against the circle's front will tear it in time. A circle that's no wider than `spacing` can still be
-crossed by smoke that blows past it at over 19 radii a second.
-
-## Stirring
-A circle with a `velocity` travels through each step, and pushes the air. Its *wind* is the breeze
-less its velocity, and moving gives the same picture, shifted, as standing in that wind. Obstacles
-whose velocities differ pass through each other. While they overlap, air leaks through both.
+### Stirring
+A circle with a `velocity` travels through each step, and pushes the air. Moving gives the same
+picture, shifted, as standing in its wind. Obstacles whose velocities differ pass through each
+other. While they overlap, air leaks through both.
 
 To follow a pointer, set the obstacles again in each frame, as demo/spoon.stet does. Give the circle
 the velocity that takes it to the pointer by the end of the frame, since one that's only put in a
-new place doesn't push the air. Each circle carries on shedding from the one that had its place in
-the list, and a shape goes by its first circle that isn't hidden. A place remembers the eddy
-that it owes, even while the list is too short to have it. The next circle there counts its wind
-from 0, and sheds that eddy first, so dipping a spoon again and again doesn't wind the air up.
+new place doesn't push the air.
 
 With a `wake` above 0, obstacles shed eddies, which are ordinary whirlpools. A shape sheds as one.
 Where R is half of an obstacle's width across its wind:
@@ -156,11 +158,16 @@ Where R is half of an obstacle's width across its wind:
   exactly the opposite strength. Then it starts over.
 - One that rounds to 0, or would overflow its spin's total, keeps its turn for the next time.
 
+When you set the obstacles again, each circle carries on shedding from the one that had its place in
+the list, and a shape goes by its first circle that isn't hidden. A place remembers the eddy that it
+owes, even while the list is too short to have it. The next circle there counts its wind from 0, and
+sheds that eddy first, so dipping a spoon again and again doesn't wind the air up.
+
 With a finite `half_life`, every whirlpool's strength halves in that time. It stays within 1 or a
 millionth of the true curve, and is gone by the time that's under a half. Without one, eddies pile
 up until they merge to meet the budget.
 
-## Speed
+### Speed
 A substep's time grows with points times whirlpools. A frame at 60 Hz is one substep, unless
 whirlpools spin very fast or an obstacle is small for the wind round it. On one core of a Xeon with
 AVX-512, bench/main.stet gives about:
@@ -183,26 +190,106 @@ every frame. One that travels by its velocity needs no new fit. Shapes allow for
 is slow if there are very many: with 300 circles of radius 20 scattered over a screen, a frame takes
 0.3 s.
 
+## Limits
+### Ranges
+- Positions and velocities may be up to 1e9 from 0, and sizes may be from 1e-9 to 1e9. A circle that
+  travels out of that range goes on, but can't be set again out there.
+- Ink is counted in billionths, and a source's is rounded in each substep. So 1e-7 a second comes
+  out 20% high at 60 Hz, and as nothing at 240 Hz.
+- A line with under about 3,500 billionths of ink in a segment is uneven by its odd billionths, and
+  can come out in scraps when it's over budget. At the default spacing, it's far too faint to see.
+
+### Shapes
+- A shape may have up to 32 circles. In a larger one, each bends the air as if it were alone.
+- A spoon at rest against a cup of 32 circles is a 33rd, and lets a breeze in. Build the cup from
+  31, or give the spoon a tiny velocity.
+- Circles that are steered one by one get velocities that differ by rounding, and aren't one shape.
+  Work out one velocity, and give it to them all.
+- Moving circles that only touch can overlap by rounding, and join into a shape when they're set
+  again. Leave a small gap between them, or don't set them again.
+
+### Air that leaks
+The flow round one circle has no air crossing its rim. With several, or a shape, it's approximate.
+This is the fastest that air was measured to cross an outline, as a share of the fastest that the
+breeze and whirlpools alone would give there. It leaves out the creases: places that are nearer to
+another circle than a tenth of the smaller one's radius. The wall is seven circles of radius 20, 25
+apart, and a whirlpool has the default radius.
+
+| Scene | Air that crosses |
+|-|-:|
+| The wall, in a breeze or with a whirlpool at any distance | 1% |
+| Random shapes of up to 32 circles of radius 10 to 40, in a breeze | 2% |
+| The same, with a whirlpool 15 from the outline, 5 from it, or touching it | 4%, 5%, 9% |
+| Circles that overlap by less than a fiftieth of a radius, in a breeze | 2% |
+| The same, with a whirlpool at those three distances | 2%, 8%, 14% |
+| Radii from 2 to 200 in one shape, in a breeze | 3% |
+| The same, with a whirlpool at those three distances | 4%, 10%, 18% |
+| Two walls, with a gap of 40, 20, 10 or 2 | 8%, 13%, 28%, 160% |
+| A lone circle of radius 20, at those gaps from the wall | 2%, 7%, 22%, 110% |
+| Two lone circles of radius 20, with a gap of 80, 40, 20 or none | 4%, 11%, 25%, about 80% |
+| A wall of 33 circles, each of which bends the air as if it were alone | 110% |
+
+Smoke that would leak in slides along the rim, and may gather in a crease.
+
+- Two lone circles leak more than a circle beside a wall does. So have neighbors overlap, or leave
+  at least two radii between them.
+- Very unequal radii can leak. A rock of radius 20 on a floor of radius 1e6 swallows the smoke
+  that's blown at it. On a floor of 3e5 or less, the smoke goes over.
+- A breeze can nudge smoke beside a lone circle that's shut in a ring, though the air there is
+  still. If all your smoke is inside the ring, set no breeze.
+- A whirlpool that a ring shuts in is still felt outside it.
+
+### Lines that cross, stop or tear
+- Only points are kept out of obstacles, so the segment between two can cut across a rim.
+- A circle that's no wider than `spacing` can be crossed by smoke that blows past it at over 19
+  radii a second. Use a larger circle, or a smaller `spacing`.
+- The part of a line that goes round a circle is thin, so it's the first to go if the budget is
+  full. A wind that holds it against the circle's front will tear it in time, however tiny the
+  circle is.
+- A line can go both ways round a circle, and tear, if whirlpools drape it across the circle. So can
+  one that's aimed just where the side changes, a few thousandths of the radius from the center.
+- A line that's laid across a shape may break, since a cup leaves no way round. One that's aimed at
+  the exact middle of a shape can stop there, so aim it a little to one side.
+- At the very front of a circle, `flow_at` is the circle's own velocity, so a leaf can stop there.
+- A ring of smoke that's closed after a rounding error has a clear notch. That happens if you work
+  out a full turn by sine and cosine, and then add the first position again. Put the first position
+  in place of the last one.
+- A source that's put at a moving circle's very center scribbles. If it rides on a spoon, put it
+  where the center starts each frame, and not where the center ends it.
+
+### Fast whirlpools and long steps
+- A strong whirlpool slowly widens what's in its core, unless substeps are shorter. At a strength of
+  50,000, a ring of radius 3 grows to nearly 6 in 15 s. It stays at 3 if `longest_substep` and
+  `shortest_substep` are both 0.0002, at the cost of many more substeps.
+- A whirlpool that turns too fast for `shortest_substep` throws the smoke out of its core. Lower
+  that setting, or give the whirlpool a larger radius.
+- A step chooses its substeps from how things are when it starts, and not from the eddies that it
+  sheds. So a step of many seconds can be less accurate than the same time in frames.
+
 ## What's proved
-These are about calls that return. That none panics is only tested.
+Stet's prover has shown that the rules below hold for every input, on every call that returns. That
+no call panics is only tested. To check it all yourself, run these in this folder:
+
+    stet prove --thorough
+    stet test --thorough --scripts
 
 If you lay a line that has over 100,000 more segments than `max_points`, which of them are kept, and
 how much ink they hold, is only tested. That limits this section and the next.
 
 - **Strength.** Adding a whirlpool, with any merge that it causes, changes the total strength of
   each spin by just what was added. So opposite spins never cancel in a merge. A step adds just its
-  eddies to each spin's total, and takes nothing from it unless there's a half-life. With no wake and
-  no half-life, it changes no strength. Nor does any other call, though `retain_whirlpools` removes
-  those that you tell it to.
-- **Eddies cancel.** The eddies that a step sheds add up to 0, apart from any whose opposite was shed
-  in an earlier step, or is still owed. Each place in the list of obstacles gives a negative eddy,
-  and then exactly its opposite. That each obstacle sheds from its own place is only tested. Setting
-  the obstacles again never changes what a place owes, even one that the list no longer has. Only
-  such a place's count of the wind goes back to 0. With no wake, nothing is shed.
+  eddies to each spin's total, and takes nothing from it unless there's a half-life. With no wake
+  and no half-life, it changes no strength. Nor does any other call, though `retain_whirlpools`
+  removes those that you tell it to.
+- **Eddies cancel.** The eddies that a step sheds add up to 0, apart from any whose opposite was
+  shed in an earlier step, or is still owed. Each place in the list of obstacles gives a negative
+  eddy, and then exactly its opposite. That each obstacle sheds from its own place is only tested.
+  Setting the obstacles again never changes what a place owes, even one that the list no longer has.
+  Only such a place's count of the wind goes back to 0. With no wake, nothing is shed.
 - **Dying away** never strengthens a whirlpool or turns its spin round, and changes nothing else
   about those that are left.
-- **Moving.** A step changes nothing about the obstacles but their centers, and not those if none has
-  a velocity.
+- **Moving.** A step changes nothing about the obstacles but their centers, and not those if none
+  has a velocity.
 - **Budgets.** There are never more than `max_whirlpools`. None is merged while there's room, and
   merging leaves just that many. A step never returns more than `max_points` points, though it can
   hold more while it works.
@@ -211,8 +298,8 @@ how much ink they hold, is only tested. That limits this section and the next.
   That each ribbon carries the right id is only tested.
 - **Laying a line** takes no time: it adds smoke of age 0, drops what the budget calls for, and
   changes nothing else. With no ink, the smoke doesn't change. Before that drop, the line's segments
-  hold exactly its ink, and it's unbroken if there's a billionth for each. That it follows your path,
-  with its ink spread evenly, is only tested.
+  hold exactly its ink, and it's unbroken if there's a billionth for each. That it follows your
+  path, with its ink spread evenly, is only tested.
 - **Ink.** The ribbons that a step returns hold the ink that there was, plus what the sources gave,
   less what was on the segments that were dropped. No other call but `add_line` changes the total.
   Ink is counted in whole billionths, and a source's is rounded to that in each substep. A split
@@ -236,10 +323,11 @@ panic if it couldn't be met.
 - No point and no whirlpool is inside an obstacle, after any call, however obstacles move. Each new
   position is checked against them all. The segment between two points can still cross one.
 - Visible smoke only goes to meet the budget: there's no room for a segment that's within a
-  thousandth of the brightest that went. The order that `sorted.select_nth` gives is checked for this.
+  thousandth of the brightest that went. The order that `sorted.select_nth` gives is checked for
+  this.
 
 ## What's only tested
-Besides the gaps that are named above:
+Tests cover the gaps that are named above, and these things too:
 
 - The flow and the motion, against known solutions and plain versions of both.
 - Which circles make a shape, that the air goes round it, and that hidden circles change nothing.
