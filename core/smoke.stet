@@ -115,7 +115,7 @@ pub fn Smoke.advance(
   claim are_outside(motion.obstacles_at_end(), @nodes)
 
   drift(edit @nodes, carry_smoke(motion, @nodes.map(node => node.position)), motion.seconds)
-  drawn = @pens.draw(@nodes, sources, motion, substeps_left, @spacing)
+  drawn = @pens.draw(@nodes.take(), sources, motion, substeps_left, @spacing)
   @keep_brightest(refined(drawn, @spacing, @lifetime, motion))
 }
 
